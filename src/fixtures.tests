@@ -1,6 +1,7 @@
 // A small cooperative for the library's tests.
 import ./books { Account, Books }
 import ./chart { Chart, Heading, Section }
+import ./ratios { Term }
 
 pub table Line | section: Section {
   cash         | :assets
@@ -28,3 +29,5 @@ pub fn books_of(balances: [(Line, Int)]) -> Books {
 pub fn account(line: Line, balance: Int) -> Account {
   Account { heading: line.position(), debit: max(balance, 0), credit: max(-balance, 0) }
 }
+
+pub fn terms(lines: [Line]) -> List<Term> { lines.map(line => Term { heading: line.position() }) }
