@@ -1,7 +1,8 @@
 // A small cooperative for the library's tests.
 import ./books { Account, Books }
 import ./chart { Chart, Heading, Section }
-import ./ratios { Term }
+import ./policy { Measure, Policy, Standard }
+import ./ratios { Formula, Percent, Target, Term }
 
 pub table Line | section: Section {
   cash         | :assets
@@ -31,3 +32,23 @@ pub fn account(line: Line, balance: Int) -> Account {
 }
 
 pub fn terms(lines: [Line]) -> List<Term> { lines.map(line => Term { heading: line.position() }) }
+
+pub const weak = 0
+pub const fair = 1
+pub const strong = 2
+
+pub fn policy_of(measures: [Measure]) -> Policy {
+  Policy { chart: small_chart(), bands: ["Weak", "Fair", "Strong"], measures }
+}
+
+// A measure of one heading against total assets, where more is better.
+pub fn share_of_assets(line: Line, fair_from: Percent, strong_from: Percent) -> Measure {
+  Measure {
+    name: "{line.name} to assets",
+    formula: Formula { numerator: terms([line]), denominator: terms([:cash, :equipment]) },
+    standards: [
+      Standard { band: strong, target: Target { at_least: strong_from } },
+      Standard { band: fair, target: Target { at_least: fair_from } },
+    ],
+  }
+}

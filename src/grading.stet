@@ -1,0 +1,81 @@
+// Gives each measure a band, and the cooperative an overall one.
+import ./books { Books }
+import ./policy { Band, Measure, Policy }
+import ./ratios { Ratio }
+
+// How the books do on one measure. `band` is none if the ratio is undefined.
+pub data Reading { measure: Measure, ratio: Ratio, band: Band? }
+
+pub data Grade {
+  readings: List<Reading>,  // In the policy's order.
+  average: Band?,           // Before any ceiling. It's none if every ratio is undefined.
+  overall: Band?,
+}
+
+pub fn read_measure(measure: Measure, books: Books) -> Reading {
+  claim result.measure == measure and result.ratio == measure.formula.ratio(books)
+  claim result.has_right_band()
+
+  ratio = measure.formula.ratio(books)
+  Reading { measure, ratio, band: measure.band_for(ratio) }
+}
+
+pub spec fn Reading.has_right_band(self) -> Bool {
+  band = @band else return @ratio.denominator == 0
+  @ratio.denominator != 0 and @measure.is_best_band(band, @ratio)
+}
+
+pub fn Reading.reaches(self, wanted: Band) -> Bool { @band is some(band) and band >= wanted }
+
+// Returns the limit that this reading puts on the overall band, if its measure is critical and has
+// failed. An undefined ratio fails, since nothing shows that it passed.
+pub fn Reading.ceiling(self) -> Band? {
+  critical = try @measure.critical
+  if @reaches(critical.needs) { none } else { critical.ceiling }
+}
+
+pub fn grade(policy: Policy, books: Books) -> Grade {
+  require books.chart == policy.chart
+
+  // Every measure is read from these books.
+  claim result.readings.size == policy.measures.size
+  claim every at, reading in result.readings {
+    reading.measure == policy.measures[at]
+      and reading.ratio == reading.measure.formula.ratio(books)
+      and reading.has_right_band()
+  }
+
+  // To be above a critical measure's ceiling, the cooperative has to pass that measure.
+  claim every reading in result.readings {
+    if result.overall is some(overall) and reading.measure.critical is some(critical) {
+      overall <= critical.ceiling or (reading.band is some(band) and band >= critical.needs)
+    }
+  }
+
+  // Nothing but a ceiling moves the band from the average, and a ceiling never raises it.
+  claim result.overall == result.average
+    or (result.overall is some(overall)
+      and result.average is some(average)
+      and overall < average
+      and any reading in result.readings { reading.ceiling() == overall })
+  claim (result.overall is none) == every reading in result.readings { reading.band is none }
+
+  readings = policy.measures.map(measure => read_measure(measure, books))
+  average = average_band(readings)
+  ceiling = readings.filter_map(reading => reading.ceiling()).min()
+  Grade { readings, average, overall: average.map(band => min(band, ceiling else band)) }
+}
+
+// The weighted average of the defined ratios' bands, to the nearest band. A tie goes to the lower.
+fn average_band(readings: [Reading]) -> Band? {
+  claim (result is none) == every reading in readings { reading.band is none }
+
+  var points: i128 = 0, weight: i128 = 0
+  for reading in readings {
+    band = reading.band else continue
+    points += i128(band) * reading.measure.weight
+    weight += reading.measure.weight
+  }
+
+  Band(try points.div_round(weight, :half_down))
+}
