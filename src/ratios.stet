@@ -39,6 +39,12 @@ pub fn Ratio.excess_over(self, percent: Percent) -> i128 {
 // A range of percentages, which includes its ends.
 pub data Target { at_least: Percent? = none, at_most: Percent? = none }
 
+pub fn Target.includes(self, inner: Target) -> Bool {
+  if @at_least is some(low) and not (inner.at_least is some(from) and from >= low) { return false }
+  if @at_most is some(high) and not (inner.at_most is some(to) and to <= high) { return false }
+  true
+}
+
 // A negative denominator meets no target. It reverses the ratio's meaning, so that a loss over
 // negative equity would pass for a good return.
 pub fn Ratio.meets(self, target: Target) -> Bool {

@@ -1,0 +1,31 @@
+// What the readers of the treasurer's files have in common.
+import json { Json }
+import ../chart { Chart }
+
+// A mistake in a file, in words for the person who wrote it.
+pub data InputError { message: Text }
+
+pub InputError is Shown {
+  fn text(self) -> Text { @message }
+}
+
+pub fn invalid(message: Str) -> InputError { InputError { message } }
+
+// Unknown fields are refused, since a misspelled "critical" would otherwise lift a ceiling unseen.
+pub fn decode_json<T: Json + Owned>(text: Str) -> T {
+  json.decode_strict<T>(text) catch e { fail invalid("{e}") }
+}
+
+pub fn find_heading(chart: Chart, name: Str) -> Size {
+  chart.find(name) else fail invalid("the policy has no heading \"{name}\"")
+}
+
+// `kind` says what the names are of, such as "band".
+pub fn check_names(names: [Text], kind: Str) {
+  var seen = Set<Text>()
+  for name in names {
+    if name.is_blank() { fail invalid("a {kind} has no name") }
+    if seen.has(name) { fail invalid("the {kind} \"{name}\" is listed twice") }
+    seen.add(name)
+  }
+}

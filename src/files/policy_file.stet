@@ -1,0 +1,176 @@
+// Reads a policy from JSON, in which headings and bands go by name.
+import json { Json }
+import ../chart { Chart, Heading, Section }
+import ../policy { Band, Critical, Measure, Policy, Standard, Weight, lowest_band }
+import ../ratios { Formula, Percent, Target, Term }
+import ./input { InputError, check_names, decode_json, find_heading, invalid }
+
+data PolicyEntry is Json {
+  headings: Map<Text, List<Text>>,  // By section.
+  bands: List<Text>,                // From the best to the worst.
+  measures: List<MeasureEntry>,
+}
+
+data MeasureEntry {
+  name: Text,
+  numerator: List<Text>,
+  denominator: List<Text>,
+  targets: Map<Text, Target>,  // By band.
+  weight: Weight = 1,
+  critical: CriticalEntry?,
+}
+
+data CriticalEntry { needs: Text, ceiling: Text }
+
+// The totals that a ratio can name as it would a heading. As on a balance sheet, total equity
+// includes the year's surplus.
+table Total   | title: Str {
+  assets      | "Total assets"
+  liabilities | "Total liabilities"
+  equity      | "Total equity"
+  income      | "Total income"
+  expenses    | "Total expenses"
+  surplus     | "Net surplus"
+}
+
+table sign_in(total: Total, section: Section) -> Int {
+  :assets             | :assets      => 1
+  :liabilities        | :liabilities => 1
+  :equity             | :equity      => 1
+  :income             | :income      => 1
+  :expenses           | :expenses    => 1
+  :equity or :surplus | :income      => 1
+  :equity or :surplus | :expenses    => -1
+  _                   | _            => 0
+}
+
+pub fn read_policy(text: Str) -> Policy {
+  entry = decode_json<PolicyEntry>(text)
+  check_names(entry.bands, "band")
+  check_names(entry.measures.map(measure => measure.name), "measure")
+  if entry.bands.size < 2 { fail invalid("there must be at least two bands") }
+
+  var policy = Policy {
+    chart: to_chart(entry.headings),
+    bands: entry.bands.reversed(),
+    measures: [],
+  }
+
+  for listed in entry.measures {
+    measure = to_measure(listed, policy) catch e { fail invalid("measure \"{listed.name}\": {e}") }
+    policy.measures.push(measure)
+  }
+
+  policy
+}
+
+fn to_chart(sections: Map<Text, List<Text>>) -> Chart {
+  var headings = List<Heading>()
+  for section_name, names in sections {
+    section = Section.from_name(section_name) else {
+      known = Section.all.map(section => section.name).join(", ")
+      fail invalid("\"{section_name}\" isn't one of the sections: {known}")
+    }
+
+    for name in names {
+      if name.starts_with("-") {
+        fail invalid("the heading \"{name}\" can't begin with a minus")
+      }
+
+      if find_total(name) is not none {
+        fail invalid("\"{name}\" is a total, so it can't be a heading")
+      }
+
+      headings.push(Heading { name, section })
+    }
+  }
+
+  check_names(headings.map(heading => heading.name), "heading")
+  Chart { headings }
+}
+
+fn find_total(name: Str) -> Total? { Total.all.first_where(total => total.title == name) }
+
+fn to_measure(entry: MeasureEntry, policy: Policy) -> Measure {
+  Measure {
+    name: entry.name,
+    formula: Formula {
+      numerator: to_terms(entry.numerator, policy.chart),
+      denominator: to_terms(entry.denominator, policy.chart),
+    },
+    standards: to_standards(entry.targets, policy),
+    weight: entry.weight,
+    critical: if entry.critical is some(critical) { to_critical(critical, policy) } else { none },
+  }
+}
+
+fn to_terms(names: [Text], chart: Chart) -> List<Term> {
+  if names.is_empty() {
+    fail invalid("the numerator and the denominator each need a heading")
+  }
+
+  check_names(names, "heading")
+  names.flat_map(name => named_terms(name, chart))
+}
+
+// Reads a heading or a total, which is subtracted if it follows a minus.
+fn named_terms(signed_name: Str, chart: Chart) -> List<Term> {
+  is_subtracted = signed_name.starts_with("-")
+  name = signed_name.trim_prefix("-").trim()
+  total = find_total(name) else return [Term { heading: find_heading(chart, name), is_subtracted }]
+
+  var terms = List<Term>()
+  for at, heading in chart.headings {
+    sign = sign_in(total, heading.section)
+    if sign != 0 {
+      terms.push(Term { heading: at, is_subtracted: is_subtracted != (sign < 0) })
+    }
+  }
+
+  terms
+}
+
+// Targets have to widen as the bands go down. Otherwise two swapped numbers, or "at_least" in place
+// of "at_most", would give a good band to a bad ratio.
+fn to_standards(targets: Map<Text, Target>, policy: Policy) -> List<Standard> {
+  if targets.is_empty() { fail invalid("it has no targets") }
+
+  standards = targets
+    .map((name, target) => to_standard(name, target, policy))
+    .sorted_by(standard => standard.band)
+  for at in 1..standards.size {
+    (lower, higher) = (standards[at - 1], standards[at])
+    if not lower.target.includes(higher.target) {
+      fail invalid(
+        "the target for {policy.bands[higher.band]} must lie within the one for {policy.bands[lower.band]}"
+      )
+    }
+  }
+
+  standards
+}
+
+fn to_standard(name: Str, target: Target, policy: Policy) -> Standard {
+  band = find_band(policy, name)
+  if band == lowest_band {
+    fail invalid("{name} is the lowest band, so it takes no target")
+  }
+
+  if target == Target {} {
+    fail invalid("the target for {name} needs at_least or at_most")
+  }
+
+  if target.at_least is some(low) and target.at_most is some(high) and low > high {
+    fail invalid("the target for {name} has at_least above at_most")
+  }
+
+  Standard { band, target }
+}
+
+fn to_critical(entry: CriticalEntry, policy: Policy) -> Critical {
+  Critical { needs: find_band(policy, entry.needs), ceiling: find_band(policy, entry.ceiling) }
+}
+
+pub fn find_band(policy: Policy, name: Str) -> Band {
+  policy.bands.find(name) else fail invalid("the policy has no band \"{name}\"")
+}

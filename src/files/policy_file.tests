@@ -1,0 +1,87 @@
+import ../books { Account, Books }
+
+const example: Str = embed "../../example/policy.json"
+
+const small = """
+  \{"headings": \{"assets": ["Cash"], "liabilities": ["Savings"], "equity": ["Reserves"],
+                "income": ["Fees"], "expenses": ["Rent"]},
+   "bands": ["A", "B", "C"],
+   "measures": [\{"name": "Capital", "numerator": ["Reserves"], "denominator": ["Total assets"],
+                 "targets": \{"A": \{"at_least": 10}, "B": \{"at_least": 5}}}]}
+  """
+
+test "bands are listed from the best, and ranked from the worst" {
+  policy = read_policy(example)
+  expect policy.bands == ["Distressed", "Weak", "Fair", "Strong"]
+  expect policy.measures.map(measure => Int(measure.weight)) == [2, 1, 1, 1, 1, 1]
+  expect policy.measures[0].critical == Critical { needs: 2, ceiling: 1 }
+  expect policy.measures[5].standards[1] == Standard { band: 2, target: Target { at_least: 7.5 } }
+}
+
+test "a ratio can add and subtract headings and totals" {
+  (numerator, expected) = each(
+    (`"Total assets"`, 1000),
+    (`"Total liabilities"`, 700),
+    (`"Total equity"`, 300),
+    (`"Total income"`, 90),
+    (`"Total expenses"`, 40),
+    (`"Net surplus"`, 50),
+    (`"Total equity", "-Net surplus"`, 250),
+    (`"Cash", "- Savings", "Rent"`, 340),
+  )
+
+  policy = read_policy(small.replace(`"numerator": ["Reserves"]`, "\"numerator\": [{numerator}]"))
+  books = Books(policy.chart, [
+    Account { heading: 0, debit: 1000 },
+    Account { heading: 1, credit: 700 },
+    Account { heading: 2, credit: 250 },
+    Account { heading: 3, credit: 90 },
+    Account { heading: 4, debit: 40 },
+  ])
+
+  expect policy.measures[0].formula.ratio(books).numerator == expected
+}
+
+// Returns the complaint about the small policy after one edit.
+fn complaint(right: Str, wrong: Str) -> Text {
+  _ = read_policy(small.replace(right, wrong)) catch e {
+    return e.message.trim_prefix(`measure "Capital": `)
+  }
+
+  "accepted"
+}
+
+test "names that are unknown or ambiguous are refused" {
+  expect complaint("Total assets", "Land") == `the policy has no heading "Land"`
+  expect complaint(`"B": `, `"D": `) == `the policy has no band "D"`
+  expect complaint("Rent", "Cash") == `the heading "Cash" is listed twice`
+  expect complaint(`"Total assets"`, `"Cash", "Cash"`) == `the heading "Cash" is listed twice`
+  expect complaint(`"C"`, `"A"`) == `the band "A" is listed twice`
+  expect complaint("Rent", " ") == "a heading has no name"
+  expect complaint("Rent", "Net surplus") == `"Net surplus" is a total, so it can't be a heading`
+  expect complaint("Rent", "-Rent") == `the heading "-Rent" can't begin with a minus`
+  expect complaint("income", "revenue").starts_with(`"revenue" isn't one of the sections: assets, `)
+}
+
+test "targets that make no sense are refused" {
+  not_nested = "the target for A must lie within the one for B"
+  expect complaint(`: 10}`, `: 4.99}`) == not_nested
+  expect complaint(`"at_least": 10`, `"at_most": 10`) == not_nested
+  expect complaint("at_least", "at_most") == not_nested
+  expect complaint(`: 10}`, `: 10, "at_most": 9}`) == "the target for A has at_least above at_most"
+  expect complaint(`"at_least": 5`, "") == "the target for B needs at_least or at_most"
+  expect complaint(`"B": `, `"C": `) == "C is the lowest band, so it takes no target"
+}
+
+test "a policy with a part missing or misspelled is refused" {
+  expect complaint(`, "B", "C"`, "") == "there must be at least two bands"
+  expect complaint(`"A": {"at_least": 10}, "B": {"at_least": 5}`, "") == "it has no targets"
+  expect complaint(`"Total assets"`, "") == "the numerator and the denominator each need a heading"
+  expect complaint(`"targets"`, `"critcal": {}, "targets"`)
+    == `"measures[0]": line 5: critcal isn't allowed here. Did you mean critical?`
+  expect complaint(`"B", `, `"B" `).contains("line 3")
+}
+
+test "a target isn't rounded to fit" {
+  expect complaint(`: 10}`, `: 10.005}`).ends_with("must have at most 2 digits after the point")
+}
