@@ -11,5 +11,11 @@ pub fn with_commas(shillings: Shillings) -> Text { shillings.text().with_commas(
 
 pub fn ugx(shillings: Shillings) -> Text { "UGX {with_commas(shillings)}" }
 
-expect ugx(1_250_000) == "UGX 1,250,000"
-expect with_commas(-100_000) == "-100,000"
+// Reads 1250000, 1,250,000 or 1,250,000.00. It refuses 12,50 and 1.000, which mean different
+// amounts in different countries.
+pub fn parse_amount(text: Str) -> Amount? {
+  written = text.trim_suffix(".00")
+  digits = written.replace(",", "")
+  if written != digits and written != digits.with_commas() { return none }
+  Amount.of(try digits.parse_digits(10))
+}

@@ -1,0 +1,41 @@
+import ../books { Books }
+import ../fixtures { account, small_chart }
+import ./policy_file { read_policy }
+
+const example_policy: Str = embed "../../example/policy.json"
+const example_totals: Str = embed "../../example/totals.csv"
+
+test "the example's totals balance" {
+  chart = read_policy(example_policy).chart
+  books = Books(chart, read_accounts(example_totals, chart))
+  expect books.amount(find_heading(chart, "Cash")) == 42_000_000
+  expect books.amount(find_heading(chart, "Equipment")) == 68_000_000
+}
+
+test "a file is read as a spreadsheet saves it" {
+  text = "\u{feff}Code;CREDIT;Debit ;Heading;Account\r\n1; - ; 1,500 ; cash;Safe\r\n;;;;\r\n"
+  expect read_accounts(text, small_chart()) == [account(:cash, 1500)]
+}
+
+fn complaint(rows: Str, header: Str = "Account,Heading,Debit,Credit") -> Text {
+  _ = read_accounts("{header}\n{rows}", small_chart()) catch e { return e.message }
+  "accepted"
+}
+
+test "a mistake is reported with its line" {
+  expect complaint("Safe,cash,5,\nPlot,land,5,") == `line 3: the policy has no heading "land"`
+  expect complaint("Total,,5,5") == `line 2: "Total" has no heading`
+  expect complaint("Safe,cash,5.50,") == `line 2: can't read "5.50" as whole shillings`
+  expect complaint("Safe,cash,,(5)").starts_with(`line 2: "(5)" is negative`)
+  expect complaint("Safe,cash,1,500,").contains("line 2")
+}
+
+test "an account's name can be used again only under another heading" {
+  expect complaint("Other,cash,5,\nOther,cash,5,") == `line 3: "Other" is listed twice under "cash"`
+  expect complaint("Other,cash,5,\nOther,costs,5,") == "accepted"
+}
+
+test "a missing column is refused, even with no rows" {
+  expect complaint("", header: "Account,Heading,Debit") == `the first line has no "credit" column`
+  expect complaint("", header: "") == `the first line has no "account" column`
+}
