@@ -1,12 +1,12 @@
 // The report headings that a cooperative's accounts are grouped under.
 
 // `sign` turns a balance of debits less credits into the amount that a report shows.
-pub table Section | title: Str    | sign: Int {
-  assets          | "Assets"      | 1
-  liabilities     | "Liabilities" | -1
-  equity          | "Equity"      | -1
-  income          | "Income"      | -1
-  expenses        | "Expenses"    | 1
+pub table Section | title: Str              | sign: Int {
+  assets          | "Assets"                | 1
+  liabilities     | "Liabilities"           | -1
+  equity          | "Equity before surplus" | -1
+  income          | "Income"                | -1
+  expenses        | "Expenses"              | 1
 }
 
 pub data Heading { name: Text, section: Section }

@@ -1,0 +1,101 @@
+// Writes reports that a treasurer can read out at a meeting.
+import printf
+import unicode
+import ./books { Books }
+import ./chart { Section }
+import ./grading { Grade, Reading, grade }
+import ./money { with_commas }
+import ./policy { Band, Policy }
+import ./ratios { whole }
+
+pub fn grade_report(policy: Policy, books: Books) -> Text {
+  graded = grade(policy, books)
+  [
+    line("The figures balance to the shilling."),
+    headings_table(books),
+    measures_table(policy, graded.readings),
+    line("Overall band: {band_name(policy, graded.overall)}") + reasons(policy, graded),
+  ].join("\n")
+}
+
+fn headings_table(books: Books) -> Text {
+  var rows: List<List<Text>> = [["Heading", "UGX"]]
+  for section in Section.all {
+    var parts = List<List<Text>>(), total: i128 = 0
+    for at, heading in books.chart.headings {
+      if heading.section != section { continue }
+      parts.push(["  {heading.name}", with_commas(books.amount(at))])
+      total += books.amount(at)
+    }
+
+    if parts.is_empty() { continue }
+    rows.push([section.title, with_commas(total)])
+    rows.append(parts)
+  }
+
+  unicode.format_table(rows, [:left, :right])
+}
+
+fn measures_table(policy: Policy, readings: [Reading]) -> Text {
+  var rows: List<List<Text>> = [["Measure", "UGX", "Out of", "Ratio", "Band"]]
+  for reading in readings {
+    rows.push([
+      reading.measure.name,
+      with_commas(reading.ratio.numerator),
+      with_commas(reading.ratio.denominator),
+      percentage(reading),
+      band_name(policy, reading.band),
+    ])
+  }
+
+  unicode.format_table(rows, [:left, :right, :right, :right])
+}
+
+// Explains how the overall band came about, a sentence to a line.
+fn reasons(policy: Policy, graded: Grade) -> Text {
+  average = graded.average else return line("No ratio is defined, so there is nothing to grade.")
+  var text = line("The measures average {policy.bands[average]}.")
+  for reading in graded.readings {
+    name = reading.measure.name
+    if reading.ratio.is_undefined() {
+      text += line("{name} has a zero denominator, so it is left out of the average.")
+    } else if reading.ratio.denominator < 0 {
+      text += line("{name} has a negative denominator, so it gets the lowest band.")
+    }
+
+    if reading.measure.critical is some(critical) and reading.ceiling() is some(ceiling) {
+      failure = "{name} is critical and does not reach {policy.bands[critical.needs]}"
+      text += line("{failure}, so the overall band is at most {policy.bands[ceiling]}.")
+    }
+  }
+
+  text
+}
+
+// Rounds to two places. A ratio that misses a target but rounds onto it is marked, as in <10.00%,
+// or its band would look wrong.
+fn percentage(reading: Reading) -> Text {
+  ratio = reading.ratio
+  units = (ratio.numerator * whole).div_round(ratio.denominator, :half_up) else return "undefined"
+  sign = if units < 0 { "-" } else { "" }
+  rounded = "{sign}{with_commas(units.abs() / 100)}.{Int(units.abs() % 100).zero_pad(2)}%"
+  if ratio.denominator < 0 { return rounded }
+
+  for standard in reading.measure.standards {
+    target = standard.target
+    if target.at_least is some(low) and low.units == units and ratio.excess_over(low) < 0 {
+      return "<{rounded}"
+    }
+
+    if target.at_most is some(high) and high.units == units and ratio.excess_over(high) > 0 {
+      return ">{rounded}"
+    }
+  }
+
+  rounded
+}
+
+fn band_name(policy: Policy, band: Band?) -> Text { policy.bands[band else return "no band"] }
+
+// Names come from files, so they could hold a terminal's control codes.
+fn line(sentence: Str) -> Text { "{printf.replace_control_chars(sentence)}\n" }

@@ -1,0 +1,52 @@
+import ./fixtures { books_of, fair, policy_of, share_of_assets, strong, terms, weak }
+import ./policy { Critical, Measure, Standard }
+import ./ratios { Formula, Ratio, Target }
+
+fn shown(numerator: Int, denominator: Int) -> Text {
+  standard = Standard { band: strong, target: Target { at_least: 0, at_most: 10 } }
+  measure = Measure { ..share_of_assets(:cash, 0, 0), standards: [standard] }
+  ratio = Ratio { numerator, denominator }
+  percentage(Reading { measure, ratio, band: measure.band_for(ratio) })
+}
+
+test "a ratio is shown as a percentage with two places" {
+  expect shown(2, 3) == "66.67%"
+  expect shown(-1, 2000) == "-0.05%"
+  expect shown(1, -3) == "-33.33%"
+  expect shown(25, 2) == "1,250.00%"
+  expect shown(each(0, 5), 0) == "undefined"
+}
+
+test "a near miss isn't shown as meeting its target" {
+  expect shown(-1, 1_000_000) == "<0.00%"
+  expect shown(100_001, 1_000_000) == ">10.00%"
+  expect shown(each(99_999, 100_000), 1_000_000) == "10.00%"
+}
+
+test "the report explains zero and negative denominators" {
+  plain = share_of_assets(:cash, 5, 10)
+  undefined = Measure {
+    ..plain,
+    name: "Liquidity",
+    formula: Formula { numerator: terms([:cash]), denominator: terms([:savings]) },
+    critical: Critical { needs: fair, ceiling: weak },
+  }
+
+  negative = Measure {
+    ..plain,
+    name: "Gearing",
+    formula: Formula { numerator: terms([:dividends]), denominator: terms([:reserves]) },
+  }
+
+  books = books_of([(:cash, 100), (:dividends, -150)])
+  expect grade_report(policy_of([plain, undefined, negative]), books).lines().last_items(5) == [
+    "Overall band: Weak",
+    "The measures average Fair.",
+    "Liquidity has a zero denominator, so it is left out of the average.",
+    "Liquidity is critical and does not reach Fair, so the overall band is at most Weak.",
+    "Gearing has a negative denominator, so it gets the lowest band.",
+  ]
+
+  expect grade_report(policy_of([undefined]), books).lines().last_items(2)
+    == ["Overall band: no band", "No ratio is defined, so there is nothing to grade."]
+}
