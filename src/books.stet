@@ -51,3 +51,44 @@ pub fn Books.new(chart: Chart, accounts: [Account]) -> Books {
 pub fn Books.amount(self, heading: Size) -> Shillings {
   @balances[heading] * @chart.headings[heading].section.sign
 }
+
+// Returns these books after a journal entry. An entry has to balance too, so it's also a Books.
+pub fn Books.plus(self, entry: Books) -> Books {
+  require entry.chart == @chart
+
+  claim result.chart == @chart
+  claim every at, balance in result.balances { balance == @balances[at] + entry.balances[at] }
+
+  balances = List.filled_by(@balances.size, at => @balances[at] + entry.balances[at])
+  Books { chart: @chart, balances }
+}
+
+// Multiplies every balance by `hundredths` / 100, in whole shillings. Rounding each balance by
+// itself could lose a shilling, so it's their running total that's rounded, which ends at zero.
+pub fn Books.scaled(self, hundredths: Amount) -> Books {
+  claim result.chart == @chart
+  claim every at, balance in result.balances {
+    -100 < 100 * balance - hundredths * @balances[at] < 100
+  }
+
+  claim every at, balance in result.balances { balance == @scaled_balance(at, hundredths) }
+
+  var balances = List<Shillings>(), running: Shillings = 0, allotted: Shillings = 0
+  for done, balance in @balances {
+    invariant balances.size == done and running == @balances[..done].sum()
+    invariant allotted == balances.sum() and allotted == (running * hundredths).floor_div(100)
+    invariant every at in 0..done { balances[at] == @scaled_balance(at, hundredths) }
+
+    running += balance
+    due = (running * hundredths).floor_div(100)
+    balances.push(due - allotted)
+    allotted = due
+  }
+
+  Books { chart: @chart, balances }
+}
+
+pub spec fn Books.scaled_balance(self, at: Int, hundredths: Int) -> Int {
+  before = @balances[..at].sum()
+  ((before + @balances[at]) * hundredths).floor_div(100) - (before * hundredths).floor_div(100)
+}

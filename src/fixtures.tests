@@ -3,6 +3,7 @@ import ./books { Account, Books }
 import ./chart { Chart, Heading, Section }
 import ./policy { Measure, Policy, Standard }
 import ./ratios { Formula, Percent, Target, Term }
+import ./remedies { Remedy }
 
 pub table Line | section: Section {
   cash         | :assets
@@ -52,3 +53,15 @@ pub fn share_of_assets(line: Line, fair_from: Percent, strong_from: Percent) -> 
     ],
   }
 }
+
+pub fn remedy_of(per_hundred: [(Line, Int)]) -> Remedy {
+  Remedy { name: "A remedy", per_hundred: books_of(per_hundred) }
+}
+
+pub fn retain_surplus() -> Remedy { remedy_of([(:dividends, 100), (:reserves, -100)]) }
+
+pub fn sell_equipment(percent: Int) -> Remedy {
+  remedy_of([(:cash, percent), (:costs, 100 - percent), (:equipment, -100)])
+}
+
+pub fn take_deposits() -> Remedy { remedy_of([(:cash, 100), (:savings, -100)]) }

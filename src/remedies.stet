@@ -1,0 +1,86 @@
+// A remedy is a journal entry whose amount is still to be chosen.
+import ./books { Books }
+import ./money { Amount, Shillings, ugx }
+
+pub data Remedy {
+  name: Text,
+  // The entry for an amount of 100 shillings. A sale at 80% of book value credits equipment with
+  // 100, and debits cash with 80 and losses with 20.
+  per_hundred: Books,
+  at_most: Amount? = none,
+}
+
+pub data TooMuch { amount: Amount, available: Amount }
+
+pub TooMuch is Shown {
+  fn text(self) -> Text {
+    "the remedy can go up to {ugx(@available)}, but not {ugx(@amount)}"
+  }
+}
+
+// The largest amount that the remedy can have: its own limit, or what the headings that it draws on
+// hold. It's none if nothing limits the remedy, as when members buy new shares.
+pub fn Remedy.available(self, books: Books) -> Amount? {
+  require books.chart == @per_hundred.chart
+
+  claim every amount: Amount { @allows(books, amount) == (amount <= (result else amount)) }
+
+  var available = @at_most
+  for heading in 0..books.balances.size {
+    invariant every amount: Amount {
+      (amount <= (available else amount))
+        == (amount <= (@at_most else amount)
+          and every done in 0..heading { @is_covered(books, done, amount) })
+    }
+
+    if @limit_from(books, heading) is some(limit) { available = min(limit, available else limit) }
+  }
+
+  available
+}
+
+// It's none if the remedy doesn't draw on the heading, or if that holds enough for any Amount.
+fn Remedy.limit_from(self, books: Books, heading: Size) -> Amount? {
+  require books.chart == @per_hundred.chart
+
+  claim every amount: Amount {
+    @is_covered(books, heading, amount) == (amount <= (result else amount))
+  }
+
+  drawn = -@per_hundred.amount(heading)
+  if drawn <= 0 { return none }
+  Amount.of(max(books.amount(heading), 0) * 100 / drawn)
+}
+
+pub spec fn Remedy.allows(self, books: Books, amount: Int) -> Bool {
+  amount <= (@at_most else amount)
+    and every heading in 0..books.balances.size { @is_covered(books, heading, amount) }
+}
+
+// The heading holds all that this much of the remedy would take from it.
+spec fn Remedy.is_covered(self, books: Books, heading: Int, amount: Int) -> Bool {
+  sign = books.chart.headings[heading].section.sign
+  -sign * @per_hundred.balances[heading] * amount <= max(sign * books.balances[heading], 0) * 100
+}
+
+pub fn Remedy.entry(self, amount: Amount) -> Books { @per_hundred.scaled(amount) }
+
+// Returns the books as they would be after this much of the remedy.
+pub fn Remedy.apply(self, books: Books, amount: Amount) -> Books {
+  require books.chart == @per_hundred.chart
+
+  claim succeeds == @allows(books, amount)
+
+  // No heading is overdrawn, and one that already was doesn't get worse.
+  claim if succeeds {
+    every heading in 0..books.balances.size {
+      result.amount(heading) >= min(books.amount(heading), 0)
+    }
+  }
+
+  if @available(books) is some(available) and amount > available {
+    fail TooMuch { amount, available }
+  }
+
+  books.plus(@entry(amount))
+}

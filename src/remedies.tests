@@ -1,0 +1,28 @@
+import ./fixtures { books_of, remedy_of, retain_surplus, sell_equipment, take_deposits }
+
+fn sample() -> Books {
+  books_of([(:cash, 100), (:equipment, 900), (:dividends, -50)])
+}
+
+test "a sale at a loss balances when its shares aren't whole shillings" {
+  expect sell_equipment(50).apply(sample(), 333)
+    == books_of([(:cash, 266), (:equipment, 567), (:costs, 167), (:dividends, -50)])
+}
+
+test "a remedy can empty a heading, but not overdraw it" {
+  expect retain_surplus().apply(sample(), 50) == books_of([(:cash, 100), (:equipment, 900)])
+  expect retain_surplus().apply(sample(), 51) fails TooMuch { amount: 51, available: 50 }
+}
+
+test "the tightest limit decides how much is available" {
+  expect Remedy { ..retain_surplus(), at_most: 20 }.available(sample()) == 20
+  expect Remedy { ..retain_surplus(), at_most: 70 }.available(sample()) == 50
+  expect remedy_of([(:cash, -30), (:equipment, -70), (:costs, 100)]).available(sample()) == 333
+  expect take_deposits().available(sample()) is none
+}
+
+test "an overdrawn heading can be paid into, but not drawn on" {
+  overdrawn = books_of([(:cash, -100), (:equipment, 900)])
+  expect sell_equipment(100).available(overdrawn) == 900
+  expect remedy_of([(:cash, -100), (:equipment, 100)]).available(overdrawn) == 0
+}
