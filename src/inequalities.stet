@@ -1,0 +1,43 @@
+// Solves linear inequalities in one whole number, n.
+
+// Says that `start + slope * n >= 0`.
+pub data Inequality { start: i128, slope: i128 }
+
+pub spec fn Inequality.holds_at(self, n: Int) -> Bool { @start + @slope * n >= 0 }
+
+pub spec fn all_hold_at(inequalities: [Inequality], n: Int) -> Bool {
+  n >= 0 and every inequality in inequalities { inequality.holds_at(n) }
+}
+
+// Returns the least Int, from 0 up, for which they all hold.
+pub fn least_solution(inequalities: [Inequality]) -> Int? {
+  claim if result is some(least) { all_hold_at(inequalities, least) }
+  claim every n: Int {
+    if all_hold_at(inequalities, n) { result is some(least) and least <= n }
+  }
+
+  var low: i128 = 0, high: i128 = Int.max_value()
+  for done, inequality in inequalities {
+    invariant 0 <= low and high <= Int.max_value()
+    invariant every n: Int { all_hold_at(inequalities[..done], n) == (low <= n <= high) }
+
+    Inequality { start, slope } = inequality
+    if slope > 0 {
+      low = max(low, -start.floor_div(slope))
+    } else if slope < 0 {
+      high = min(high, start.floor_div(-slope))
+    } else if start < 0 {
+      return none
+    }
+  }
+
+  if low <= high { Int(low) } else { none }
+}
+
+test "it finds what counting up finds" (pairs: List<(i8, i8)>) {
+  inequalities = pairs.map(((start, slope)) => Inequality { start, slope })
+  counted = List
+    .filled_by(130, n => n)
+    .first_where(n => pairs.all(((start, slope)) => start + n * slope >= 0))
+  expect least_solution(inequalities).map(n => Int(n)) == counted
+}
