@@ -90,5 +90,9 @@ pub fn Books.scaled(self, hundredths: Amount) -> Books {
 
 pub spec fn Books.scaled_balance(self, at: Int, hundredths: Int) -> Int {
   before = @balances[..at].sum()
-  ((before + @balances[at]) * hundredths).floor_div(100) - (before * hundredths).floor_div(100)
+  rounded_share(before + @balances[at], hundredths) - rounded_share(before, hundredths)
+}
+
+pub spec fn rounded_share(total: Int, hundredths: Int) -> Int {
+  (total * hundredths).floor_div(100)
 }

@@ -1,5 +1,6 @@
 // Exact ratios between sums of headings, and the targets that they're held to.
 import ./books { Books }
+import ./chart { Chart }
 import ./money { Shillings }
 
 // The bound keeps a percentage of any Shillings within an i128.
@@ -14,7 +15,15 @@ pub const whole = 10_000
 pub data Term { heading: Size, is_subtracted: Bool = false }
 
 fn Term.value(self, books: Books) -> Shillings {
+  claim result == @counted(books.chart, books.balances.get(@heading) else 0)
+
   if @is_subtracted { -books.amount(@heading) } else { books.amount(@heading) }
+}
+
+// What the term adds to a total, if its heading has this balance of debits less credits.
+pub spec fn Term.counted(self, chart: Chart, balance: Int) -> Int {
+  heading = chart.headings.get(@heading) else return 0
+  if (heading.section is :assets | :expenses) != @is_subtracted { balance } else { -balance }
 }
 
 // Says how to work out a ratio, such as reserves over assets.
@@ -24,7 +33,15 @@ pub fn Formula.ratio(self, books: Books) -> Ratio {
   Ratio { numerator: total(@numerator, books), denominator: total(@denominator, books) }
 }
 
-pub fn total(terms: [Term], books: Books) -> Shillings { terms.sum(term => term.value(books)) }
+fn total(terms: [Term], books: Books) -> Shillings {
+  claim result == exact_total(terms, books)
+
+  terms.sum(term => term.value(books))
+}
+
+pub spec fn exact_total(terms: [Term], books: Books) -> Int {
+  terms.sum(term => term.counted(books.chart, books.balances.get(term.heading) else 0))
+}
 
 // A ratio is kept undivided, so that rounding never decides a band.
 pub data Ratio { numerator: Shillings, denominator: Shillings }

@@ -4,17 +4,27 @@
 // rounding to whole shillings can undo at one amount what the one before achieved. But every
 // further 100 shillings adds exactly the same entry. So among amounts that end in the same two
 // digits, a target is a few linear inequalities, which are solved directly.
-import ./books { Books }
-import ./inequalities { Inequality, least_solution }
+part proofs/search
+
+import ./books { Books, rounded_share }
+import ./grading { read_measure }
+import ./inequalities { Inequality, all_hold_at, least_solution }
 import ./money { Amount }
 import ./policy { Band, Measure, lowest_band }
-import ./ratios { Formula, Ratio, Target, is_within }
+import ./ratios { Formula, Ratio, Target, Term, exact_total, is_within }
 import ./remedies { Remedy }
 
 // Returns the least amount that brings the measure to the wanted band or a better one, or none if
 // no available amount does.
 pub fn amount_needed(books: Books, remedy: Remedy, measure: Measure, wanted: Band) -> Amount? {
   require books.chart == remedy.per_hundred.chart, wanted > lowest_band
+
+  claim if result is some(found) { is_enough(found, books, remedy, measure, wanted) }
+  claim every amount: Amount {
+    if is_enough(amount, books, remedy, measure, wanted) {
+      result is some(found) and found <= amount
+    }
+  }
 
   least = try measure.standards
     .filter(standard => standard.band >= wanted)
@@ -23,10 +33,52 @@ pub fn amount_needed(books: Books, remedy: Remedy, measure: Measure, wanted: Ban
   if remedy.available(books) is some(available) and least > available { none } else { least }
 }
 
+spec fn is_enough(
+  amount: Int,
+  books: Books,
+  remedy: Remedy,
+  measure: Measure,
+  wanted: Band,
+) -> Bool {
+  remedy.allows(books, amount) and any standard in measure.standards {
+    standard.band >= wanted and meets_after(amount, books, remedy, measure.formula, standard.target)
+  }
+}
+
+// An amount is enough just when applying it and grading the result would give the wanted band.
+pub proof fn enough_means_reached(
+  amount: Amount,
+  books: Books,
+  remedy: Remedy,
+  measure: Measure,
+  wanted: Band,
+) {
+  require books.chart == remedy.per_hundred.chart, wanted > lowest_band
+
+  claim if remedy.apply(books, amount) returns changed
+      and read_measure(measure, changed) returns reading {
+    is_enough(amount, books, remedy, measure, wanted) == reading.reaches(wanted)
+  }
+}
+
 // The least amount that meets the target, whether or not that much is available.
 fn amount_to_meet(books: Books, remedy: Remedy, formula: Formula, target: Target) -> Amount? {
+  claim if result is some(found) { meets_after(found, books, remedy, formula, target) }
+  claim every other: Amount {
+    if meets_after(other, books, remedy, formula, target) {
+      result is some(found) and found <= other
+    }
+  }
+
   var least: Amount? = none
   for ending in 0..100 {
+    invariant if least is some(found) { meets_after(found, books, remedy, formula, target) }
+    invariant every other: Amount {
+      if other % 100 < ending and meets_after(other, books, remedy, formula, target) {
+        least is some(found) and found <= other
+      }
+    }
+
     amount = amount_ending_in(ending, books, remedy, formula, target) else continue
     least = min(amount, least else amount)
   }
@@ -42,14 +94,41 @@ fn amount_ending_in(
   formula: Formula,
   target: Target,
 ) -> Amount? {
-  start = formula.ratio(books.plus(remedy.entry(ending)))
+  require books.chart == remedy.per_hundred.chart, ending < 100
+
+  claim if result is some(found) { meets_after(found, books, remedy, formula, target) }
+  claim every other: Amount {
+    if other % 100 == ending and meets_after(other, books, remedy, formula, target) {
+      result is some(found) and found <= other
+    }
+  }
+
+  changed = books.plus(remedy.entry(ending))
+  start = formula.ratio(changed)
   step = formula.ratio(remedy.per_hundred)
+  prove every other: Amount {
+    if other % 100 == ending {
+      meets_after(other, books, remedy, formula, target)
+        == meets_after_steps(other / 100, start, step, target)
+    }
+  } by {
+    total_of_changed(formula.numerator, ending, books, remedy, changed)
+    total_of_changed(formula.denominator, ending, books, remedy, changed)
+    total_by_hundreds(formula.numerator, other, books, remedy)
+    total_by_hundreds(formula.denominator, other, books, remedy)
+  }
+
   hundreds = try steps_to_meet(start, step, target)
   Amount.of(ending + 100 * i128(hundreds))
 }
 
 // How many times `step`'s numerator and denominator have to be added to those of `start`.
 fn steps_to_meet(start: Ratio, step: Ratio, target: Target) -> Int? {
+  claim if result is some(found) { found >= 0 and meets_after_steps(found, start, step, target) }
+  claim every n: Int {
+    if n >= 0 and meets_after_steps(n, start, step, target) { result is some(found) and found <= n }
+  }
+
   var conditions: List<Inequality> = [
     Inequality { start: start.denominator - 1, slope: step.denominator },
   ]
@@ -59,6 +138,10 @@ fn steps_to_meet(start: Ratio, step: Ratio, target: Target) -> Int? {
 
   if target.at_most is some(high) {
     conditions.push(Inequality { start: -start.excess_over(high), slope: -step.excess_over(high) })
+  }
+
+  prove every n: Int {
+    all_hold_at(conditions, n) == (n >= 0 and meets_after_steps(n, start, step, target))
   }
 
   least_solution(conditions)
