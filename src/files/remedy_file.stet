@@ -1,0 +1,35 @@
+// Reads a remedy from JSON, as a journal entry in percentages of its amount.
+import json { Json }
+import ../books { Account, Books }
+import ../chart { Chart }
+import ../money { Amount }
+import ../ratios { max_percent }
+import ../remedies { Remedy }
+import ./input { check_names, decode_json, find_heading, invalid }
+
+type WholePercent = Int where 1 <= it <= max_percent
+
+data RemedyEntry is Json {
+  name: Text,
+  debit: Map<Text, WholePercent>,
+  credit: Map<Text, WholePercent>,
+  at_most: Amount?,
+}
+
+pub fn read_remedy(text: Str, chart: Chart) -> Remedy {
+  entry = decode_json<RemedyEntry>(text)
+  if entry.debit.is_empty() or entry.credit.is_empty() {
+    fail invalid("a remedy needs a debit and a credit")
+  }
+
+  check_names(entry.debit.keys() + entry.credit.keys(), "heading")
+
+  debits = entry.debit.map((name, debit) => Account { heading: find_heading(chart, name), debit })
+  credits =
+    entry.credit.map((name, credit) => Account { heading: find_heading(chart, name), credit })
+  per_hundred = Books(chart, debits + credits) catch e {
+    fail invalid("the remedy doesn't balance: it debits {e.debits}% and credits {e.credits}%")
+  }
+
+  Remedy { name: entry.name, per_hundred, at_most: entry.at_most }
+}

@@ -1,0 +1,29 @@
+import ../fixtures { sell_equipment, small_chart }
+
+const sale = """
+  \{"name": "Sell", "debit": \{"cash": 80, "costs": 20}, "credit": \{"equipment": 100},
+   "at_most": 500}
+  """
+
+test "a remedy is read as its entry for 100 shillings" {
+  expect read_remedy(sale, small_chart())
+    == Remedy { ..sell_equipment(80), name: "Sell", at_most: 500 }
+}
+
+// Returns the complaint about the sale after one edit.
+fn complaint(right: Str, wrong: Str) -> Text {
+  _ = read_remedy(sale.replace(right, wrong), small_chart()) catch e { return e.message }
+  "accepted"
+}
+
+test "a remedy that would unbalance the books is refused" {
+  expect complaint("20", "19") == "the remedy doesn't balance: it debits 99% and credits 100%"
+  expect complaint(`"equipment": 100`, "") == "a remedy needs a debit and a credit"
+}
+
+test "wrong headings and numbers are refused" {
+  expect complaint("costs", "losses") == `the policy has no heading "losses"`
+  expect complaint("costs", "equipment") == `the heading "equipment" is listed twice`
+  expect complaint("80", each("0", "-80", "1000001")).ends_with("must be 1 to 1000000")
+  expect complaint("500", "-1").contains("at_most")
+}
