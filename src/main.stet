@@ -3,28 +3,73 @@ import cli
 import io
 import system
 import ./books { Books, Unbalanced }
-import ./files/input { InputError, invalid }
-import ./files/policy_file { read_policy }
+import ./files/input { InputError, invalid, read_amount }
+import ./files/policy_file { find_band, read_policy }
+import ./files/remedy_file { read_remedy }
 import ./files/totals_file { read_accounts }
+import ./policy { Band, Measure, Policy, lowest_band }
+import ./remedies { TooMuch }
 import ./report
 
-// Grades a cooperative's year-end figures.
-data Options {
-  policy: cli.File,  // the headings, bands and ratio targets, in JSON
-  totals: cli.File,  // the closing totals and their headings, in CSV
+// Grades a cooperative's year-end figures, and shows what a remedy would do to them.
+type Command =
+  | grade(policy: cli.File, totals: cli.File)  // give each ratio its band
+  | find(policy: cli.File, totals: cli.File, remedy: cli.File, Goal)  // find the amount needed
+  | trial(policy: cli.File, totals: cli.File, remedy: cli.File, Proposal)  // try a given amount
+
+data Goal {
+  measure: Text,  // the measure to improve
+  band: Text,     // the band that it should reach
 }
 
-Options is cli.Cli { policy as "POLICY", totals as "TOTALS" }
+data Proposal {
+  amount: Text,  // in whole shillings
+}
+
+Command is cli.Cli
+Goal is cli.Cli { measure as "--measure NAME", band as "--band NAME" }
+Proposal is cli.Cli { amount as "--amount UGX" }
 
 fn load<T: Owned>(file: cli.File, parse: fn(Str) -> T fails InputError) -> T {
   text = io.read_text(file.path()) catch e { fail invalid("{e.unquoted()}") }
   parse(text) catch e { fail invalid("{file}: {e}") }
 }
 
-fn run(options: Options) -> Text {
-  policy = load(options.policy, read_policy)
-  accounts = load(options.totals, text => read_accounts(text, policy.chart))
-  report.grade_report(policy, Books(policy.chart, accounts))
+fn load_figures(policy_file: cli.File, totals_file: cli.File) -> (Policy, Books) {
+  policy = load(policy_file, read_policy)
+  accounts = load(totals_file, text => read_accounts(text, policy.chart))
+  (policy, Books(policy.chart, accounts))
+}
+
+fn Goal.look_up(self, policy: Policy) -> (Measure, Band) {
+  measure = policy.measures.first_where(measure => measure.name == @measure)
+    else fail invalid("the policy has no measure \"{@measure}\"")
+  band = find_band(policy, @band)
+  if band == lowest_band {
+    fail invalid("{@band} is the lowest band, so aim for a better one")
+  }
+
+  (measure, band)
+}
+
+fn run(command: Command) -> Text {
+  match command {
+    :grade(policy_file, totals_file) => {
+      (policy, books) = load_figures(policy_file, totals_file)
+      report.grade_report(policy, books)
+    }
+    :find(policy_file, totals_file, remedy_file, goal) => {
+      (policy, books) = load_figures(policy_file, totals_file)
+      remedy = load(remedy_file, text => read_remedy(text, policy.chart))
+      (measure, band) = goal.look_up(policy)
+      report.search_report(policy, books, remedy, measure, band)
+    }
+    :trial(policy_file, totals_file, remedy_file, proposal) => {
+      (policy, books) = load_figures(policy_file, totals_file)
+      remedy = load(remedy_file, text => read_remedy(text, policy.chart))
+      report.trial_report(policy, books, remedy, read_amount(proposal.amount))
+    }
+  }
 }
 
 fn report_error(exit_code: u8, message: Str) -> u8 {
@@ -32,11 +77,12 @@ fn report_error(exit_code: u8, message: Str) -> u8 {
 }
 
 fn main() -> u8 {
-  options = cli.read<Options>("bands") catch e { return cli.report(e) }
-  output = run(options) catch failure {
+  command = cli.read<Command>("bands") catch e { return cli.report(e) }
+  output = run(command) catch failure {
     return match failure {
       Unbalanced(e) => report_error(1, "no grade: {e}")
       InputError(e) => report_error(2, "{e}")
+      TooMuch(e) => report_error(2, "{e}")
     }
   }
 

@@ -4,9 +4,12 @@ import unicode
 import ./books { Books }
 import ./chart { Section }
 import ./grading { Grade, Reading, grade }
-import ./money { with_commas }
-import ./policy { Band, Policy }
+import ./money { Amount, ugx, with_commas }
+import ./policy { Band, Measure, Policy }
 import ./ratios { whole }
+import ./remedies { Remedy }
+import ./search { amount_needed }
+import ./trials { Effect, Trial, try_remedy }
 
 pub fn grade_report(policy: Policy, books: Books) -> Text {
   graded = grade(policy, books)
@@ -16,6 +19,91 @@ pub fn grade_report(policy: Policy, books: Books) -> Text {
     measures_table(policy, graded.readings),
     line("Overall band: {band_name(policy, graded.overall)}") + reasons(policy, graded),
   ].join("\n")
+}
+
+// Says how much of the remedy brings the measure to the wanted band, and what else that does. If no
+// amount is enough, it shows what all that's available would do.
+pub fn search_report(
+  policy: Policy,
+  books: Books,
+  remedy: Remedy,
+  measure: Measure,
+  wanted: Band,
+) -> Text {
+  goal = "{measure.name} to {policy.bands[wanted]}"
+  finding = match amount_needed(books, remedy, measure, wanted) {
+    some(0) => line("Nothing is needed: {measure.name} already reaches {policy.bands[wanted]}.")
+    some(amount) =>
+      line("It takes {ugx(amount)} to bring {goal}.") + outcome(policy, books, remedy, amount)
+    none => match remedy.available(books) {
+      none => line("No amount brings {goal}.")
+      some(0) => line("Nothing is available for this remedy, so it cannot bring {goal}.")
+      some(most) => line("No amount up to the {ugx(most)} available brings {goal}.")
+        + line("This is what all of it would do.")
+        + outcome(policy, books, remedy, most)
+    }
+  }
+
+  title(remedy) + finding
+}
+
+// Shows what an amount that someone has proposed would do.
+pub fn trial_report(policy: Policy, books: Books, remedy: Remedy, amount: Amount) -> Text {
+  title(remedy)
+    + line("This is what {ugx(amount)} would do.")
+    + outcome(policy, books, remedy, amount)
+}
+
+fn title(remedy: Remedy) -> Text { line("Remedy: {remedy.name}") }
+
+fn outcome(policy: Policy, books: Books, remedy: Remedy, amount: Amount) -> Text {
+  trial = try_remedy(policy, books, remedy, amount)
+  overall = line("Overall band: {band_change(policy, trial.before.overall, trial.after.overall)}")
+  paragraphs = [
+    entry_table(remedy.entry(amount)),
+    effects_table(policy, trial),
+    overall + reasons(policy, trial.after),
+  ]
+
+  "\n" + paragraphs.join("\n")
+}
+
+fn entry_table(entry: Books) -> Text {
+  var debits = List<List<Text>>(), credits = List<List<Text>>()
+  for at, balance in entry.balances {
+    name = entry.chart.headings[at].name
+    if balance > 0 { debits.push([name, with_commas(balance)]) }
+    if balance < 0 { credits.push([name, "", with_commas(-balance)]) }
+  }
+
+  header: List<List<Text>> = [["Journal entry", "Debit", "Credit"]]
+  unicode.format_table(header + debits + credits, [:left, :right, :right])
+}
+
+fn effects_table(policy: Policy, trial: Trial) -> Text {
+  var rows: List<List<Text>> = [["Measure", "Before", "After", "Band"]]
+  for at, before in trial.before.readings {
+    after = trial.after.readings[at]
+    rows.push([
+      before.measure.name,
+      percentage(before),
+      percentage(after),
+      band_change(policy, before.band, after.band) + remark(trial.effects[at]),
+    ])
+  }
+
+  unicode.format_table(rows, [:left, :right, :right])
+}
+
+fn band_change(policy: Policy, before: Band?, after: Band?) -> Text {
+  if before == after { return "still {band_name(policy, before)}" }
+  "{band_name(policy, before)} -> {band_name(policy, after)}"
+}
+
+table remark(effect: Effect) -> Str {
+  :helped => " (helped)"
+  :harmed => " (harmed)"
+  :unchanged or :becomes_defined or :becomes_undefined => ""
 }
 
 fn headings_table(books: Books) -> Text {

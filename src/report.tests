@@ -1,4 +1,6 @@
-import ./fixtures { books_of, fair, policy_of, share_of_assets, strong, terms, weak }
+import ./fixtures {
+  books_of, fair, policy_of, retain_surplus, share_of_assets, strong, take_deposits, terms, weak,
+}
 import ./policy { Critical, Measure, Standard }
 import ./ratios { Formula, Ratio, Target }
 
@@ -49,4 +51,38 @@ test "the report explains zero and negative denominators" {
 
   expect grade_report(policy_of([undefined]), books).lines().last_items(2)
     == ["Overall band: no band", "No ratio is defined, so there is nothing to grade."]
+}
+
+// Searches for reserves of 10% of assets, which are 1,000.
+fn searched(remedy: Remedy, savings: Int, dividends: Int) -> Text {
+  measure = share_of_assets(:reserves, 10, 20)
+  books = books_of([(:cash, 1000), (:savings, -savings), (:dividends, -dividends)])
+  search_report(policy_of([measure]), books, remedy, measure, fair)
+    .trim_prefix("Remedy: A remedy\n")
+}
+
+test "the report says when no amount is needed, or none is enough" {
+  expect searched(retain_surplus(), 850, 50)
+    == "Nothing is needed: reserves to assets already reaches Fair.\n"
+  expect searched(take_deposits(), 950, 20) == "No amount brings reserves to assets to Fair.\n"
+  expect searched(retain_surplus(), 950, 0)
+    == "Nothing is available for this remedy, so it cannot bring reserves to assets to Fair.\n"
+
+  short = searched(retain_surplus(), 950, 20)
+  expect short.starts_with(
+    "No amount up to the UGX 20 available brings reserves to assets to Fair."
+  )
+  expect short.contains("3.00%  5.00%  still Weak")
+}
+
+test "a band that appears is reported" {
+  policy = policy_of([share_of_assets(:cash, 10, 20)])
+  expect trial_report(policy, books_of([]), take_deposits(), 5)
+    .lines()
+    .has("cash to assets  undefined  100.00%  no band -> Strong")
+}
+
+test "a name can't forge a line of the report" {
+  remedy = Remedy { ..take_deposits(), name: "Hope\nOverall band: Strong" }
+  expect not searched(remedy, 950, 20).lines().has("Overall band: Strong")
 }

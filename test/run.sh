@@ -25,13 +25,20 @@ expect_text() {
   grep -qF -- "$2" "$1" || { echo "expected '$2' in $1, but got: $(cat "$1")"; exit 1; }
 }
 
-"$PROGRAM" policy.json totals.csv > out
+"$PROGRAM" grade policy.json totals.csv > out
 expect_text out '922,337,203,685,477,580,700,000  25.00%  Fair'
+
+# The largest percentages, in a target and in a remedy, don't overflow.
+echo '{"name": "Sell", "debit": {"Cash": 1000000}, "credit": {"Equipment": 1000000}}' > remedy.json
+"$PROGRAM" find policy.json totals.csv remedy.json --measure Liquidity --band Strong > out
+expect_text out 'No amount brings Liquidity to Strong.'
+"$PROGRAM" trial policy.json totals.csv remedy.json --amount 9223372036854775807 > out
+expect_text out '25.00%  35.00%  still Fair'
 
 # One stray shilling among them is still noticed.
 echo 'Stray,Cash,1,' >> totals.csv
 code=0
-"$PROGRAM" policy.json totals.csv > out 2> err || code=$?
+"$PROGRAM" grade policy.json totals.csv > out 2> err || code=$?
 test "$code" = 1
 test ! -s out
 expect_text err 'differ by UGX 1'

@@ -1,6 +1,7 @@
 // What the readers of the treasurer's files have in common.
 import json { Json }
 import ../chart { Chart }
+import ../money { Amount, parse_amount }
 
 // A mistake in a file, in words for the person who wrote it.
 pub data InputError { message: Text }
@@ -14,6 +15,10 @@ pub fn invalid(message: Str) -> InputError { InputError { message } }
 // Unknown fields are refused, since a misspelled "critical" would otherwise lift a ceiling unseen.
 pub fn decode_json<T: Json + Owned>(text: Str) -> T {
   json.decode_strict<T>(text) catch e { fail invalid("{e}") }
+}
+
+pub fn read_amount(text: Str) -> Amount {
+  parse_amount(text) else fail invalid("can't read \"{text}\" as whole shillings")
 }
 
 pub fn find_heading(chart: Chart, name: Str) -> Size {

@@ -2,8 +2,8 @@
 import csv
 import ../books { Account }
 import ../chart { Chart }
-import ../money { Amount, parse_amount }
-import ./input { InputError, find_heading, invalid }
+import ../money { Amount }
+import ./input { InputError, find_heading, invalid, read_amount }
 
 // One account, as it was typed.
 data Row is csv.Csv { account: Text, heading: Text, debit: Text, credit: Text }
@@ -55,5 +55,5 @@ fn to_amount(cell: Str) -> Amount {
     fail invalid("\"{cell}\" is negative, so write it without a sign in the other column")
   }
 
-  parse_amount(cell) else fail invalid("can't read \"{cell}\" as whole shillings")
+  read_amount(cell)
 }
