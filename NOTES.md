@@ -18,3 +18,20 @@
 4. The overall band is never above the ceiling of a failed critical measure.
 5. The amount found for a remedy is enough, and no smaller amount is. If none is found, none would do.
 6. Every band that a remedy moves is reported, for better or for worse.
+
+## Other rules
+- An amount is written as 1250000, 1,250,000 or 1,250,000.00. In the totals, a blank or a dash is
+  zero, and a negative amount is refused, since it belongs in the other column.
+- No single amount, given or found, is above 9,223,372,036,854,775,807 shillings, though sums may be.
+  Percentages go up to 1,000,000, so that the arithmetic on them stays exact.
+- The totals' columns may be in any order or case, and other columns are ignored. The names of
+  headings, bands and measures have to match exactly.
+- An account can't be listed twice under one heading. A heading with no accounts is zero.
+- A target includes its ends. A better band's target has to lie within a worse band's. A measure may
+  skip a band, and the lowest band takes no target.
+- A ratio that misses a target but rounds onto it is shown as <10.00% or >10.00%.
+- If no available amount is enough, `find` says so. If the remedy has a limit above zero, it also
+  shows what all of it would do.
+- A remedy changes only the headings that it names. Later effects, such as interest that would be
+  saved, aren't estimated.
+- An unknown field in a JSON file is refused.
