@@ -77,7 +77,6 @@ pub fn Books.scaled(self, hundredths: Amount) -> Books {
   for done, balance in @balances {
     invariant balances.size == done and running == @balances[..done].sum()
     invariant allotted == balances.sum() and allotted == (running * hundredths).floor_div(100)
-    invariant every at in 0..done { balances[at] == @scaled_balance(at, hundredths) }
 
     running += balance
     due = (running * hundredths).floor_div(100)

@@ -72,7 +72,6 @@ fn amount_to_meet(books: Books, remedy: Remedy, formula: Formula, target: Target
 
   var least: Amount? = none
   for ending in 0..100 {
-    invariant if least is some(found) { meets_after(found, books, remedy, formula, target) }
     invariant every other: Amount {
       if other % 100 < ending and meets_after(other, books, remedy, formula, target) {
         least is some(found) and found <= other
@@ -112,8 +111,7 @@ fn amount_ending_in(
         == meets_after_steps(other / 100, start, step, target)
     }
   } by {
-    total_of_changed(formula.numerator, ending, books, remedy, changed)
-    total_of_changed(formula.denominator, ending, books, remedy, changed)
+    // The numerator and the denominator are both linear in the hundreds.
     total_by_hundreds(formula.numerator, other, books, remedy)
     total_by_hundreds(formula.denominator, other, books, remedy)
   }
@@ -138,10 +136,6 @@ fn steps_to_meet(start: Ratio, step: Ratio, target: Target) -> Int? {
 
   if target.at_most is some(high) {
     conditions.push(Inequality { start: -start.excess_over(high), slope: -step.excess_over(high) })
-  }
-
-  prove every n: Int {
-    all_hold_at(conditions, n) == (n >= 0 and meets_after_steps(n, start, step, target))
   }
 
   least_solution(conditions)

@@ -58,6 +58,8 @@ proof fn balance_by_hundreds(heading: Int, amount: Int, books: Books, remedy: Re
       + amount / 100 * (remedy.per_hundred.balances.get(heading) else 0)
 
   shares = remedy.per_hundred.balances
+
+  // A line of the entry is the difference between two rounded running totals.
   if 0 <= heading < shares.size {
     share_by_hundreds(shares[..heading].sum(), amount)
     share_by_hundreds(shares[..heading].sum() + shares[heading], amount)
