@@ -49,6 +49,9 @@ pub fn Books.new(chart: Chart, accounts: [Account]) -> Books {
 // The amount that a report shows for a heading. It's negative if the balance is on the unusual
 // side, as with an overdrawn bank account or accumulated losses.
 pub fn Books.amount(self, heading: Size) -> Shillings {
+  spec is_debit_side = @chart.headings[heading].section is :assets | :expenses
+  claim result == if is_debit_side { @balances[heading] } else { -@balances[heading] }
+
   @balances[heading] * @chart.headings[heading].section.sign
 }
 

@@ -30,6 +30,13 @@ pub fn Reading.reaches(self, wanted: Band) -> Bool { @band is some(band) and ban
 // Returns the limit that this reading puts on the overall band, if its measure is critical and has
 // failed. An undefined ratio fails, since nothing shows that it passed.
 pub fn Reading.ceiling(self) -> Band? {
+  // A measure that passes, or isn't critical, never holds the cooperative down.
+  claim if result is some(limit) {
+    @measure.critical is some(rule)
+      and limit == rule.ceiling
+      and not (@band is some(band) and band >= rule.needs)
+  }
+
   critical = try @measure.critical
   if @reaches(critical.needs) { none } else { critical.ceiling }
 }

@@ -30,6 +30,9 @@ pub spec fn Term.counted(self, chart: Chart, balance: Int) -> Int {
 pub data Formula { numerator: List<Term>, denominator: List<Term> }
 
 pub fn Formula.ratio(self, books: Books) -> Ratio {
+  claim result.numerator == exact_total(@numerator, books)
+  claim result.denominator == exact_total(@denominator, books)
+
   Ratio { numerator: total(@numerator, books), denominator: total(@denominator, books) }
 }
 
