@@ -1,4 +1,6 @@
 // Gives each measure a band, and the cooperative an overall one.
+part proofs/grading
+
 import ./books { Books }
 import ./policy { Band, Measure, Policy }
 import ./ratios { Ratio }
@@ -66,6 +68,19 @@ pub fn grade(policy: Policy, books: Books) -> Grade {
       and overall < average
       and any reading in result.readings { reading.ceiling() == overall })
   claim (result.overall is none) == every reading in result.readings { reading.band is none }
+  claim if result.average is some(average) { is_nearest_to_average(average, result.readings) }
+
+  // The meeting never hears a band that's better than every measure's.
+  claim if result.overall is some(overall) {
+    any reading in result.readings { reading.band is some(band) and band >= overall }
+  }
+
+  // Nor one that's worse than every measure's, unless it's a failed critical measure's ceiling.
+  claim if result.overall is some(overall) {
+    any reading in result.readings {
+      (reading.band is some(band) and band <= overall) or reading.ceiling() == overall
+    }
+  }
 
   readings = policy.measures.map(measure => read_measure(measure, books))
   average = average_band(readings)
@@ -76,13 +91,42 @@ pub fn grade(policy: Policy, books: Books) -> Grade {
 // The weighted average of the defined ratios' bands, to the nearest band. A tie goes to the lower.
 fn average_band(readings: [Reading]) -> Band? {
   claim (result is none) == every reading in readings { reading.band is none }
+  claim if result is some(average) { is_nearest_to_average(average, readings) }
+  claim if result is some(average) { is_between_bands(average, readings) }
 
   var points: i128 = 0, weight: i128 = 0
-  for reading in readings {
+  for done, reading in readings {
+    invariant points == total_points(readings[..done]) and weight == total_weight(readings[..done])
+    invariant (weight == 0) == every earlier in readings[..done] { earlier.band is none }
+
     band = reading.band else continue
     points += i128(band) * reading.measure.weight
     weight += reading.measure.weight
   }
 
   Band(try points.div_round(weight, :half_down))
+}
+
+// `band` is within a half of the exact average, points / weight. If it's just a half away, it's the
+// band below.
+pub spec fn is_nearest_to_average(band: Int, readings: [Reading]) -> Bool {
+  weight = total_weight(readings)
+  -weight < 2 * (total_points(readings) - band * weight) <= weight
+}
+
+spec fn total_points(readings: [Reading]) -> Int {
+  readings.sum(reading => (reading.band else 0) * reading.counted_weight())
+}
+
+spec fn total_weight(readings: [Reading]) -> Int {
+  readings.sum(reading => reading.counted_weight())
+}
+
+spec fn Reading.counted_weight(self) -> Int {
+  if @band is none { 0 } else { @measure.weight }
+}
+
+spec fn is_between_bands(average: Int, readings: [Reading]) -> Bool {
+  (any reading in readings { reading.band is some(band) and band <= average })
+    and (any reading in readings { reading.band is some(band) and band >= average })
 }

@@ -33,6 +33,13 @@ test "the overall band is the nearest to the weighted average, and a tie goes do
   expect graded([Measure { ..strong_measure(), weight: 4 }, weak_measure()]).overall == strong
 }
 
+test "the heaviest weights don't overflow, and one part in billions breaks a tie" {
+  heaviest = u32.max_value()
+  best = Measure { ..strong_measure(), weight: heaviest }
+  expect graded([best, Measure { ..fair_measure(), weight: heaviest }]).overall == fair
+  expect graded([best, Measure { ..fair_measure(), weight: heaviest - 1 }]).overall == strong
+}
+
 test "an undefined ratio is left out of the average" {
   expect graded([strong_measure(), undefined_measure()]).overall == strong
   expect graded([critical(undefined_measure(), fair, fair)]).overall is none

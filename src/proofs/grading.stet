@@ -1,0 +1,27 @@
+// Why the average band lies between the worst measure's and the best's.
+part of grading
+
+proof fn points_at_most(readings: [Reading], best: Int) {
+  claim if every reading in readings { (reading.band else best) <= best } {
+    total_points(readings) <= best * total_weight(readings)
+  }
+
+  if readings.size > 0 { points_at_most(readings[..readings.size - 1], best) }
+}
+
+proof fn points_at_least(readings: [Reading], worst: Int) {
+  claim if every reading in readings { (reading.band else worst) >= worst } {
+    total_points(readings) >= worst * total_weight(readings)
+  }
+
+  if readings.size > 0 { points_at_least(readings[..readings.size - 1], worst) }
+}
+
+proof fn average_is_between_bands(average: Int, readings: [Reading]) {
+  about is_nearest_to_average(average, readings)
+  claim if is_nearest_to_average(average, readings) { is_between_bands(average, readings) }
+
+  // If all the bands were on one side, the exact average would be a whole band away.
+  points_at_most(readings, average - 1)
+  points_at_least(readings, average + 1)
+}
