@@ -3,6 +3,7 @@ import json { Json }
 import ../chart { Chart, Heading, Section }
 import ../policy { Band, Critical, Measure, Policy, Standard, Weight, lowest_band }
 import ../ratios { Formula, Percent, Target, Term }
+import ../totals { find_total }
 import ./input { InputError, check_names, decode_json, find_heading, invalid }
 
 data PolicyEntry is Json {
@@ -21,28 +22,6 @@ data MeasureEntry {
 }
 
 data CriticalEntry { needs: Text, ceiling: Text }
-
-// The totals that a ratio can name as it would a heading. As on a balance sheet, total equity
-// includes the year's surplus.
-table Total   | title: Str {
-  assets      | "Total assets"
-  liabilities | "Total liabilities"
-  equity      | "Total equity"
-  income      | "Total income"
-  expenses    | "Total expenses"
-  surplus     | "Net surplus"
-}
-
-table sign_in(total: Total, section: Section) -> Int {
-  :assets             | :assets      => 1
-  :liabilities        | :liabilities => 1
-  :equity             | :equity      => 1
-  :income             | :income      => 1
-  :expenses           | :expenses    => 1
-  :equity or :surplus | :income      => 1
-  :equity or :surplus | :expenses    => -1
-  _                   | _            => 0
-}
 
 pub fn read_policy(text: Str) -> Policy {
   entry = decode_json<PolicyEntry>(text)
@@ -77,7 +56,7 @@ fn to_chart(sections: Map<Text, List<Text>>) -> Chart {
         fail invalid("the heading \"{name}\" can't begin with a minus")
       }
 
-      if find_total(name) is not none {
+      if totals.find_total(name) is not none {
         fail invalid("\"{name}\" is a total, so it can't be a heading")
       }
 
@@ -88,8 +67,6 @@ fn to_chart(sections: Map<Text, List<Text>>) -> Chart {
   check_names(headings.map(heading => heading.name), "heading")
   Chart { headings }
 }
-
-fn find_total(name: Str) -> Total? { Total.all.first_where(total => total.title == name) }
 
 fn to_measure(entry: MeasureEntry, policy: Policy) -> Measure {
   Measure {
@@ -117,17 +94,9 @@ fn to_terms(names: [Text], chart: Chart) -> List<Term> {
 fn named_terms(signed_name: Str, chart: Chart) -> List<Term> {
   is_subtracted = signed_name.starts_with("-")
   name = signed_name.trim_prefix("-").trim()
-  total = find_total(name) else return [Term { heading: find_heading(chart, name), is_subtracted }]
-
-  var terms = List<Term>()
-  for at, heading in chart.headings {
-    sign = sign_in(total, heading.section)
-    if sign != 0 {
-      terms.push(Term { heading: at, is_subtracted: is_subtracted != (sign < 0) })
-    }
-  }
-
-  terms
+  total =
+    totals.find_total(name) else return [Term { heading: find_heading(chart, name), is_subtracted }]
+  total.terms(chart, is_subtracted)
 }
 
 // Targets have to widen as the bands go down. Otherwise two swapped numbers, or "at_least" in place
