@@ -25,7 +25,9 @@
 - No single amount, given or found, is above 9,223,372,036,854,775,807 shillings, though sums may be.
   Percentages go up to 1,000,000, so that the arithmetic on them stays exact.
 - The totals' columns may be in any order or case, and other columns are ignored. The names of
-  headings, bands and measures have to match exactly.
+  headings, bands and measures have to match exactly, but for spaces around a name in a ratio or in
+  the totals. So a heading's own name can't begin or end with a space.
+- A numerator or a denominator can't list a name twice with the same sign, however it's spaced.
 - An account can't be listed twice under one heading. A heading with no accounts is zero.
 - A target includes its ends. A better band's target has to lie within a worse band's. A measure may
   skip a band, and the lowest band takes no target.

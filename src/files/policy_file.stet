@@ -1,9 +1,12 @@
 // Reads a policy from JSON, in which headings and bands go by name.
+part policy_meaning
+
 import json { Json }
+import ../books { Books }
 import ../chart { Chart, Heading, Section }
 import ../policy { Band, Critical, Measure, Policy, Standard, Weight, lowest_band }
-import ../ratios { Formula, Percent, Target, Term }
-import ../totals { find_total }
+import ../ratios { Formula, Percent, Target, Term, exact_total }
+import ../totals { find_total, total_named }
 import ./input { InputError, check_names, decode_json, find_heading, invalid }
 
 data PolicyEntry is Json {
@@ -23,8 +26,18 @@ data MeasureEntry {
 
 data CriticalEntry { needs: Text, ceiling: Text }
 
-pub fn read_policy(text: Str) -> Policy {
-  entry = decode_json<PolicyEntry>(text)
+pub fn read_policy(text: Str) -> Policy { to_policy(decode_json<PolicyEntry>(text)) }
+
+fn to_policy(entry: PolicyEntry) -> Policy {
+  claim if succeeds { is_chart_of(entry.headings, result.chart) }
+
+  // On any figures, each ratio is between the amounts that the file names for it.
+  claim if succeeds {
+    result.measures.size == entry.measures.size and every at, measure in result.measures {
+      is_measure_of(entry.measures[at], measure, result.chart)
+    }
+  }
+
   check_names(entry.bands, "band")
   check_names(entry.measures.map(measure => measure.name), "measure")
   if entry.bands.size < 2 { fail invalid("there must be at least two bands") }
@@ -35,7 +48,13 @@ pub fn read_policy(text: Str) -> Policy {
     measures: [],
   }
 
-  for listed in entry.measures {
+  spec chart = policy.chart
+  for done, listed in entry.measures {
+    invariant policy.chart == chart and policy.measures.size == done
+    invariant every at, earlier in policy.measures {
+      is_measure_of(entry.measures[at], earlier, chart)
+    }
+
     measure = to_measure(listed, policy) catch e { fail invalid("measure \"{listed.name}\": {e}") }
     policy.measures.push(measure)
   }
@@ -44,6 +63,8 @@ pub fn read_policy(text: Str) -> Policy {
 }
 
 fn to_chart(sections: Map<Text, List<Text>>) -> Chart {
+  claim if succeeds { is_chart_of(sections, result) }
+
   var headings = List<Heading>()
   for section_name, names in sections {
     section = Section.from_name(section_name) else {
@@ -56,7 +77,12 @@ fn to_chart(sections: Map<Text, List<Text>>) -> Chart {
         fail invalid("the heading \"{name}\" can't begin with a minus")
       }
 
-      if totals.find_total(name) is not none {
+      // A ratio's names are trimmed, so one that meant this heading would get another, or a total.
+      if name != name.trim() and not name.is_blank() {
+        fail invalid("the heading \"{name}\" can't begin or end with a space")
+      }
+
+      if find_total(name) is not none {
         fail invalid("\"{name}\" is a total, so it can't be a heading")
       }
 
@@ -69,6 +95,8 @@ fn to_chart(sections: Map<Text, List<Text>>) -> Chart {
 }
 
 fn to_measure(entry: MeasureEntry, policy: Policy) -> Measure {
+  claim if succeeds { is_measure_of(entry, result, policy.chart) }
+
   Measure {
     name: entry.name,
     formula: Formula {
@@ -82,20 +110,37 @@ fn to_measure(entry: MeasureEntry, policy: Policy) -> Measure {
 }
 
 fn to_terms(names: [Text], chart: Chart) -> List<Term> {
+  claim if succeeds { adds_up(names, result, chart) }
+
   if names.is_empty() {
     fail invalid("the numerator and the denominator each need a heading")
   }
 
-  check_names(names, "heading")
+  check_names(names.map(standard_spelling), "heading")
   names.flat_map(name => named_terms(name, chart))
 }
 
+// "- Rent" and "-Rent" mean the same, so a ratio that had both would subtract the rent twice.
+fn standard_spelling(signed_name: Text) -> Text {
+  sign = if signed_name.starts_with("-") { "-" } else { "" }
+  sign + unsigned(signed_name)
+}
+
+fn unsigned(signed_name: Str) -> Str { signed_name.trim_prefix("-").trim() }
+
 // Reads a heading or a total, which is subtracted if it follows a minus.
 fn named_terms(signed_name: Str, chart: Chart) -> List<Term> {
+  claim if succeeds {
+    every books: Books {
+      if books.chart == chart {
+        exact_total(result, books) == named_amount(signed_name, books)
+      }
+    }
+  }
+
   is_subtracted = signed_name.starts_with("-")
-  name = signed_name.trim_prefix("-").trim()
-  total =
-    totals.find_total(name) else return [Term { heading: find_heading(chart, name), is_subtracted }]
+  name = unsigned(signed_name)
+  total = find_total(name) else return [Term { heading: find_heading(chart, name), is_subtracted }]
   total.terms(chart, is_subtracted)
 }
 

@@ -63,6 +63,14 @@ test "names that are unknown or ambiguous are refused" {
   expect complaint("income", "revenue").starts_with(`"revenue" isn't one of the sections: assets, `)
 }
 
+test "a stray space can't count a heading twice, or put one in place of another" {
+  expect complaint(`"Total assets"`, `"Cash", "Cash "`) == `the heading "Cash" is listed twice`
+  expect complaint(`"Total assets"`, `"-Rent", "- Rent"`) == `the heading "-Rent" is listed twice`
+  expect complaint("Rent", "Cash ") == `the heading "Cash " can't begin or end with a space`
+  expect complaint("Rent", " Net surplus")
+    == `the heading " Net surplus" can't begin or end with a space`
+}
+
 test "targets that make no sense are refused" {
   not_nested = "the target for A must lie within the one for B"
   expect complaint(`: 10}`, `: 4.99}`) == not_nested

@@ -1,0 +1,41 @@
+// What the names in a policy file mean, for the claims of its reader.
+part of policy_file
+
+// The chart has the headings that are listed, each in its own section, and no others.
+spec fn is_chart_of(sections: Map<Text, List<Text>>, chart: Chart) -> Bool {
+  chart.headings.map(heading => (heading.section.name.bytes, heading.name.bytes))
+    == sections.entry_list()
+      .flat_map(listed => listed.value.map(name => (listed.key.bytes, name.bytes)))
+}
+
+spec fn is_measure_of(entry: MeasureEntry, measure: Measure, chart: Chart) -> Bool {
+  measure.name == entry.name
+    and measure.weight == entry.weight
+    and adds_up(entry.numerator, measure.formula.numerator, chart)
+    and adds_up(entry.denominator, measure.formula.denominator, chart)
+}
+
+spec fn adds_up(names: [Text], terms: [Term], chart: Chart) -> Bool {
+  every books: Books {
+    if books.chart == chart {
+      exact_total(terms, books) == names.sum(name => named_amount(name, books))
+    }
+  }
+}
+
+// What a name such as "Total assets" or "- Cash" stands for in these books.
+spec fn named_amount(signed_name: [u8], books: Books) -> Int {
+  if signed_name.starts_with("-") {
+    -amount_called(signed_name[1..].trim(), books)
+  } else {
+    amount_called(signed_name.trim(), books)
+  }
+}
+
+spec fn amount_called(name: [u8], books: Books) -> Int {
+  if total_named(name) is some(total) { return total.amount(books) }
+
+  at = books.chart.headings.find_where(heading => heading.name == name) else return 0
+  is_debit_side = books.chart.headings[at].section is :assets | :expenses
+  if is_debit_side { books.balances[at] } else { -books.balances[at] }
+}
