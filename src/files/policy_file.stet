@@ -30,11 +30,10 @@ pub fn read_policy(text: Str) -> Policy { to_policy(decode_json<PolicyEntry>(tex
 
 fn to_policy(entry: PolicyEntry) -> Policy {
   claim if succeeds { is_chart_of(entry.headings, result.chart) }
-
-  // On any figures, each ratio is between the amounts that the file names for it.
+  claim if succeeds { result.bands == entry.bands.reversed() }
   claim if succeeds {
     result.measures.size == entry.measures.size and every at, measure in result.measures {
-      is_measure_of(entry.measures[at], measure, result.chart)
+      is_measure_of(entry.measures[at], measure, result.chart, result.bands)
     }
   }
 
@@ -48,11 +47,10 @@ fn to_policy(entry: PolicyEntry) -> Policy {
     measures: [],
   }
 
-  spec chart = policy.chart
   for done, listed in entry.measures {
-    invariant policy.chart == chart and policy.measures.size == done
+    invariant policy.measures.size == done
     invariant every at, earlier in policy.measures {
-      is_measure_of(entry.measures[at], earlier, chart)
+      is_measure_of(entry.measures[at], earlier, policy.chart, policy.bands)
     }
 
     measure = to_measure(listed, policy) catch e { fail invalid("measure \"{listed.name}\": {e}") }
@@ -95,7 +93,7 @@ fn to_chart(sections: Map<Text, List<Text>>) -> Chart {
 }
 
 fn to_measure(entry: MeasureEntry, policy: Policy) -> Measure {
-  claim if succeeds { is_measure_of(entry, result, policy.chart) }
+  claim if succeeds { is_measure_of(entry, result, policy.chart, policy.bands) }
 
   Measure {
     name: entry.name,
@@ -147,11 +145,22 @@ fn named_terms(signed_name: Str, chart: Chart) -> List<Term> {
 // Targets have to widen as the bands go down. Otherwise two swapped numbers, or "at_least" in place
 // of "at_most", would give a good band to a bad ratio.
 fn to_standards(targets: Map<Text, Target>, policy: Policy) -> List<Standard> {
+  claim if succeeds { are_standards_of(targets, result, policy.bands) }
+
   if targets.is_empty() { fail invalid("it has no targets") }
 
-  standards = targets
-    .map((name, target) => to_standard(name, target, policy))
-    .sorted_by(standard => standard.band)
+  listed = targets.map((name, target) => to_standard(name, target, policy))
+  prove listed.size == targets.size
+  prove every at, entry in targets.entry_list() {
+    policy.bands.get(listed[at].band) == entry.key and listed[at].target == entry.value
+  }
+
+  prove are_standards_of(targets, listed, policy.bands)
+
+  spec unsorted = listed
+  standards = listed.sorted_by(standard => standard.band)
+  prove every standard in unsorted { standards.has(standard) }
+  prove every standard in standards { unsorted.has(standard) }
   for at in 1..standards.size {
     (lower, higher) = (standards[at - 1], standards[at])
     if not lower.target.includes(higher.target) {
@@ -165,6 +174,10 @@ fn to_standards(targets: Map<Text, Target>, policy: Policy) -> List<Standard> {
 }
 
 fn to_standard(name: Str, target: Target, policy: Policy) -> Standard {
+  claim if succeeds {
+    policy.bands.get(result.band) == name and result.target == target
+  }
+
   band = find_band(policy, name)
   if band == lowest_band {
     fail invalid("{name} is the lowest band, so it takes no target")

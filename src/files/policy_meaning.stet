@@ -8,13 +8,34 @@ spec fn is_chart_of(sections: Map<Text, List<Text>>, chart: Chart) -> Bool {
       .flat_map(listed => listed.value.map(name => (listed.key.bytes, name.bytes)))
 }
 
-spec fn is_measure_of(entry: MeasureEntry, measure: Measure, chart: Chart) -> Bool {
+spec fn is_measure_of(entry: MeasureEntry, measure: Measure, chart: Chart, bands: [Text]) -> Bool {
   measure.name == entry.name
     and measure.weight == entry.weight
     and adds_up(entry.numerator, measure.formula.numerator, chart)
     and adds_up(entry.denominator, measure.formula.denominator, chart)
+    and are_standards_of(entry.targets, measure.standards, bands)
+    and is_critical_of(entry.critical, measure.critical, bands)
 }
 
+// Each target earns the band that it's listed for, and nothing else earns one.
+spec fn are_standards_of(targets: Map<Text, Target>, standards: [Standard], bands: [Text]) -> Bool {
+  (every name, target in targets {
+    any standard in standards {
+      bands.get(standard.band) == name and standard.target == target
+    }
+  })
+    and (every standard in standards {
+      bands.get(standard.band) is some(name) and targets.get(name) == standard.target
+    })
+}
+
+spec fn is_critical_of(entry: CriticalEntry?, critical: Critical?, bands: [Text]) -> Bool {
+  listed = entry else return critical is none
+  rule = critical else return false
+  bands.get(rule.needs) == listed.needs and bands.get(rule.ceiling) == listed.ceiling
+}
+
+// On any figures, the terms come to the sum of what the names stand for.
 spec fn adds_up(names: [Text], terms: [Term], chart: Chart) -> Bool {
   every books: Books {
     if books.chart == chart {
