@@ -63,13 +63,27 @@ spec fn Remedy.is_covered(self, books: Books, heading: Int, amount: Int) -> Bool
   -sign * @per_hundred.balances[heading] * amount <= max(sign * books.balances[heading], 0) * 100
 }
 
-pub fn Remedy.entry(self, amount: Amount) -> Books { @per_hundred.scaled(amount) }
+pub fn Remedy.entry(self, amount: Amount) -> Books {
+  // Each line is less than a shilling from its exact percentage of the amount.
+  claim result.chart == @per_hundred.chart and every at, line in result.balances {
+    -100 < 100 * line - amount * @per_hundred.balances[at] < 100
+  }
+
+  @per_hundred.scaled(amount)
+}
 
 // Returns the books as they would be after this much of the remedy.
 pub fn Remedy.apply(self, books: Books, amount: Amount) -> Books {
   require books.chart == @per_hundred.chart
 
   claim succeeds == @allows(books, amount)
+
+  // Each heading moves by its line of the entry, and by nothing else.
+  claim if succeeds {
+    result.chart == books.chart and every at, balance in result.balances {
+      balance == books.balances[at] + @entry(amount).balances[at]
+    }
+  }
 
   // No heading is overdrawn, and one that already was doesn't get worse.
   claim if succeeds {

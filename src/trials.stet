@@ -12,6 +12,7 @@ pub fn effect_on(before: Band?, after: Band?) -> Effect {
   claim (result is :unchanged) == (before == after)
   claim (result is :helped) == (before is some(from) and after is some(to) and to > from)
   claim (result is :harmed) == (before is some(from) and after is some(to) and to < from)
+  claim (result is :becomes_defined) == (before is none and after is not none)
 
   if before == after { return :unchanged }
   from = before else return :becomes_defined
@@ -30,7 +31,8 @@ pub data Trial {
 pub fn try_remedy(policy: Policy, books: Books, remedy: Remedy, amount: Amount) -> Trial {
   claim succeeds == remedy.allows(books, amount)
   claim if succeeds {
-    result.books == remedy.apply(books, amount)
+    result.amount == amount
+      and result.books == remedy.apply(books, amount)
       and result.before == grade(policy, books)
       and result.after == grade(policy, result.books)
   }
