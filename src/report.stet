@@ -1,4 +1,6 @@
 // Writes reports that a treasurer can read out at a meeting.
+part report_meaning
+
 import printf
 import unicode
 import ./books { Books }
@@ -9,9 +11,11 @@ import ./policy { Band, Measure, Policy }
 import ./ratios { whole }
 import ./remedies { Remedy }
 import ./search { amount_needed }
-import ./trials { Effect, Trial, try_remedy }
+import ./trials { Effect, Trial, effect_on, try_remedy }
 
 pub fn grade_report(policy: Policy, books: Books) -> Text {
+  claim result.contains(line("Overall band: {band_name(policy, grade(policy, books).overall)}"))
+
   graded = grade(policy, books)
   [
     line("The figures balance to the shilling."),
@@ -30,6 +34,18 @@ pub fn search_report(
   measure: Measure,
   wanted: Band,
 ) -> Text {
+  // It shows every move for the amount that it found, or else for all that's available.
+  claim if succeeds
+      and (amount_needed(books, remedy, measure, wanted) else remedy.available(books))
+        is some(amount)
+      and amount > 0
+      and try_remedy(policy, books, remedy, amount) returns trial {
+    result.contains(moves(policy, trial))
+  }
+
+  // It never tries more than is available.
+  claim succeeds
+
   goal = "{measure.name} to {policy.bands[wanted]}"
   finding = match amount_needed(books, remedy, measure, wanted) {
     some(0) => line("Nothing is needed: {measure.name} already reaches {policy.bands[wanted]}.")
@@ -49,6 +65,11 @@ pub fn search_report(
 
 // Shows what an amount that someone has proposed would do.
 pub fn trial_report(policy: Policy, books: Books, remedy: Remedy, amount: Amount) -> Text {
+  claim succeeds == remedy.allows(books, amount)
+  claim if succeeds and try_remedy(policy, books, remedy, amount) returns trial {
+    result.contains(moves(policy, trial))
+  }
+
   title(remedy)
     + line("This is what {ugx(amount)} would do.")
     + outcome(policy, books, remedy, amount)
@@ -57,15 +78,27 @@ pub fn trial_report(policy: Policy, books: Books, remedy: Remedy, amount: Amount
 fn title(remedy: Remedy) -> Text { line("Remedy: {remedy.name}") }
 
 fn outcome(policy: Policy, books: Books, remedy: Remedy, amount: Amount) -> Text {
-  trial = try_remedy(policy, books, remedy, amount)
-  overall = line("Overall band: {band_change(policy, trial.before.overall, trial.after.overall)}")
-  paragraphs = [
-    entry_table(remedy.entry(amount)),
-    effects_table(policy, trial),
-    overall + reasons(policy, trial.after),
-  ]
+  claim succeeds == remedy.allows(books, amount)
+  claim if succeeds and try_remedy(policy, books, remedy, amount) returns tried {
+    result.contains(moves(policy, tried))
+  }
 
-  "\n" + paragraphs.join("\n")
+  trial = try_remedy(policy, books, remedy, amount)
+  "\n{entry_table(remedy.entry(amount))}\n" + moves(policy, trial) + reasons(policy, trial.after)
+}
+
+const effect_alignments: List<unicode.Align> = [:left, :right, :right]
+
+// What the trial does to each measure's band, and to the overall band.
+fn moves(policy: Policy, trial: Trial) -> Text {
+  claim result.starts_with(unicode.format_table(effect_rows(policy, trial), effect_alignments))
+  claim result.ends_with(
+    line("Overall band: {band_change(policy, trial.before.overall, trial.after.overall)}")
+  )
+
+  effects = unicode.format_table(effect_rows(policy, trial), effect_alignments)
+  overall = line("Overall band: {band_change(policy, trial.before.overall, trial.after.overall)}")
+  effects + "\n" + overall
 }
 
 fn entry_table(entry: Books) -> Text {
@@ -80,7 +113,9 @@ fn entry_table(entry: Books) -> Text {
   unicode.format_table(header + debits + credits, [:left, :right, :right])
 }
 
-fn effects_table(policy: Policy, trial: Trial) -> Text {
+fn effect_rows(policy: Policy, trial: Trial) -> List<List<Text>> {
+  claim if has_right_effects(trial) { tells_every_move(result, policy, trial.before, trial.after) }
+
   var rows: List<List<Text>> = [["Measure", "Before", "After", "Band"]]
   for at, before in trial.before.readings {
     after = trial.after.readings[at]
@@ -92,10 +127,12 @@ fn effects_table(policy: Policy, trial: Trial) -> Text {
     ])
   }
 
-  unicode.format_table(rows, [:left, :right, :right])
+  rows
 }
 
 fn band_change(policy: Policy, before: Band?, after: Band?) -> Text {
+  claim result == change_in_words(policy, before, after)
+
   if before == after { return "still {band_name(policy, before)}" }
   "{band_name(policy, before)} -> {band_name(policy, after)}"
 }
@@ -183,7 +220,15 @@ fn percentage(reading: Reading) -> Text {
   rounded
 }
 
-fn band_name(policy: Policy, band: Band?) -> Text { policy.bands[band else return "no band"] }
+fn band_name(policy: Policy, band: Band?) -> Text {
+  claim result == band_in_words(policy, band)
+
+  policy.bands[band else return "no band"]
+}
 
 // Names come from files, so they could hold a terminal's control codes.
-fn line(sentence: Str) -> Text { "{printf.replace_control_chars(sentence)}\n" }
+fn line(sentence: Str) -> Text {
+  claim result == "{sentence}\n" or any char in sentence.chars { char.is_unsafe_to_print() }
+
+  "{printf.replace_control_chars(sentence)}\n"
+}
