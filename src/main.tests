@@ -1,5 +1,8 @@
 // These tests run the real main on a simulated machine.
+import json
+import random
 import server/scenarios { CommandResult, run_command, write_file }
+import ./model { Ledger, PolicyFile, band_name, draw_ledger, draw_policy }
 
 const example: [(Str, [u8])] = embed "../example/"
 const example_totals: Str = embed "../example/totals.csv"
@@ -84,4 +87,37 @@ test "a goal or an amount that makes no sense is refused" with scenarios {
   )
 
   with_example(() => { expect run_command(command) == refusal(2, message) })
+}
+
+fn write_cooperative(edit rng: random.Rng) -> (PolicyFile, Ledger) {
+  (policy, ledger) = (draw_policy(edit rng), draw_ledger(edit rng))
+  write_file("policy.json", json.encode(policy))
+  write_file("totals.csv", ledger.to_csv())
+  (policy, ledger)
+}
+
+fn printed_by(command: Str) -> Text {
+  ran = run_command(command)
+  expect (ran.exit_code, ran.stderr) == (0, "")
+  ran.stdout
+}
+
+// The cells of the printed table whose first column has this title.
+fn rows_under(title: Str, output: Str) -> List<List<Text>> {
+  paragraph = output.split_text("\n\n").first_where(part => part.starts_with("{title}  "))
+    else panic("there's no {title} table in: {output}")
+  paragraph.lines()[1..].map(row => {
+    row.split_text("  ").filter(cell => not cell.is_blank()).map(cell => "{cell.trim()}")
+  })
+}
+
+test "a printed grade agrees with a plain model" (seed: u32) with scenarios {
+  scenarios.run(main, autostart: false, () => {
+    var rng = random.new(seed)
+    (policy, ledger) = write_cooperative(edit rng)
+    output = printed_by("grade policy.json totals.csv")
+    expect rows_under("Heading", output) == policy.heading_rows(ledger)
+    expect rows_under("Measure", output) == policy.measures.map(rule => rule.graded_row(ledger))
+    expect output.lines().has("Overall band: {band_name(policy.overall(ledger))}")
+  })
 }

@@ -1,0 +1,197 @@
+// A plain model of a cooperative, for testing what the command prints. It's written from README.md
+// and NOTES.md, and imports nothing from the program, so that it shares none of its mistakes.
+import json { Json }
+import random { Rng }
+
+const band_names: List<Text> = ["Distressed", "Weak", "Fair", "Strong"]
+
+const headings: List<(Text, Text)> = [
+  ("Cash", "assets"),
+  ("Motor bikes", "assets"),
+  ("Savings", "liabilities"),
+  ("Reserves", "equity"),
+  ("Fees", "income"),
+  ("Rent", "expenses"),
+]
+
+const total_names: List<Text> = [
+  "Total assets", "Total liabilities", "Total equity", "Total income", "Total expenses",
+  "Net surplus",
+]
+
+// These are laid out as the treasurer's JSON files are.
+pub data PolicyFile { headings: Map<Text, List<Text>>, bands: List<Text>, measures: List<Rule> }
+pub data Range { at_least: Int?, at_most: Int? }
+pub data Limit { needs: Text, ceiling: Text }
+
+pub data Rule {
+  name: Text,
+  numerator: List<Text>,
+  denominator: List<Text>,
+  targets: Map<Text, Range>,
+  weight: Int,
+  critical: Limit?,
+}
+
+pub PolicyFile is Json
+
+pub data Ledger { balances: Map<Text, Int> }  // Debits less credits, by heading.
+
+pub fn Ledger.to_csv(self) -> Text {
+  rows = @balances.map((name, balance) => "All,{name},{max(balance, 0)},{max(-balance, 0)}\n")
+  "Account,Heading,Debit,Credit\n" + rows.join("")
+}
+
+pub fn Ledger.amount(self, name: Str) -> Int {
+  if name.strip_prefix("-") is some(rest) { return -@amount(rest) }
+
+  match name {
+    "Total assets" => @amount("Cash") + @amount("Motor bikes")
+    "Total liabilities" => @amount("Savings")
+    "Total equity" => @amount("Total assets") - @amount("Total liabilities")
+    "Total income" => @amount("Fees")
+    "Total expenses" => @amount("Rent")
+    "Net surplus" => @amount("Fees") - @amount("Rent")
+    "Savings" | "Reserves" | "Fees" => -(@balances.get(name) else 0)
+    else => @balances.get(name) else 0
+  }
+}
+
+fn Ledger.sum(self, names: [Text]) -> Int { names.sum(name => @amount(name)) }
+
+fn rank(band: Str) -> Int { band_names.find(band) else panic("no band is called {band}") }
+
+pub fn band_name(band: Int?) -> Text { band_names[band else return "no band"] }
+
+pub fn Rule.band(self, ledger: Ledger) -> Int? {
+  (top, bottom) = (ledger.sum(@numerator), ledger.sum(@denominator))
+  if bottom == 0 { return none }
+  if bottom < 0 { return 0 }
+
+  for band in reverse 1..band_names.size {
+    range = @targets.get(band_names[band]) else continue
+    if range.at_least is some(low) and 100 * top < low * bottom { continue }
+    if range.at_most is some(high) and 100 * top > high * bottom { continue }
+    return band
+  }
+
+  0
+}
+
+pub fn PolicyFile.overall(self, ledger: Ledger) -> Int? {
+  // Each unit of weight is one vote.
+  var votes = List<Int>()
+  for rule in @measures {
+    if rule.band(ledger) is some(band) { votes.grow_by(rule.weight, band) }
+  }
+
+  if votes.is_empty() { return none }
+
+  var overall = 0
+  while 2 * votes.sum() > (2 * overall + 1) * votes.size { overall += 1 }
+  for rule in @measures {
+    if rule.critical is some(limit) and (rule.band(ledger) else -1) < rank(limit.needs) {
+      overall = min(overall, rank(limit.ceiling))
+    }
+  }
+
+  overall
+}
+
+pub fn Rule.percentage(self, ledger: Ledger) -> Text {
+  (top, bottom) = (ledger.sum(@numerator), ledger.sum(@denominator))
+  if bottom == 0 { return "undefined" }
+
+  hundredths = (20_000 * top.abs() + bottom.abs()) / (2 * bottom.abs())
+  sign = if top * bottom < 0 { "-" } else { "" }
+  shown = "{sign}{(hundredths / 100).with_commas()}.{(hundredths % 100).zero_pad(2)}%"
+  if bottom < 0 { return shown }
+
+  for _, range in @targets {
+    if range.at_least is some(low) and shown == "{low}.00%" and 100 * top < low * bottom {
+      return "<{shown}"
+    }
+
+    if range.at_most is some(high) and shown == "{high}.00%" and 100 * top > high * bottom {
+      return ">{shown}"
+    }
+  }
+
+  shown
+}
+
+pub fn PolicyFile.heading_rows(self, ledger: Ledger) -> List<List<Text>> {
+  var rows = List<List<Text>>()
+  for title in ["Assets", "Liabilities", "Equity before surplus", "Income", "Expenses"] {
+    names = @headings.get(title.cut(' ').0.lower_ascii()) else continue
+    rows.push([title, ledger.sum(names).with_commas()])
+    for name in names { rows.push([name, ledger.amount(name).with_commas()]) }
+  }
+
+  rows
+}
+
+pub fn Rule.graded_row(self, ledger: Ledger) -> List<Text> {
+  [
+    @name,
+    ledger.sum(@numerator).with_commas(),
+    ledger.sum(@denominator).with_commas(),
+    @percentage(ledger),
+    band_name(@band(ledger)),
+  ]
+}
+
+// Round figures, so that ratios are often undefined or just on a target.
+pub fn draw_ledger(edit rng: Rng) -> Ledger {
+  var balances = Map<Text, Int>()
+  for name in ["Cash", "Motor bikes", "Rent"] { balances[name] = 10 * (rng.below(7) - 1) }
+  for name in ["Savings", "Fees"] { balances[name] = -10 * (rng.below(7) - 1) }
+  balances["Reserves"] = -balances.values().sum()
+  Ledger { balances }
+}
+
+pub fn draw_policy(edit rng: Rng) -> PolicyFile {
+  var sections = Map<Text, List<Text>>()
+  for (name, section) in shuffled(edit rng, headings) {
+    sections.get_or_insert(section, []).push(name)
+  }
+
+  measures = List.filled_by(rng.below(13), at => draw_rule(edit rng, "Ratio {at}"))
+  PolicyFile { headings: sections, bands: band_names.reversed(), measures }
+}
+
+fn draw_rule(edit rng: Rng, name: Str) -> Rule {
+  // Each target is wider than the one before, and a band may be skipped.
+  (has_low, has_high) = [(true, false), (false, true), (true, true)][rng.below(3)]
+  var low = 10 * rng.below(12), high = low, targets = Map<Text, Range>()
+  for band in reverse 1..band_names.size {
+    low -= 10 * rng.below(4)
+    high += 10 * rng.below(4)
+    if band > 1 and rng.below(5) == 0 { continue }
+    targets[band_names[band]] = Range {
+      at_least: if has_low { low } else { none },
+      at_most: if has_high { high } else { none },
+    }
+  }
+
+  limit = Limit { needs: band_names[rng.below(4)], ceiling: band_names[rng.below(4)] }
+  Rule {
+    name,
+    numerator: draw_names(edit rng),
+    denominator: draw_names(edit rng),
+    targets,
+    weight: 1 + rng.below(4),
+    critical: if rng.below(5) == 0 { limit } else { none },
+  }
+}
+
+fn draw_names(edit rng: Rng) -> List<Text> {
+  names = shuffled(edit rng, headings.map(((name, _)) => name) + total_names)
+  names.first_items(1 + rng.below(2)).map(name => if rng.below(6) == 0 { "-{name}" } else { name })
+}
+
+fn shuffled<T: Copy>(edit rng: Rng, items: [T]) -> List<T> {
+  var mixed = copy items
+  rng.shuffle(edit mixed)
+  mixed
+}
