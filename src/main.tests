@@ -2,7 +2,9 @@
 import json
 import random
 import server/scenarios { CommandResult, run_command, write_file }
-import ./model { Ledger, PolicyFile, band_name, draw_ledger, draw_policy }
+import ./model {
+  Ledger, PolicyFile, RemedyFile, band_name, change, draw_ledger, draw_policy, draw_remedy,
+}
 
 const example: [(Str, [u8])] = embed "../example/"
 const example_totals: Str = embed "../example/totals.csv"
@@ -96,19 +98,31 @@ fn write_cooperative(edit rng: random.Rng) -> (PolicyFile, Ledger) {
   (policy, ledger)
 }
 
+fn write_remedy(edit rng: random.Rng) -> RemedyFile {
+  remedy = draw_remedy(edit rng)
+  write_file("remedy.json", json.encode(remedy))
+  remedy
+}
+
 fn printed_by(command: Str) -> Text {
   ran = run_command(command)
   expect (ran.exit_code, ran.stderr) == (0, "")
   ran.stdout
 }
 
-// The cells of the printed table whose first column has this title.
-fn rows_under(title: Str, output: Str) -> List<List<Text>> {
+// The lines of the printed table whose first column has this title.
+fn table_under(title: Str, output: Str) -> List<Str> {
   paragraph = output.split_text("\n\n").first_where(part => part.starts_with("{title}  "))
     else panic("there's no {title} table in: {output}")
-  paragraph.lines()[1..].map(row => {
-    row.split_text("  ").filter(cell => not cell.is_blank()).map(cell => "{cell.trim()}")
-  })
+  paragraph.lines()
+}
+
+fn cells(row: Str) -> List<Text> {
+  row.split_text("  ").filter(cell => not cell.is_blank()).map(cell => "{cell.trim()}")
+}
+
+fn rows_under(title: Str, output: Str) -> List<List<Text>> {
+  table_under(title, output)[1..].map(cells)
 }
 
 test "a printed grade agrees with a plain model" (seed: u32) with scenarios {
@@ -119,5 +133,97 @@ test "a printed grade agrees with a plain model" (seed: u32) with scenarios {
     expect rows_under("Heading", output) == policy.heading_rows(ledger)
     expect rows_under("Measure", output) == policy.measures.map(rule => rule.graded_row(ledger))
     expect output.lines().has("Overall band: {band_name(policy.overall(ledger))}")
+  })
+}
+
+// Posts the printed journal entry, as the treasurer would.
+fn posted(output: Str, ledger: Ledger) -> Ledger {
+  var after = copy ledger
+  entry = table_under("Journal entry", output)
+  for row in entry[1..] {
+    [heading, amount] = cells(row) else panic("this isn't a line of an entry: {row}")
+    shillings = amount.to_int() else panic("this isn't an amount: {amount}")
+    is_credit = row.size == entry[0].size  // Only a credit reaches the last column.
+    after.balances.get_or_insert(heading, 0) += if is_credit { -shillings } else { shillings }
+  }
+
+  after
+}
+
+// Expects the report to give the remedy's entry for this amount, and just what that entry does.
+fn expect_moves(output: Str, policy: PolicyFile, before: Ledger, remedy: RemedyFile, amount: Int) {
+  after = posted(output, before)
+  expect after.balances.values().sum() == 0
+  for heading, _ in after.balances {
+    moved = after.amount(heading) - before.amount(heading)
+    expect (100 * moved - amount * remedy.per_hundred().amount(heading)).abs() < 100
+  }
+
+  expect rows_under("Measure", output) == policy.measures.map(rule => rule.tried_row(before, after))
+  expect output.lines().has("Overall band: {change(policy.overall(before), policy.overall(after))}")
+}
+
+// These two each check a command on a generated cooperative, and return what it printed.
+fn checked_trial(edit rng: random.Rng) -> Text {
+  (policy, ledger) = write_cooperative(edit rng)
+  remedy = write_remedy(edit rng)
+  amount = min(rng.below(100), remedy.available(ledger))
+  output = printed_by("trial policy.json totals.csv remedy.json --amount {amount}")
+  expect output.lines()[1] == "This is what UGX {amount} would do."
+  expect_moves(output, policy, ledger, remedy, amount)
+  output
+}
+
+fn checked_search(edit rng: random.Rng) -> Text {
+  (policy, ledger) = write_cooperative(edit rng)
+  remedy = write_remedy(edit rng)
+  rule = rng.choice(policy.measures) else return ""
+  wanted = 1 + rng.below(3)
+  (band, most) = (band_name(wanted), remedy.available(ledger))
+  output =
+    printed_by("find policy.json totals.csv remedy.json --measure '{rule.name}' --band {band}")
+  (finding, goal) = (output.lines()[1], "{rule.name} to {band}")
+  if (rule.band(ledger) else 0) >= wanted {
+    expect finding == "Nothing is needed: {rule.name} already reaches {band}."
+  } else if most == 0 {
+    expect finding == "Nothing is available for this remedy, so it cannot bring {goal}."
+  } else if finding.trim_prefix("It takes UGX ").trim_suffix(" to bring {goal}.").to_int()
+      is some(amount) {
+    expect amount <= most and (rule.band(posted(output, ledger)) else 0) >= wanted
+    expect_moves(output, policy, ledger, remedy, amount)
+  } else {
+    expect finding == "No amount up to the UGX {most} available brings {goal}."
+    expect (rule.band(posted(output, ledger)) else 0) < wanted
+    expect_moves(output, policy, ledger, remedy, most)
+  }
+
+  output
+}
+
+test "a remedy's report shows just the moves that its journal entry makes" (seed: u32)
+    with scenarios {
+  scenarios.run(main, autostart: false, () => {
+    var rng = random.new(seed)
+    _ = checked_trial(edit rng)
+    _ = checked_search(edit rng)
+  })
+}
+
+test "the generated remedies make every kind of move and finding" with scenarios {
+  scenarios.run(main, autostart: false, () => {
+    var rng = random.new(1)
+    trials = List.filled_by(100, _ => checked_trial(edit rng)).join("")
+    searches = List.filled_by(200, _ => checked_search(edit rng)).join("")
+    for output in [trials, searches] {
+      for move in ["(helped)", "(harmed)", "no band ->", "-> no band", "still no band"] {
+        expect output.contains(move)
+      }
+
+      expect output.lines().any(line => line.starts_with("Overall band") and line.contains("->"))
+    }
+
+    for finding in ["It takes", "Nothing is needed", "Nothing is available", "No amount up to"] {
+      expect searches.count(finding) >= 10
+    }
   })
 }

@@ -23,6 +23,7 @@ const total_names: List<Text> = [
 pub data PolicyFile { headings: Map<Text, List<Text>>, bands: List<Text>, measures: List<Rule> }
 pub data Range { at_least: Int?, at_most: Int? }
 pub data Limit { needs: Text, ceiling: Text }
+pub data RemedyFile { name: Text, debit: Map<Text, Int>, credit: Map<Text, Int>, at_most: Int }
 
 pub data Rule {
   name: Text,
@@ -34,6 +35,7 @@ pub data Rule {
 }
 
 pub PolicyFile is Json
+pub RemedyFile is Json
 
 pub data Ledger { balances: Map<Text, Int> }  // Debits less credits, by heading.
 
@@ -141,6 +143,43 @@ pub fn Rule.graded_row(self, ledger: Ledger) -> List<Text> {
   ]
 }
 
+pub fn change(before: Int?, after: Int?) -> Text {
+  if before == after {
+    "still {band_name(after)}"
+  } else {
+    "{band_name(before)} -> {band_name(after)}"
+  }
+}
+
+pub fn Rule.tried_row(self, before: Ledger, after: Ledger) -> List<Text> {
+  var words = change(@band(before), @band(after))
+  if @band(before) is some(from) and @band(after) is some(to) {
+    if to > from { words += " (helped)" }
+    if to < from { words += " (harmed)" }
+  }
+
+  [@name, @percentage(before), @percentage(after), words]
+}
+
+pub fn RemedyFile.per_hundred(self) -> Ledger {
+  Ledger {
+    balances: Map.of(
+      headings,
+      ((name, _)) => (name, (@debit.get(name) else 0) - (@credit.get(name) else 0)),
+    ),
+  }
+}
+
+pub fn RemedyFile.available(self, ledger: Ledger) -> Int {
+  entry = @per_hundred()
+  var amount = @at_most
+  for (name, _) in headings {
+    while -entry.amount(name) * amount > 100 * max(ledger.amount(name), 0) { amount -= 1 }
+  }
+
+  amount
+}
+
 // Round figures, so that ratios are often undefined or just on a target.
 pub fn draw_ledger(edit rng: Rng) -> Ledger {
   var balances = Map<Text, Int>()
@@ -188,6 +227,16 @@ fn draw_rule(edit rng: Rng, name: Str) -> Rule {
 fn draw_names(edit rng: Rng) -> List<Text> {
   names = shuffled(edit rng, headings.map(((name, _)) => name) + total_names)
   names.first_items(1 + rng.below(2)).map(name => if rng.below(6) == 0 { "-{name}" } else { name })
+}
+
+// One heading against two, in shares that seldom come to whole shillings.
+pub fn draw_remedy(edit rng: Rng) -> RemedyFile {
+  names = shuffled(edit rng, headings).map(((name, _)) => name)
+  share = 1 + rng.below(99)
+  whole = Map.of_pairs([(names[0], 100)])
+  split = Map.of_pairs([(names[1], share), (names[2], 100 - share)])
+  (debit, credit) = if rng.below(2) == 0 { (whole, split) } else { (split, whole) }
+  RemedyFile { name: "A remedy", debit, credit, at_most: 1 + rng.below(100) }
 }
 
 fn shuffled<T: Copy>(edit rng: Rng, items: [T]) -> List<T> {
