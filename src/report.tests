@@ -86,3 +86,12 @@ test "a name can't forge a line of the report" {
   remedy = Remedy { ..take_deposits(), name: "Hope\nOverall band: Strong" }
   expect not searched(remedy, 950, 20).lines().has("Overall band: Strong")
 }
+
+test "a measure's or a band's name can't split a move over two lines, or hide it" {
+  measure = Measure { ..share_of_assets(:reserves, 10, 20), name: "Capital\n" }
+  policy = Policy { ..policy_of([measure]), bands: ["Weak\u{1b}[8m", "Fair", "Strong\r"] }
+  report = trial_report(policy, books_of([(:cash, 5)]), take_deposits(), 95)
+  move = "Strong\u{fffd} -> Weak\u{fffd}[8m"
+  expect report.lines().has("Capital\u{fffd}  100.00%  5.00%  {move} (harmed)")
+  expect report.lines().has("Overall band: {move}")
+}

@@ -35,6 +35,14 @@ expect_text out 'No amount brings Liquidity to Strong.'
 "$PROGRAM" trial policy.json totals.csv remedy.json --amount 9223372036854775807 > out
 expect_text out '25.00%  35.00%  still Fair'
 
+# A report that's lost isn't passed off as written.
+if [ -w /dev/full ]; then
+  code=0
+  "$PROGRAM" trial policy.json totals.csv remedy.json --amount 1 > /dev/full 2> err || code=$?
+  test "$code" = 3
+  expect_text err 'the report is incomplete'
+fi
+
 # One stray shilling among them is still noticed.
 echo 'Stray,Cash,1,' >> totals.csv
 code=0
