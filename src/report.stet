@@ -65,6 +65,8 @@ pub fn search_report(
 
 // Shows what an amount that someone has proposed would do.
 pub fn trial_report(policy: Policy, books: Books, remedy: Remedy, amount: Amount) -> Text {
+  require books.chart == remedy.per_hundred.chart
+
   claim succeeds == remedy.allows(books, amount)
   claim if succeeds and try_remedy(policy, books, remedy, amount) returns trial {
     result.contains(moves(policy, trial))
@@ -78,6 +80,8 @@ pub fn trial_report(policy: Policy, books: Books, remedy: Remedy, amount: Amount
 fn title(remedy: Remedy) -> Text { line("Remedy: {remedy.name}") }
 
 fn outcome(policy: Policy, books: Books, remedy: Remedy, amount: Amount) -> Text {
+  require books.chart == remedy.per_hundred.chart
+
   claim succeeds == remedy.allows(books, amount)
   claim if succeeds and try_remedy(policy, books, remedy, amount) returns tried {
     result.contains(moves(policy, tried))
