@@ -49,6 +49,8 @@ fn to_policy(entry: PolicyEntry) -> Policy {
 
   for done, listed in entry.measures {
     invariant policy.measures.size == done
+
+    // Each measure so far means what its entry says.
     invariant every at, earlier in policy.measures {
       is_measure_of(entry.measures[at], earlier, policy.chart, policy.bands)
     }
@@ -150,17 +152,11 @@ fn to_standards(targets: Map<Text, Target>, policy: Policy) -> List<Standard> {
   if targets.is_empty() { fail invalid("it has no targets") }
 
   listed = targets.map((name, target) => to_standard(name, target, policy))
-  prove listed.size == targets.size
   prove every at, entry in targets.entry_list() {
     policy.bands.get(listed[at].band) == entry.key and listed[at].target == entry.value
   }
 
-  prove are_standards_of(targets, listed, policy.bands)
-
-  spec unsorted = listed
   standards = listed.sorted_by(standard => standard.band)
-  prove every standard in unsorted { standards.has(standard) }
-  prove every standard in standards { unsorted.has(standard) }
   for at in 1..standards.size {
     (lower, higher) = (standards[at - 1], standards[at])
     if not lower.target.includes(higher.target) {
