@@ -95,16 +95,45 @@ These hold for every call of the library that returns:
 - Accounts are accepted exactly when their debits equal their credits, and each heading is the sum of
   its accounts. Only figures that balance can be graded.
 - The figures balance after any amount of any remedy. A remedy takes no heading below zero, or
-  further below it, and each line of its entry is less than a shilling from its exact percentage.
+  further below it. It moves each heading by just its line of the journal entry, which is less than
+  a shilling from its exact percentage.
+- `Total assets`, `Total liabilities`, `Total income` and `Total expenses` each add up every heading
+  of their section once, and no other. `Net surplus` is income less expenses, and `Total equity` is
+  the equity headings plus that surplus.
+- `Total assets` equals `Total liabilities` plus `Total equity`, before and after any remedy.
+- If a policy is accepted, it means what its decoded JSON says. Each heading is in the section that
+  lists it, each ratio adds and subtracts just the headings and totals that it names, and each
+  measure has the weight, the targets and the ceiling that it was given.
 - A ratio has no band exactly when its denominator is zero. With a positive denominator it has the
   best band whose target it meets, unrounded. Otherwise it has the lowest.
-- The overall band is never above the ceiling of a failed critical measure, and a ceiling never
-  raises it.
+- The average band is the one nearest to the weighted average of the defined ratios' bands, and a
+  tie goes to the lower. It's never above the best of those bands, or below the worst.
+- The overall band is the average band, or the lowest ceiling of a failed critical measure if that's
+  lower. There's none exactly when no ratio is defined.
 - The amount found is available and reaches the wanted band, and no smaller amount does. If none is
   found, no available amount would do.
 - A trial marks a measure as unchanged exactly when its band stays the same, as helped exactly when
   it rises, and as harmed exactly when it falls.
+- A trial's report has a table with one row for each measure. The row names it, gives its band before
+  and after, and says "helped" if that rose or "harmed" if it fell. The report also has a line with
+  the overall band before and after. A search's report has both for the amount that it found, or else
+  for all that's available, if that's a limited amount above zero. A grade's report has a line with
+  its overall band.
 
-Only tested: reading the files, including which headings make up each total; the weighted average;
-the printed reports and exit codes; and that the largest amounts don't overflow. Overflow, and a
-library caller's use of two different charts, are checked at run time, and stop the program.
+Only tested:
+
+- Decoding JSON, reading the totals and a remedy, and which policies are accepted or refused.
+- How a table's rows are laid out as text, which is left to `unicode.format_table`, and how a name
+  with control codes is shown.
+- The rest of a report: its amounts, percentages, journal entry and explanations, a grade's tables,
+  and that it says nothing more.
+- The command, which passes the files to the library, prints the report and sets the exit code.
+- That the largest amounts don't overflow.
+
+Besides fixed examples, the tests run all three commands on generated cooperatives, and read back the
+printed tables and overall band. They compare those with a plain model, src/model.tests, that shares
+no code with the program. For a remedy, they post the printed journal entry to the model, and expect
+just the moves that were printed.
+
+Overflow, and a library caller's use of two different charts, or of a heading or a band that doesn't
+exist, are checked at run time where they're used, and stop the program.
