@@ -71,6 +71,13 @@ test "a stray space can't count a heading twice, or put one in place of another"
     == `the heading " Net surplus" can't begin or end with a space`
 }
 
+test "a total can't count a heading that the ratio has already counted" {
+  expect complaint(`"Total assets"`, `"Total assets", "Cash"`)
+    == `the heading "Cash" is counted more than once, since a total includes it`
+  expect complaint(`"numerator": ["Reserves"]`, `"numerator": ["Total equity", "Net surplus"]`)
+    == `the heading "Fees" is counted more than once, since a total includes it`
+}
+
 test "targets that make no sense are refused" {
   not_nested = "the target for A must lie within the one for B"
   expect complaint(`: 10}`, `: 4.99}`) == not_nested
