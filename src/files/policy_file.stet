@@ -111,6 +111,7 @@ fn to_measure(entry: MeasureEntry, policy: Policy) -> Measure {
 
 fn to_terms(names: [Text], chart: Chart) -> List<Term> {
   claim if succeeds { adds_up(names, result, chart) }
+  claim if succeeds { counts_nothing_twice(result, chart) }
 
   if names.is_empty() {
     fail invalid("the numerator and the denominator each need a heading")

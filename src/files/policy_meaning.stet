@@ -13,6 +13,8 @@ spec fn is_measure_of(entry: MeasureEntry, measure: Measure, chart: Chart, bands
     and measure.weight == entry.weight
     and adds_up(entry.numerator, measure.formula.numerator, chart)
     and adds_up(entry.denominator, measure.formula.denominator, chart)
+    and counts_nothing_twice(measure.formula.numerator, chart)
+    and counts_nothing_twice(measure.formula.denominator, chart)
     and are_standards_of(entry.targets, measure.standards, bands)
     and is_critical_of(entry.critical, measure.critical, bands)
 }
@@ -42,6 +44,15 @@ spec fn adds_up(names: [Text], terms: [Term], chart: Chart) -> Bool {
       exact_total(terms, books) == names.sum(name => named_amount(name, books))
     }
   }
+}
+
+// A shilling more under any heading moves the terms' sum by a shilling at most.
+spec fn counts_nothing_twice(terms: [Term], chart: Chart) -> Bool {
+  every heading in 0..chart.headings.size { -1 <= times_counted(heading, terms) <= 1 }
+}
+
+spec fn times_counted(heading: Int, terms: [Term]) -> Int {
+  terms.sum(term => if term.heading != heading { 0 } else if term.is_subtracted { -1 } else { 1 })
 }
 
 // What a name such as "Total assets" or "- Cash" stands for in these books.
