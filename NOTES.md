@@ -10,8 +10,9 @@
 - **How do the bands combine into an overall band?** The spec only gives the ceiling. Here it's their
   weighted average, to the nearest band, and a tie goes to the lower one. Undefined ratios are left
   out, and if all are undefined there's no overall band. A federation may have its own formula.
-- **May a ratio name a total, and also a heading within it?** The spec doesn't say. Here it may, so
-  that "Total assets", "-Equipment" works. But "Total assets", "Cash" then counts the cash twice.
+- **May a ratio count a heading twice on purpose?** The spec doesn't say. Here it may not, since that's
+  more likely a slip, and can lift a ceiling. "Total assets", "-Equipment" is accepted, but
+  "Total equity", "Net surplus" is refused.
 
 ## Rules that must always hold
 1. Figures that don't balance to the shilling get no grade.
@@ -22,6 +23,7 @@
 6. Every band that a remedy moves is reported, for better or for worse.
 7. The overall band is never better than every measure's. Only a ceiling makes it worse than all.
 8. Total assets equal total liabilities plus total equity, before and after a remedy.
+9. No numerator or denominator in a policy file counts a shilling twice.
 
 ## Other rules
 - An amount is written as 1250000, 1,250,000 or 1,250,000.00. In the totals, a blank or a dash is

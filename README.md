@@ -52,7 +52,7 @@ Leave out any row of totals.
 
 | Field | Meaning |
 |-|-|
-| `numerator`, `denominator` | Headings to add up. A leading minus subtracts one. These may be used too: `Total assets`, `Total liabilities`, `Total income`, `Total expenses`, `Net surplus`, and `Total equity`, which includes the net surplus. |
+| `numerator`, `denominator` | Headings to add up. A leading minus subtracts one. These may be used too: `Total assets`, `Total liabilities`, `Total income`, `Total expenses`, `Net surplus`, and `Total equity`, which includes the net surplus. No heading may be counted twice. |
 | `targets` | For each band, `at_least`, `at_most` or both, in percent with up to two places. A ratio gets the best band whose target it meets, or else the lowest. |
 | `weight` | How much it counts in the average that gives the overall band. The default is 1. |
 | `critical` | Optional. Unless the measure reaches the band that it `needs`, the overall band is at most `ceiling`. |
@@ -103,7 +103,8 @@ These hold for every call of the library that returns:
 - `Total assets` equals `Total liabilities` plus `Total equity`, before and after any remedy.
 - If a policy is accepted, it means what its decoded JSON says. Each heading is in the section that
   lists it, each ratio adds and subtracts just the headings and totals that it names, and each
-  measure has the weight, the targets and the ceiling that it was given.
+  measure has the weight, the targets and the ceiling that it was given. No numerator or denominator
+  counts a heading twice, whether by its name or through a total.
 - A ratio has no band exactly when its denominator is zero. With a positive denominator it has the
   best band whose target it meets, unrounded. Otherwise it has the lowest.
 - The average band is the one nearest to the weighted average of the defined ratios' bands, and a

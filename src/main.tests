@@ -213,7 +213,7 @@ test "the generated remedies make every kind of move and finding" with scenarios
   scenarios.run(main, autostart: false, () => {
     var rng = random.new(1)
     trials = List.filled_by(100, _ => checked_trial(edit rng)).join("")
-    searches = List.filled_by(200, _ => checked_search(edit rng)).join("")
+    searches = List.filled_by(400, _ => checked_search(edit rng)).join("")
     for output in [trials, searches] {
       for move in ["(helped)", "(harmed)", "no band ->", "-> no band", "still no band"] {
         expect output.contains(move)

@@ -61,6 +61,21 @@ pub fn Ledger.amount(self, name: Str) -> Int {
 
 fn Ledger.sum(self, names: [Text]) -> Int { names.sum(name => @amount(name)) }
 
+pub fn all_names() -> List<Text> { headings.map(((name, _)) => name) + total_names }
+
+// Whether one shilling, under some heading, would move the names' sum by more than a shilling.
+pub fn counts_twice(names: [Text]) -> Bool {
+  // This ledger doesn't balance, so equity can't be found from the assets and liabilities.
+  spelled_out = names.flat_map(name => {
+    if not name.ends_with("Total equity") { return [name] }
+    ["Reserves", "Net surplus"].map(part => name.replace("Total equity", part))
+  })
+
+  headings.any(
+    ((name, _)) => Ledger { balances: Map.of_pairs([(name, 1)]) }.sum(spelled_out).abs() > 1
+  )
+}
+
 fn rank(band: Str) -> Int { band_names.find(band) else panic("no band is called {band}") }
 
 pub fn band_name(band: Int?) -> Text { band_names[band else return "no band"] }
@@ -225,8 +240,12 @@ fn draw_rule(edit rng: Rng, name: Str) -> Rule {
 }
 
 fn draw_names(edit rng: Rng) -> List<Text> {
-  names = shuffled(edit rng, headings.map(((name, _)) => name) + total_names)
-  names.first_items(1 + rng.below(2)).map(name => if rng.below(6) == 0 { "-{name}" } else { name })
+  loop {
+    names = shuffled(edit rng, all_names())
+      .first_items(1 + rng.below(2))
+      .map(name => if rng.below(6) == 0 { "-{name}" } else { name })
+    if not counts_twice(names) { return names }
+  }
 }
 
 // One heading against two, in shares that seldom come to whole shillings.

@@ -118,7 +118,26 @@ fn to_terms(names: [Text], chart: Chart) -> List<Term> {
   }
 
   check_names(names.map(standard_spelling), "heading")
-  names.flat_map(name => named_terms(name, chart))
+  terms = names.flat_map(name => named_terms(name, chart))
+  check_overlap(terms, chart)
+  terms
+}
+
+// "Total assets", "-Cash" leaves the cash out, but "Total assets", "Cash" would double it.
+fn check_overlap(terms: [Term], chart: Chart) {
+  claim succeeds == counts_nothing_twice(terms, chart)
+
+  var counts = List<Int>.filled(chart.headings.size, 0)
+  for done, term in terms {
+    invariant every at, count in counts { count == times_counted(at, terms[..done]) }
+
+    counts[term.heading] += if term.is_subtracted { -1 } else { 1 }
+  }
+
+  if counts.find_where(count => count.abs() > 1) is some(at) {
+    name = chart.headings[at].name
+    fail invalid("the heading \"{name}\" is counted more than once, since a total includes it")
+  }
 }
 
 // "- Rent" and "-Rent" mean the same, so a ratio that had both would subtract the rent twice.

@@ -1,4 +1,7 @@
+import json
+import random
 import ../books { Account, Books }
+import ../model { all_names, counts_twice, draw_policy }
 
 const example: Str = embed "../../example/policy.json"
 
@@ -76,6 +79,24 @@ test "a total can't count a heading that the ratio has already counted" {
     == `the heading "Cash" is counted more than once, since a total includes it`
   expect complaint(`"numerator": ["Reserves"]`, `"numerator": ["Total equity", "Net surplus"]`)
     == `the heading "Fees" is counted more than once, since a total includes it`
+}
+
+test "of all ratios of three names, just those that count a shilling twice are refused" {
+  var rng = random.new(1)
+  chart = read_policy(json.encode(draw_policy(edit rng))).chart
+  signed = all_names() + all_names().map(name => "-{name}")
+  for at, first in signed {
+    for next, second in signed[..at] {
+      for third in signed[..next] {
+        names: List<Text> = [first, second, third]
+        if counts_twice(names) {
+          expect to_terms(names, chart) fails InputError { .. }
+        } else {
+          expect to_terms(names, chart) succeeds
+        }
+      }
+    }
+  }
 }
 
 test "targets that make no sense are refused" {
