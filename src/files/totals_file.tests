@@ -12,6 +12,14 @@ test "the example's totals balance" {
   expect books.amount(find_heading(chart, "Equipment")) == 68_000_000
 }
 
+test "totals that were read for one policy aren't misfiled under another" {
+  board = read_policy(example_policy).chart
+  federation =
+    read_policy(example_policy.replace(`"Shares", "Reserves"`, `"Reserves", "Shares"`)).chart
+  books = Books(federation, read_accounts(example_totals, board))
+  expect books.amount(find_heading(federation, "Reserves")) == 43_750_000
+}
+
 test "a file is read as a spreadsheet saves it" {
   text = "\u{feff}Code;CREDIT;Debit ;Heading;Account\r\n1; - ; 1,500 ; cash;Safe\r\n;;;;\r\n"
   expect read_accounts(text, small_chart()) == [account(:cash, 1500)]
