@@ -1,5 +1,8 @@
+import json
+import random
 import ../books { Books }
 import ../fixtures { account, small_chart }
+import ../model { draw_ledger, draw_policy }
 import ./policy_file { read_policy }
 
 const example_policy: Str = embed "../../example/policy.json"
@@ -18,6 +21,15 @@ test "totals that were read for one policy aren't misfiled under another" {
     read_policy(example_policy.replace(`"Shares", "Reserves"`, `"Reserves", "Shares"`)).chart
   books = Books(federation, read_accounts(example_totals, board))
   expect books.amount(find_heading(federation, "Reserves")) == 43_750_000
+}
+
+test "a heading holds the accounts that name it, in whatever order the charts are" (seed: u32) {
+  var rng = random.new(seed)
+  ledger = draw_ledger(edit rng)
+  read_for = read_policy(json.encode(draw_policy(edit rng))).chart
+  graded_by = read_policy(json.encode(draw_policy(edit rng))).chart
+  books = Books(graded_by, read_accounts(ledger.to_csv(), read_for))
+  for at, heading in graded_by.headings { expect books.amount(at) == ledger.amount(heading.name) }
 }
 
 test "a file is read as a spreadsheet saves it" {
