@@ -2,8 +2,8 @@
 import ./chart { Chart }
 import ./money { Amount, Shillings, ugx }
 
-// One line of a trial balance. `heading` is a position in the chart.
-pub data Account { heading: Size, debit: Amount = 0, credit: Amount = 0 }
+// One line of a trial balance. It names its heading, so it means the same under any chart.
+pub data Account { heading: Text, debit: Amount = 0, credit: Amount = 0 }
 
 pub data Unbalanced { debits: Shillings, credits: Shillings }
 
@@ -23,13 +23,13 @@ pub type Books {
   claim @balances.sum() == 0
 
 pub fn Books.new(chart: Chart, accounts: [Account]) -> Books {
-  require accounts.all(account => account.heading < chart.headings.size)
+  require accounts.all(account => chart.find(account.heading) is not none)
 
   claim succeeds
     == (accounts.sum(account => account.debit) == accounts.sum(account => account.credit))
   claim if succeeds {
     result.chart == chart and every heading, balance in result.balances {
-      balance == accounts.sum(account => if account.heading == heading {
+      balance == accounts.sum(account => if chart.find(account.heading) == heading {
         account.debit - account.credit
       } else {
         0
@@ -42,7 +42,11 @@ pub fn Books.new(chart: Chart, accounts: [Account]) -> Books {
   if debits != credits { fail Unbalanced { debits, credits } }
 
   var balances = List<Shillings>.filled(chart.headings.size, 0)
-  for account in accounts { balances[account.heading] += account.debit - account.credit }
+  for account in accounts {
+    heading = chart.find(account.heading) else panic("every account's heading is in the chart")
+    balances[heading] += account.debit - account.credit
+  }
+
   Books { chart, balances }
 }
 

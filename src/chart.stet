@@ -15,5 +15,7 @@ pub data Heading { name: Text, section: Section }
 pub data Chart { headings: List<Heading> }
 
 pub fn Chart.find(self, name: Str) -> Size? {
+  claim if result is some(at) { at < @headings.size and @headings[at].name == name }
+
   @headings.find_where(heading => heading.name == name)
 }

@@ -29,7 +29,7 @@ pub fn books_of(balances: [(Line, Int)]) -> Books {
 }
 
 pub fn account(line: Line, balance: Int) -> Account {
-  Account { heading: line.position(), debit: max(balance, 0), credit: max(-balance, 0) }
+  Account { heading: line.name, debit: max(balance, 0), credit: max(-balance, 0) }
 }
 
 pub fn terms(lines: [Line]) -> List<Term> { lines.map(line => Term { heading: line.position() }) }

@@ -19,12 +19,12 @@ test "a sale at a loss takes the same from total assets and from total equity" {
 }
 
 test "a section's headings may be scattered, missing or on the unusual side" {
-  sections: List<Section> = [:assets, :expenses, :assets]
-  chart = Chart { headings: sections.map(section => Heading { name: section.name, section }) }
+  headings: List<(Text, Section)> = [("Cash", :assets), ("Rent", :expenses), ("Bank", :assets)]
+  chart = Chart { headings: headings.map(((name, section)) => Heading { name, section }) }
   books = Books(chart, [
-    Account { heading: 0, debit: 5 },
-    Account { heading: 1, debit: 25 },
-    Account { heading: 2, credit: 30 },
+    Account { heading: "Cash", debit: 5 },
+    Account { heading: "Rent", debit: 25 },
+    Account { heading: "Bank", credit: 30 },
   ])
 
   expect all_totals(books) == [-25, 0, -25, 0, 25, -25]

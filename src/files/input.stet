@@ -25,6 +25,11 @@ pub fn find_heading(chart: Chart, name: Str) -> Size {
   chart.find(name) else fail invalid("the policy has no heading \"{name}\"")
 }
 
+// Returns the name, if the chart has such a heading.
+pub fn known_heading(chart: Chart, name: Str) -> Text {
+  chart.headings[find_heading(chart, name)].name
+}
+
 // `kind` says what the names are of, such as "band".
 pub fn check_names(names: [Text], kind: Str) {
   var seen = Set<Text>()

@@ -35,11 +35,11 @@ test "a ratio can add and subtract headings and totals" {
 
   policy = read_policy(small.replace(`"numerator": ["Reserves"]`, "\"numerator\": [{numerator}]"))
   books = Books(policy.chart, [
-    Account { heading: 0, debit: 1000 },
-    Account { heading: 1, credit: 700 },
-    Account { heading: 2, credit: 250 },
-    Account { heading: 3, credit: 90 },
-    Account { heading: 4, debit: 40 },
+    Account { heading: "Cash", debit: 1000 },
+    Account { heading: "Savings", credit: 700 },
+    Account { heading: "Reserves", credit: 250 },
+    Account { heading: "Fees", credit: 90 },
+    Account { heading: "Rent", debit: 40 },
   ])
 
   expect policy.measures[0].formula.ratio(books).numerator == expected

@@ -5,7 +5,7 @@ import ../chart { Chart }
 import ../money { Amount }
 import ../ratios { max_percent }
 import ../remedies { Remedy }
-import ./input { check_names, decode_json, find_heading, invalid }
+import ./input { check_names, decode_json, invalid, known_heading }
 
 type WholePercent = Int where 1 <= it <= max_percent
 
@@ -24,9 +24,9 @@ pub fn read_remedy(text: Str, chart: Chart) -> Remedy {
 
   check_names(entry.debit.keys() + entry.credit.keys(), "heading")
 
-  debits = entry.debit.map((name, debit) => Account { heading: find_heading(chart, name), debit })
+  debits = entry.debit.map((name, debit) => Account { heading: known_heading(chart, name), debit })
   credits =
-    entry.credit.map((name, credit) => Account { heading: find_heading(chart, name), credit })
+    entry.credit.map((name, credit) => Account { heading: known_heading(chart, name), credit })
   per_hundred = Books(chart, debits + credits) catch e {
     fail invalid("the remedy doesn't balance: it debits {e.debits}% and credits {e.credits}%")
   }

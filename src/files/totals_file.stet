@@ -3,7 +3,7 @@ import csv
 import ../books { Account }
 import ../chart { Chart }
 import ../money { Amount }
-import ./input { InputError, find_heading, invalid, read_amount }
+import ./input { InputError, invalid, known_heading, read_amount }
 
 // One account, as it was typed.
 data Row is csv.Csv { account: Text, heading: Text, debit: Text, credit: Text }
@@ -42,7 +42,7 @@ fn numbered_rows(text: Str) -> List<(Size, Row)> {
 fn to_account(row: Row, chart: Chart) -> Account {
   if row.heading.is_empty() { fail invalid("\"{row.account}\" has no heading") }
   Account {
-    heading: find_heading(chart, row.heading),
+    heading: known_heading(chart, row.heading),
     debit: to_amount(row.debit),
     credit: to_amount(row.credit),
   }

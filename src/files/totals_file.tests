@@ -3,6 +3,7 @@ import random
 import ../books { Books }
 import ../fixtures { account, small_chart }
 import ../model { draw_ledger, draw_policy }
+import ./input { find_heading }
 import ./policy_file { read_policy }
 
 const example_policy: Str = embed "../../example/policy.json"
