@@ -1,3 +1,5 @@
+import sim
+import tasks
 import ./fixtures {
   books_of, fair, policy_of, retain_surplus, share_of_assets, strong, take_deposits, terms, weak,
 }
@@ -73,6 +75,16 @@ test "the report says when no amount is needed, or none is enough" {
     "No amount up to the UGX 20 available brings reserves to assets to Fair."
   )
   expect short.contains("3.00%  5.00%  still Weak")
+}
+
+test "a search for another policy's measure stops, and doesn't report a wrong finding" {
+  sim.allow_panics(1)
+  policy = policy_of([share_of_assets(:reserves, 10, 20)])
+  foreign = Measure { ..share_of_assets(:cash, 10, 20), name: policy.measures[0].name }
+  books = books_of([(:cash, 1000), (:savings, -950), (:dividends, -20)])
+  expect tasks.isolated(
+    () => search_report(policy, books, retain_surplus(), foreign, fair)
+  ) fails tasks.StopReport { .. }
 }
 
 test "a band that appears is reported" {
