@@ -43,6 +43,13 @@ pub fn search_report(
     result.contains(moves(policy, trial))
   }
 
+  // The amount that it found brings one of the policy's own measures to the band.
+  claim if succeeds
+      and amount_needed(books, remedy, measure, wanted) is some(amount)
+      and try_remedy(policy, books, remedy, amount) returns trial {
+    any reading in trial.after.readings { reading.measure == measure and reading.reaches(wanted) }
+  }
+
   // It never tries more than is available.
   claim succeeds
 
