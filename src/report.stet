@@ -7,10 +7,10 @@ import ./books { Books }
 import ./chart { Section }
 import ./grading { Grade, Reading, grade }
 import ./money { Amount, ugx, with_commas }
-import ./policy { Band, Measure, Policy }
+import ./policy { Band, Measure, Policy, lowest_band }
 import ./ratios { whole }
 import ./remedies { Remedy }
-import ./search { amount_needed }
+import ./search { amount_needed, enough_means_reached }
 import ./trials { Effect, Trial, effect_on, try_remedy }
 
 pub fn grade_report(policy: Policy, books: Books) -> Text {
@@ -34,6 +34,9 @@ pub fn search_report(
   measure: Measure,
   wanted: Band,
 ) -> Text {
+  require books.chart == policy.chart, books.chart == remedy.per_hundred.chart
+  require policy.measures.has(measure), lowest_band < wanted < policy.bands.size
+
   // It shows every move for the amount that it found, or else for all that's available.
   claim if succeeds
       and (amount_needed(books, remedy, measure, wanted) else remedy.available(books))
@@ -48,6 +51,8 @@ pub fn search_report(
       and amount_needed(books, remedy, measure, wanted) is some(amount)
       and try_remedy(policy, books, remedy, amount) returns trial {
     any reading in trial.after.readings { reading.measure == measure and reading.reaches(wanted) }
+  } by {
+    found_amount_reaches(policy, books, remedy, measure, wanted)
   }
 
   // It never tries more than is available.

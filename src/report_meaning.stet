@@ -9,6 +9,30 @@ pub proof fn every_move_has_a_row(policy: Policy, books: Books, remedy: Remedy, 
   }
 }
 
+proof fn found_amount_reaches(
+  policy: Policy,
+  books: Books,
+  remedy: Remedy,
+  measure: Measure,
+  wanted: Band,
+) {
+  require books.chart == policy.chart, books.chart == remedy.per_hundred.chart
+  require policy.measures.has(measure), wanted > lowest_band
+
+  claim if amount_needed(books, remedy, measure, wanted) returns some(amount)
+      and try_remedy(policy, books, remedy, amount) returns trial {
+    any reading in trial.after.readings { reading.measure == measure and reading.reaches(wanted) }
+  }
+
+  if amount_needed(books, remedy, measure, wanted) returns some(amount)
+      and try_remedy(policy, books, remedy, amount) returns trial
+      and policy.measures.find(measure) is some(at) {
+    enough_means_reached(amount, books, remedy, measure, wanted)
+    prove trial.after.readings[at].measure == measure
+    prove trial.after.readings[at].reaches(wanted)
+  }
+}
+
 // Below the header, there's one row for each measure.
 spec fn tells_every_move(rows: [List<Text>], policy: Policy, before: Grade, after: Grade) -> Bool {
   rows.size == 1 + before.readings.size
