@@ -46,11 +46,16 @@ pub fn search_report(
     result.contains(moves(policy, trial))
   }
 
-  // The amount that it found brings one of the policy's own measures to the band.
+  // It announces the amount that it found, which brings the policy's own measure to the band.
   claim if succeeds
       and amount_needed(books, remedy, measure, wanted) is some(amount)
       and try_remedy(policy, books, remedy, amount) returns trial {
-    any reading in trial.after.readings { reading.measure == measure and reading.reaches(wanted) }
+    result.starts_with(
+      title(remedy) + line(announcement(amount, measure.name, policy.bands[wanted]))
+    )
+      and any reading in trial.after.readings {
+        reading.measure == measure and reading.reaches(wanted)
+      }
   } by {
     found_amount_reaches(policy, books, remedy, measure, wanted)
   }

@@ -9,6 +9,15 @@ pub proof fn every_move_has_a_row(policy: Policy, books: Books, remedy: Remedy, 
   }
 }
 
+spec fn announcement(amount: Amount, measure: Str, band: Str) -> Text {
+  if amount == 0 {
+    return "Nothing is needed: {measure} already reaches {band}."
+  }
+
+  "It takes {ugx(amount)} to bring {measure} to {band}."
+}
+
+// A search and a trial agree, so long as the measure is one of the policy's.
 proof fn found_amount_reaches(
   policy: Policy,
   books: Books,
