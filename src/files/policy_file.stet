@@ -26,16 +26,16 @@ data MeasureEntry {
 
 data CriticalEntry { needs: Text, ceiling: Text }
 
-pub fn read_policy(text: Str) -> Policy { to_policy(decode_json<PolicyEntry>(text)) }
+pub fn read_policy(text: Str) -> Policy {
+  claim if succeeds {
+    decode_json<PolicyEntry>(text) returns entry and is_policy_of(entry, result)
+  }
+
+  to_policy(decode_json<PolicyEntry>(text))
+}
 
 fn to_policy(entry: PolicyEntry) -> Policy {
-  claim if succeeds { is_chart_of(entry.headings, result.chart) }
-  claim if succeeds { result.bands == entry.bands.reversed() }
-  claim if succeeds {
-    result.measures.size == entry.measures.size and every at, measure in result.measures {
-      is_measure_of(entry.measures[at], measure, result.chart, result.bands)
-    }
-  }
+  claim if succeeds { is_policy_of(entry, result) }
 
   check_names(entry.bands, "band")
   check_names(entry.measures.map(measure => measure.name), "measure")

@@ -1,6 +1,15 @@
 // What the names in a policy file mean, for the claims of its reader.
 part of policy_file
 
+spec fn is_policy_of(entry: PolicyEntry, policy: Policy) -> Bool {
+  is_chart_of(entry.headings, policy.chart)
+    and policy.bands == entry.bands.reversed()
+    and policy.measures.size == entry.measures.size
+    and every at, measure in policy.measures {
+      is_measure_of(entry.measures[at], measure, policy.chart, policy.bands)
+    }
+}
+
 // The chart has the headings that are listed, each in its own section, and no others.
 spec fn is_chart_of(sections: Map<Text, List<Text>>, chart: Chart) -> Bool {
   chart.headings.map(heading => (heading.section.name.bytes, heading.name.bytes))
