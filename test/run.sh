@@ -43,6 +43,14 @@ if [ -w /dev/full ]; then
   expect_text err 'the report is incomplete'
 fi
 
+# Nor is one whose reader has gone. Opening the pipe both ways first keeps this from waiting.
+mkfifo pipe
+exec 3<> pipe 4> pipe 3<&-
+code=0
+"$PROGRAM" grade policy.json totals.csv >&4 2> err || code=$?
+test "$code" = 3 || { echo "expected exit code 3 for a closed pipe, but got $code"; exit 1; }
+expect_text err 'the report is incomplete'
+
 # One stray shilling among them is still noticed.
 echo 'Stray,Cash,1,' >> totals.csv
 code=0
