@@ -86,9 +86,7 @@ fn main() -> u8 {
     }
   }
 
-  io.with_stdout(add => add(output)) catch e {
-    return report_error(3, "the report is incomplete: {e}")
-  }
+  io.write_stdout(output) catch e { return report_error(3, "the report is incomplete: {e}") }
 
   0
 }
