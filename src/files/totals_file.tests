@@ -60,3 +60,9 @@ test "a missing column is refused, even with no rows" {
   expect complaint("", header: "Account,Heading,Debit") == `the first line has no "credit" column`
   expect complaint("", header: "") == `the first line has no "account" column`
 }
+
+test "only the columns that are read need names of their own" {
+  expect complaint("Safe,2,,4,1,cash,5,", header: "Account,Dr,Cr,Dr,Cr,Heading,Debit,Credit")
+    == "accepted"
+  expect complaint("Safe,cash,5,,7", header: "Account,Heading,Debit,Credit,DEBIT") != "accepted"
+}
