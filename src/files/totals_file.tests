@@ -1,7 +1,8 @@
+import csv
 import json
 import random
 import ../books { Books }
-import ../fixtures { account, small_chart }
+import ../fixtures { Line, account, small_chart }
 import ../model { draw_ledger, draw_policy }
 import ./input { find_heading }
 import ./policy_file { read_policy }
@@ -36,6 +37,33 @@ test "a heading holds the accounts that name it, in whatever order the charts ar
 test "a file is read as a spreadsheet saves it" {
   text = "\u{feff}Code;CREDIT;Debit ;Heading;Account\r\n1; - ; 1,500 ; cash;Safe\r\n;;;;\r\n"
   expect read_accounts(text, small_chart()) == [account(:cash, 1500)]
+}
+
+type OtherColumn = code | dr | cr
+
+test "any sheet reads back as its accounts, whatever else is on it" (
+  rows: List<(Line, Amount, Amount)>,
+  others: List<OtherColumn>,
+  seed: u32,
+) {
+  var rng = random.new(seed)
+  var columns = others.map(other => "{other}") + ["Account", " heading", "DEBIT", "Credit "]
+  rng.shuffle(edit columns)
+
+  var sheet = csv.Writer.for_programs(each(',', ';', '\t'))
+  sheet.write_row(columns)
+  for at, (line, debit, credit) in rows {
+    sheet.write_row(columns.map(column => match column {
+      "Account" => "x".repeat(at)  // The first has no name.
+      " heading" => "{line}"
+      "DEBIT" => "{debit}".with_commas()
+      "Credit " => "{credit}"
+      else => "7"
+    }))
+  }
+
+  expect read_accounts(sheet.take_text(), small_chart())
+    == rows.map(((line, debit, credit)) => Account { heading: line.name, debit, credit })
 }
 
 fn complaint(rows: Str, header: Str = "Account,Heading,Debit,Credit") -> Text {
