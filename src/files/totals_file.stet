@@ -6,7 +6,7 @@ import ../money { Amount }
 import ./input { InputError, invalid, known_heading, read_amount }
 
 // One account, as it was typed.
-data Row is csv.Csv { account: Text, heading: Text, debit: Text, credit: Text }
+data Row { account: Text, heading: Text, debit: Text, credit: Text }
 
 pub fn read_accounts(text: Str, chart: Chart) -> List<Account> {
   var accounts = List<Account>(), seen = Set<(Text, Text)>()
@@ -25,18 +25,35 @@ pub fn read_accounts(text: Str, chart: Chart) -> List<Account> {
   accounts
 }
 
+// It doesn't use csv.named_reader, which refuses a repeated name even in a column that's ignored.
 fn numbered_rows(text: Str) -> List<(Size, Row)> {
-  var reader = csv.named_reader(text, csv.guess_separator(text)), rows = List<(Size, Row)>()
-  reader.rename_columns(name => name.trim().lower_ascii())
-  for column in csv.column_names<Row>() {
-    if not reader.names.has(column) { fail invalid("the first line has no \"{column}\" column") }
-  }
+  var reader = csv.reader(text, csv.guess_separator(text)), rows = List<(Size, Row)>()
+  var header = List<Text>()
+  if reader.next() { header = reader.row.map(name => name.trim().lower_ascii()) }
+  columns = ["account", "heading", "debit", "credit"].map(name => find_column(header, name))
 
   while reader.next() {
-    rows.push((reader.line, reader.decode<Row>(csv.RecordOptions { trim_cells: true })))
+    // An amount such as 1,500 that isn't in quotes would shift the cells after it.
+    if reader.row.size != header.size {
+      fail invalid(
+        "line {reader.line}: it has {reader.row.size} cells, but the first line has {header.size}"
+      )
+    }
+
+    cells = columns.map(at => reader.row[at].trim())
+    row = Row { account: cells[0], heading: cells[1], debit: cells[2], credit: cells[3] }
+    rows.push((reader.line, row))
   }
 
   rows
+}
+
+fn find_column(header: [Text], name: Str) -> Size {
+  if header.count(column => column == name) > 1 {
+    fail invalid("the first line has more than one \"{name}\" column")
+  }
+
+  header.find(name) else fail invalid("the first line has no \"{name}\" column")
 }
 
 fn to_account(row: Row, chart: Chart) -> Account {

@@ -76,7 +76,8 @@ test "a mistake is reported with its line" {
   expect complaint("Total,,5,5") == `line 2: "Total" has no heading`
   expect complaint("Safe,cash,5.50,") == `line 2: can't read "5.50" as whole shillings`
   expect complaint("Safe,cash,,(5)").starts_with(`line 2: "(5)" is negative`)
-  expect complaint("Safe,cash,1,500,").contains("line 2")
+  expect complaint("Safe,cash,1,500,") == "line 2: it has 5 cells, but the first line has 4"
+  expect complaint("Safe,cash,500") == "line 2: it has 3 cells, but the first line has 4"
 }
 
 test "an account's name can be used again only under another heading" {
@@ -92,5 +93,6 @@ test "a missing column is refused, even with no rows" {
 test "only the columns that are read need names of their own" {
   expect complaint("Safe,2,,4,1,cash,5,", header: "Account,Dr,Cr,Dr,Cr,Heading,Debit,Credit")
     == "accepted"
-  expect complaint("Safe,cash,5,,7", header: "Account,Heading,Debit,Credit,DEBIT") != "accepted"
+  expect complaint("Safe,cash,5,,7", header: "Account,Heading,Debit,Credit,DEBIT")
+    == `the first line has more than one "debit" column`
 }
