@@ -12,3 +12,7 @@ test "an amount is never guessed at or rounded" {
     each("", ".00", "12,50", "1.000", "1,0000", ",100", "10.50", "-5", "1e6", "9223372036854775808")
   expect parse_amount(text) is none
 }
+
+test "half a shilling with a decimal comma isn't read as five hundred" {
+  expect parse_amount("0,500") is none
+}
