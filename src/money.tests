@@ -16,3 +16,15 @@ test "an amount is never guessed at or rounded" {
 test "half a shilling with a decimal comma isn't read as five hundred" {
   expect parse_amount("0,500") is none
 }
+
+test "commas are accepted only where a report would print them" {
+  var texts: List<Text> = [""]
+  for _ in 0..8 {
+    texts = texts.flat_map(text => ["0", "1", ","].map(next => text + next))
+    for text in texts {
+      if text.contains(",") and parse_amount(text) is some(amount) {
+        expect text == with_commas(amount)
+      }
+    }
+  }
+}
