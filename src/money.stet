@@ -16,6 +16,6 @@ pub fn ugx(shillings: Shillings) -> Text { "UGX {with_commas(shillings)}" }
 pub fn parse_amount(text: Str) -> Amount? {
   written = text.trim_suffix(".00")
   digits = written.replace(",", "")
-  if written != digits and written != digits.with_commas() { return none }
-  Amount.of(try digits.parse_digits(10))
+  amount = try Amount.of(try digits.parse_digits(10))
+  if written == digits or written == with_commas(amount) { amount } else { none }
 }
