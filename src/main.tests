@@ -125,6 +125,11 @@ fn rows_under(title: Str, output: Str) -> List<List<Text>> {
   table_under(title, output)[1..].map(cells)
 }
 
+fn last_paragraph(output: Str) -> List<Text> {
+  paragraph = output.split_text("\n\n").last() else panic("a split has at least one part")
+  paragraph.lines().map(line => "{line}")
+}
+
 test "a printed grade agrees with a plain model" (seed: u32) with scenarios {
   scenarios.run(main, autostart: false, () => {
     var rng = random.new(seed)
@@ -132,7 +137,8 @@ test "a printed grade agrees with a plain model" (seed: u32) with scenarios {
     output = printed_by("grade policy.json totals.csv")
     expect rows_under("Heading", output) == policy.heading_rows(ledger)
     expect rows_under("Measure", output) == policy.measures.map(rule => rule.graded_row(ledger))
-    expect output.lines().has("Overall band: {band_name(policy.overall(ledger))}")
+    expect last_paragraph(output)
+      == ["Overall band: {band_name(policy.overall(ledger))}"] + policy.reasons(ledger)
   })
 }
 
@@ -160,7 +166,8 @@ fn expect_moves(output: Str, policy: PolicyFile, before: Ledger, remedy: RemedyF
   }
 
   expect rows_under("Measure", output) == policy.measures.map(rule => rule.tried_row(before, after))
-  expect output.lines().has("Overall band: {change(policy.overall(before), policy.overall(after))}")
+  overall = change(policy.overall(before), policy.overall(after))
+  expect last_paragraph(output) == ["Overall band: {overall}"] + policy.reasons(after)
 }
 
 // These two each check a command on a generated cooperative, and return what it printed.

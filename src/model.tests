@@ -95,7 +95,7 @@ pub fn Rule.band(self, ledger: Ledger) -> Int? {
   0
 }
 
-pub fn PolicyFile.overall(self, ledger: Ledger) -> Int? {
+fn PolicyFile.average(self, ledger: Ledger) -> Int? {
   // Each unit of weight is one vote.
   var votes = List<Int>()
   for rule in @measures {
@@ -104,15 +104,46 @@ pub fn PolicyFile.overall(self, ledger: Ledger) -> Int? {
 
   if votes.is_empty() { return none }
 
-  var overall = 0
-  while 2 * votes.sum() > (2 * overall + 1) * votes.size { overall += 1 }
+  var average = 0
+  while 2 * votes.sum() > (2 * average + 1) * votes.size { average += 1 }
+  average
+}
+
+fn Rule.failed_limit(self, ledger: Ledger) -> Limit? {
+  limit = try @critical
+  if (@band(ledger) else -1) < rank(limit.needs) { limit } else { none }
+}
+
+pub fn PolicyFile.overall(self, ledger: Ledger) -> Int? {
+  var overall = try @average(ledger)
   for rule in @measures {
-    if rule.critical is some(limit) and (rule.band(ledger) else -1) < rank(limit.needs) {
-      overall = min(overall, rank(limit.ceiling))
-    }
+    if rule.failed_limit(ledger) is some(limit) { overall = min(overall, rank(limit.ceiling)) }
   }
 
   overall
+}
+
+// The sentences that follow the overall band.
+pub fn PolicyFile.reasons(self, ledger: Ledger) -> List<Text> {
+  average = @average(ledger) else return ["No ratio is defined, so there is nothing to grade."]
+  var said: List<Text> = ["The measures average {band_name(average)}."]
+  for rule in @measures {
+    bottom = ledger.sum(rule.denominator)
+    if bottom == 0 {
+      said.push("{rule.name} has a zero denominator, so it is left out of the average.")
+    }
+
+    if bottom < 0 {
+      said.push("{rule.name} has a negative denominator, so it gets the lowest band.")
+    }
+
+    if rule.failed_limit(ledger) is some(limit) {
+      failure = "{rule.name} is critical and does not reach {limit.needs}"
+      said.push("{failure}, so the overall band is at most {limit.ceiling}.")
+    }
+  }
+
+  said
 }
 
 pub fn Rule.percentage(self, ledger: Ledger) -> Text {

@@ -10,6 +10,10 @@ test "a remedy is read as its entry for 100 shillings" {
     == Remedy { ..sell_equipment(80), name: "Sell", at_most: 500 }
 }
 
+test "a limit of zero is a limit" {
+  expect read_remedy(sale.replace("500", "0"), small_chart()).at_most == 0
+}
+
 // Returns the complaint about the sale after one edit.
 fn complaint(right: Str, wrong: Str) -> Text {
   _ = read_remedy(sale.replace(right, wrong), small_chart()) catch e { return e.message }
