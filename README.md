@@ -66,27 +66,26 @@ so post a loss to an expense heading, and a gain to an income heading.
 
 ## The library
 
-Everything in src/ but main.stet is the library, and none of it opens a file or prints. src/files/
-parses the three formats, and src/report.stet writes the reports. A caller can also build a Policy,
-Accounts and a Remedy directly, as long as they all use the same chart of headings.
+Another Stet program adds this folder with `stet add FOLDER coop/bands`. [bands.stet](bands.stet) has
+all that it can call, and the command uses nothing else. None of it opens a file or prints.
 
 ```stet
-import ./books { Books }
-import ./files/policy_file { find_band, read_policy }
-import ./files/remedy_file { read_remedy }
-import ./files/totals_file { read_accounts }
-import ./search { amount_needed }
-import ./trials { Trial, try_remedy }
+import coop/bands { Books, Goal, Trial }
 
 // The Trial has the grades before and after, and the effect on each measure.
-pub fn mend_first_measure(policy_json: Str, totals_csv: Str, remedy_json: Str) -> Trial? {
-  policy = read_policy(policy_json)
-  books = Books(policy.chart, read_accounts(totals_csv, policy.chart))  // May fail with Unbalanced.
-  remedy = read_remedy(remedy_json, policy.chart)
-  amount = try amount_needed(books, remedy, policy.measures[0], find_band(policy, "Fair"))
-  try_remedy(policy, books, remedy, amount)
+pub fn mend_reserves(policy_json: Str, totals_csv: Str, remedy_json: Str) -> Trial? {
+  policy = bands.read_policy(policy_json)
+  accounts = bands.read_accounts(totals_csv, policy.chart)
+  books = Books(policy.chart, accounts)  // May fail with Unbalanced.
+  remedy = bands.read_remedy(remedy_json, policy.chart)
+  goal = Goal { measure: "Reserves to assets", band: "Fair" }
+  amount = try bands.amount_needed(policy, books, remedy, goal)
+  bands.try_remedy(policy, books, remedy, amount)
 }
 ```
+
+A caller can also build a Policy, Accounts and a Remedy directly. Accounts name their headings, so they
+suit any policy that has those. Books, a Remedy and a Formula each belong to one chart of headings.
 
 ## What's proved
 

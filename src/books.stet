@@ -22,7 +22,7 @@ pub type Books {
   claim @balances.size == @chart.headings.size
   claim @balances.sum() == 0
 
-pub fn Books.new(chart: Chart, accounts: [Account]) -> Books {
+pub fn Books.new(chart: Chart, accounts: [Account]) -> Books fails Unbalanced {
   require accounts.all(account => chart.find(account.heading) is not none)
 
   claim succeeds

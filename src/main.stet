@@ -1,15 +1,11 @@
 // The command that drives the library. No other module reads files or prints.
+import bands {
+  Books, InputError, Policy, TooMuch, Unbalanced, read_accounts, read_amount, read_policy,
+  read_remedy,
+}
 import cli
 import io
 import system
-import ./books { Books, Unbalanced }
-import ./files/input { InputError, invalid, read_amount }
-import ./files/policy_file { find_band, read_policy }
-import ./files/remedy_file { read_remedy }
-import ./files/totals_file { read_accounts }
-import ./policy { Band, Measure, Policy, lowest_band }
-import ./remedies { TooMuch }
-import ./report
 
 // Grades a cooperative's year-end figures, and shows what a remedy would do to them.
 type Command =
@@ -31,8 +27,8 @@ Goal is cli.Cli { measure as "--measure NAME", band as "--band NAME" }
 Proposal is cli.Cli { amount as "--amount UGX" }
 
 fn load<T: Owned>(file: cli.File, parse: fn(Str) -> T fails InputError) -> T {
-  text = io.read_text(file.path()) catch e { fail invalid("{e.unquoted()}") }
-  parse(text) catch e { fail invalid("{file}: {e}") }
+  text = io.read_text(file.path()) catch e { fail InputError { message: "{e.unquoted()}" } }
+  parse(text) catch e { fail InputError { message: "{file}: {e}" } }
 }
 
 fn load_figures(policy_file: cli.File, totals_file: cli.File) -> (Policy, Books) {
@@ -41,33 +37,24 @@ fn load_figures(policy_file: cli.File, totals_file: cli.File) -> (Policy, Books)
   (policy, Books(policy.chart, accounts))
 }
 
-fn Goal.look_up(self, policy: Policy) -> (Measure, Band) {
-  measure = policy.measures.first_where(measure => measure.name == @measure)
-    else fail invalid("the policy has no measure \"{@measure}\"")
-  band = find_band(policy, @band)
-  if band == lowest_band {
-    fail invalid("{@band} is the lowest band, so aim for a better one")
-  }
-
-  (measure, band)
-}
-
 fn run(command: Command) -> Text {
   match command {
     :grade(policy_file, totals_file) => {
       (policy, books) = load_figures(policy_file, totals_file)
-      report.grade_report(policy, books)
+      bands.grade_report(policy, books)
     }
     :find(policy_file, totals_file, remedy_file, goal) => {
       (policy, books) = load_figures(policy_file, totals_file)
       remedy = load(remedy_file, text => read_remedy(text, policy.chart))
-      (measure, band) = goal.look_up(policy)
-      report.search_report(policy, books, remedy, measure, band)
+      bands.search_report(policy, books, remedy, bands.Goal {
+        measure: goal.measure,
+        band: goal.band,
+      })
     }
     :trial(policy_file, totals_file, remedy_file, proposal) => {
       (policy, books) = load_figures(policy_file, totals_file)
       remedy = load(remedy_file, text => read_remedy(text, policy.chart))
-      report.trial_report(policy, books, remedy, read_amount(proposal.amount))
+      bands.trial_report(policy, books, remedy, read_amount(proposal.amount))
     }
   }
 }

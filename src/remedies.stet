@@ -73,7 +73,7 @@ pub fn Remedy.entry(self, amount: Amount) -> Books {
 }
 
 // Returns the books as they would be after this much of the remedy.
-pub fn Remedy.apply(self, books: Books, amount: Amount) -> Books {
+pub fn Remedy.apply(self, books: Books, amount: Amount) -> Books fails TooMuch {
   require books.chart == @per_hundred.chart
 
   claim succeeds == @allows(books, amount)

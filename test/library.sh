@@ -26,5 +26,5 @@ fn main() {
 END
 
 stet run > out
-expected='6250000 [:helped, :unchanged, :unchanged, :unchanged, :unchanged, :harmed]'
+expected='6250000 [helped, unchanged, unchanged, unchanged, unchanged, harmed]'
 test "$(cat out)" = "$expected" || { echo "expected '$expected', but got: $(cat out)"; exit 1; }

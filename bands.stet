@@ -1,0 +1,116 @@
+// Grades a cooperative's year-end figures, and shows what a remedy would do to them.
+//
+// This is what other programs import. The work is done, and the claims are proved, in src/.
+
+pub module
+
+import ./src/books as ledger
+import ./src/chart as charts
+import ./src/files/input { invalid }
+import ./src/files/policy_file
+import ./src/files/remedy_file
+import ./src/files/totals_file
+import ./src/grading
+import ./src/money
+import ./src/policy as policies { lowest_band }
+import ./src/ratios
+import ./src/remedies
+import ./src/report
+import ./src/search
+import ./src/trials
+
+// ## The figures
+pub type Amount = money.Amount
+pub type Section = charts.Section
+pub type Heading = charts.Heading
+pub type Chart = charts.Chart
+pub type Account = ledger.Account
+pub type Books = ledger.Books
+pub type Unbalanced = ledger.Unbalanced
+
+// ## What's expected of them
+pub type Hundredths = ratios.Hundredths
+pub type Percent = ratios.Percent
+pub type Term = ratios.Term
+pub type Formula = ratios.Formula
+pub type Target = ratios.Target
+pub type Band = policies.Band
+pub type Weight = policies.Weight
+pub type Standard = policies.Standard
+pub type Critical = policies.Critical
+pub type Measure = policies.Measure
+pub type Policy = policies.Policy
+
+// ## Reading files
+pub type InputError = input.InputError
+
+pub fn read_policy(json: Str) -> Policy fails InputError { policy_file.read_policy(json) }
+
+pub fn read_accounts(csv: Str, chart: Chart) -> List<Account> fails InputError {
+  totals_file.read_accounts(csv, chart)
+}
+
+pub fn read_remedy(json: Str, chart: Chart) -> Remedy fails InputError {
+  remedy_file.read_remedy(json, chart)
+}
+
+// Reads 1250000, 1,250,000 or 1,250,000.00.
+pub fn read_amount(text: Str) -> Amount fails InputError { input.read_amount(text) }
+
+// ## Grading
+pub type Ratio = ratios.Ratio
+pub type Reading = grading.Reading
+pub type Grade = grading.Grade
+
+pub fn grade(policy: Policy, books: Books) -> Grade { grading.grade(policy, books) }
+
+pub fn grade_report(policy: Policy, books: Books) -> Text { report.grade_report(policy, books) }
+
+// ## Remedies
+pub type Remedy = remedies.Remedy
+pub type TooMuch = remedies.TooMuch
+pub type Effect = trials.Effect
+pub type Trial = trials.Trial
+
+// Grades the books before and after this much of the remedy.
+pub fn try_remedy(policy: Policy, books: Books, remedy: Remedy, amount: Amount) -> Trial
+    fails TooMuch {
+  trials.try_remedy(policy, books, remedy, amount)
+}
+
+pub fn trial_report(policy: Policy, books: Books, remedy: Remedy, amount: Amount) -> Text
+    fails TooMuch {
+  report.trial_report(policy, books, remedy, amount)
+}
+
+// A measure, and the band that it should reach. They go by name, so that neither can be taken from
+// another policy by mistake.
+pub data Goal { measure: Text, band: Text }
+
+fn Goal.look_up(self, policy: Policy) -> (Measure, Band) {
+  measure = policy.measures.first_where(measure => measure.name == @measure)
+    else fail invalid("the policy has no measure \"{@measure}\"")
+  band = policy_file.find_band(policy, @band)
+  if band == lowest_band {
+    fail invalid("{@band} is the lowest band, so aim for a better one")
+  }
+
+  (measure, band)
+}
+
+// Returns the least amount that reaches the goal, or none if no available amount does.
+pub fn amount_needed(policy: Policy, books: Books, remedy: Remedy, goal: Goal) -> Amount?
+    fails InputError {
+  require books.chart == policy.chart
+
+  (measure, band) = goal.look_up(policy)
+  search.amount_needed(books, remedy, measure, band)
+}
+
+pub fn search_report(policy: Policy, books: Books, remedy: Remedy, goal: Goal) -> Text
+    fails InputError {
+  (measure, band) = goal.look_up(policy)
+  report.search_report(policy, books, remedy, measure, band) catch _ {
+    panic("a search never tries more than is available")
+  }
+}
