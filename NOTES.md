@@ -1,6 +1,13 @@
 # Notes
 
 ## Open questions
+- **Should a policy be able to mark a heading as a deduction, such as a loan loss allowance?** The
+  spec doesn't say. Here an asset heading with a credit balance is treated as an overdrawn account. So
+  a remedy that adds to the allowance has nothing available, and a write-off may use more of it than
+  there is. With a mark, the limit could run the other way. For now, give a write-off an `at_most`.
+- **How is surplus retained if no dividend has been booked?** A remedy posts only to headings, and
+  `Net surplus` isn't one. The example moves a proposed dividend to reserves. A transfer straight from
+  the year's surplus would need a new kind of heading, limited by that surplus.
 - **Has a critical measure failed if its ratio is undefined?** The spec doesn't say. Here it has, so
   its ceiling applies: nothing shows that it passed. A cooperative with no savings is therefore held
   down by a critical "cash to savings" measure.
@@ -9,7 +16,10 @@
   any "at most" target.
 - **How do the bands combine into an overall band?** The spec only gives the ceiling. Here it's their
   weighted average, to the nearest band, and a tie goes to the lower one. Undefined ratios are left
-  out, and if all are undefined there's no overall band. A federation may have its own formula.
+  out, and if all are undefined there's no overall band. So a remedy can raise the overall band just
+  by making a poor ratio undefined. A federation may have its own formula.
+- **Should a critical rule that does next to nothing be refused?** Here one is accepted even if its
+  ceiling is the best band, or if it needs only the lowest, though either is probably a slip.
 - **May a ratio count a heading twice on purpose?** The spec doesn't say. Here it may not, since that's
   more likely a slip, and can lift a ceiling. "Total assets", "-Equipment" is accepted, but
   "Total equity", "Net surplus" is refused.
@@ -40,6 +50,8 @@
 - A ratio that misses a target but rounds onto it is shown as <10.00% or >10.00%.
 - If no available amount is enough, `find` says so. If the remedy has a limit above zero, it also
   shows what all of it would do.
+- If a remedy's shares don't come to whole shillings, the order of the policy's headings decides which
+  line gets the odd one.
 - A remedy changes only the headings that it names. Later effects, such as interest that would be
   saved, aren't estimated.
 - An unknown field in a JSON file is refused.

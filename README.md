@@ -89,10 +89,10 @@ suit any policy that has those. Books, a Remedy and a Formula each belong to one
 
 ## What's proved
 
-These hold for every call of the library that returns:
+These are proved of the functions in src/, for every call that returns:
 
 - Accounts are accepted exactly when their debits equal their credits, and each heading is the sum of
-  its accounts. Only figures that balance can be graded.
+  the accounts that name it. Only figures that balance can be graded.
 - The figures balance after any amount of any remedy. A remedy takes no heading below zero, or
   further below it. It moves each heading by just its line of the journal entry, which is less than
   a shilling from its exact percentage.
@@ -111,7 +111,8 @@ These hold for every call of the library that returns:
 - The overall band is the average band, or the lowest ceiling of a failed critical measure if that's
   lower. There's none exactly when no ratio is defined.
 - The amount found is available and reaches the wanted band, and no smaller amount does. If none is
-  found, no available amount would do.
+  found, no available amount would do. A search's report begins with the amount that was found, and a
+  trial of that amount gives the policy's own measure that band or a better one.
 - A trial marks a measure as unchanged exactly when its band stays the same, as helped exactly when
   it rises, and as harmed exactly when it falls.
 - A trial's report has a table with one row for each measure. The row names it, gives its band before
@@ -125,15 +126,18 @@ Only tested:
 - Decoding JSON, reading the totals and a remedy, and which policies are accepted or refused.
 - How a table's rows are laid out as text, which is left to `unicode.format_table`, and how a name
   with control codes is shown.
-- The rest of a report: its amounts, percentages, journal entry and explanations, a grade's tables,
-  and that it says nothing more.
+- The rest of a report: its other amounts, percentages, journal entry and explanations, a grade's
+  tables, how an amount's digits are written, and that it says nothing more.
+- bands.stet, which looks up a goal's names and passes each call on to src/.
 - The command, which passes the files to the library, prints the report and sets the exit code.
 - That the largest amounts don't overflow.
 
 Besides fixed examples, the tests run all three commands on generated cooperatives, and read back the
-printed tables and overall band. They compare those with a plain model, src/model.tests, that shares
+printed tables, overall band and reasons. They compare those with a plain model, src/model.tests, that shares
 no code with the program. For a remedy, they post the printed journal entry to the model, and expect
 just the moves that were printed.
 
-Overflow, and a library caller's use of two different charts, or of a heading or a band that doesn't
-exist, are checked at run time where they're used, and stop the program.
+Overflow stops the program. So does giving one of bands.stet's functions a Policy, Books and a Remedy
+whose charts differ, or giving Books an account whose heading isn't in its chart. Those are checked at
+run time. A Formula and a Band are only positions, though. Nothing checks that `Formula.ratio` is given
+the right chart's books, or that a Policy built by hand makes sense, until a position is out of range.
