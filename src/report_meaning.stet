@@ -38,7 +38,6 @@ proof fn found_amount_reaches(
       and policy.measures.find(measure) is some(at) {
     enough_means_reached(amount, books, remedy, measure, wanted)
     prove trial.after.readings[at].measure == measure
-    prove trial.after.readings[at].reaches(wanted)
   }
 }
 
