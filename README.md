@@ -133,9 +133,9 @@ Only tested:
 - That the largest amounts don't overflow.
 
 Besides fixed examples, the tests run all three commands on generated cooperatives, and read back the
-printed tables, overall band and reasons. They compare those with a plain model, src/model.tests, that shares
-no code with the program. For a remedy, they post the printed journal entry to the model, and expect
-just the moves that were printed.
+printed tables, overall band and reasons. They compare those with a plain model, src/model.tests,
+that shares no code with the program. For a remedy, they post the printed journal entry to the model,
+and expect just the moves that were printed.
 
 Overflow stops the program. So does giving one of bands.stet's functions a Policy, Books and a Remedy
 whose charts differ, or giving Books an account whose heading isn't in its chart. Those are checked at
