@@ -35,9 +35,8 @@ fn numbered_rows(text: Str) -> List<(Size, Row)> {
   while reader.next() {
     // An amount such as 1,500 that isn't in quotes would shift the cells after it.
     if reader.row.size != header.size {
-      fail invalid(
-        "line {reader.line}: it has {reader.row.size} cells, but the first line has {header.size}"
-      )
+      found = reader.row.size.with_noun("cell", "cells")
+      fail invalid("line {reader.line}: it has {found}, but the first line has {header.size}")
     }
 
     cells = columns.map(at => reader.row[at].trim())

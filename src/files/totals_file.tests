@@ -77,6 +77,7 @@ test "a mistake is reported with its line" {
   expect complaint("Safe,cash,5.50,") == `line 2: can't read "5.50" as whole shillings`
   expect complaint("Safe,cash,,(5)").starts_with(`line 2: "(5)" is negative`)
   expect complaint("Safe,cash,1,500,") == "line 2: it has 5 cells, but the first line has 4"
+  expect complaint("Safe") == "line 2: it has 1 cell, but the first line has 4"
   expect complaint("Safe,cash,500") == "line 2: it has 3 cells, but the first line has 4"
 }
 
