@@ -9,7 +9,8 @@ pub table Section | title: Str              | sign: Int {
   expenses        | "Expenses"              | 1
 }
 
-pub data Heading { name: Text, section: Section }
+// A deduction, such as a loan loss allowance, normally stands on the other side from its section.
+pub data Heading { name: Text, section: Section, is_deduction: Bool = false }
 
 // Balances, ratios and remedies refer to a heading by its position here.
 pub data Chart { headings: List<Heading> }

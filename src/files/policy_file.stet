@@ -13,6 +13,7 @@ data PolicyEntry is Json {
   headings: Map<Text, List<Text>>,  // By section.
   bands: List<Text>,                // From the best to the worst.
   measures: List<MeasureEntry>,
+  deductions: List<Text> = [],
 }
 
 data MeasureEntry {
@@ -42,7 +43,7 @@ fn to_policy(entry: PolicyEntry) -> Policy {
   if entry.bands.size < 2 { fail invalid("there must be at least two bands") }
 
   var policy = Policy {
-    chart: to_chart(entry.headings),
+    chart: to_chart(entry.headings, entry.deductions),
     bands: entry.bands.reversed(),
     measures: [],
   }
@@ -62,8 +63,9 @@ fn to_policy(entry: PolicyEntry) -> Policy {
   policy
 }
 
-fn to_chart(sections: Map<Text, List<Text>>) -> Chart {
+fn to_chart(sections: Map<Text, List<Text>>, deductions: [Text]) -> Chart {
   claim if succeeds { is_chart_of(sections, result) }
+  claim if succeeds { are_deductions_of(deductions, result) }
 
   var headings = List<Heading>()
   for section_name, names in sections {
@@ -86,12 +88,18 @@ fn to_chart(sections: Map<Text, List<Text>>) -> Chart {
         fail invalid("\"{name}\" is a total, so it can't be a heading")
       }
 
-      headings.push(Heading { name, section })
+      headings.push(Heading { name, section, is_deduction: deductions.has(name) })
     }
   }
 
   check_names(headings.map(heading => heading.name), "heading")
-  Chart { headings }
+  check_names(deductions, "deduction")
+  chart = Chart { headings }
+  if deductions.first_where(name => chart.find(name) is none) is some(name) {
+    fail invalid("the deduction \"{name}\" isn't one of the headings")
+  }
+
+  chart
 }
 
 fn to_measure(entry: MeasureEntry, policy: Policy) -> Measure {

@@ -121,3 +121,23 @@ test "a policy with a part missing or misspelled is refused" {
 test "a target isn't rounded to fit" {
   expect complaint(`: 10}`, `: 10.005}`).ends_with("must have at most 2 digits after the point")
 }
+
+fn with_fields(fields: Str) -> Text { small.replace(`"bands"`, "{fields}, \"bands\"") }
+
+fn complaint_about(fields: Str) -> Text { complaint(small, with_fields(fields)) }
+
+test "a heading of any section can be a deduction" {
+  name = each("Cash", "Savings", "Reserves", "Fees", "Rent")
+  headings = read_policy(with_fields("\"deductions\": [\"{name}\"]")).chart.headings
+  expect headings.filter(heading => heading.is_deduction).map(heading => heading.name) == [name]
+  expect read_policy(with_fields(`"deductions": []`)) == read_policy(small)
+}
+
+test "a deduction has to be a heading, and is listed once" {
+  name = each("Land", "Total assets", "-Cash", "Cash ", "cash")
+  expect complaint_about("\"deductions\": [\"Rent\", \"{name}\"]")
+    == "the deduction \"{name}\" isn't one of the headings"
+  expect complaint_about(`"deductions": ["Cash", "Rent", "Cash"]`)
+    == `the deduction "Cash" is listed twice`
+  expect complaint_about(`"deductions": [""]`) == "a deduction has no name"
+}

@@ -3,6 +3,7 @@ part of policy_file
 
 spec fn is_policy_of(entry: PolicyEntry, policy: Policy) -> Bool {
   is_chart_of(entry.headings, policy.chart)
+    and are_deductions_of(entry.deductions, policy.chart)
     and policy.bands == entry.bands.reversed()
     and policy.measures.size == entry.measures.size
     and every at, measure in policy.measures {
@@ -15,6 +16,13 @@ spec fn is_chart_of(sections: Map<Text, List<Text>>, chart: Chart) -> Bool {
   chart.headings.map(heading => (heading.section.name.bytes, heading.name.bytes))
     == sections.entry_list()
       .flat_map(listed => listed.value.map(name => (listed.key.bytes, name.bytes)))
+}
+
+spec fn are_deductions_of(names: [Text], chart: Chart) -> Bool {
+  (every heading in chart.headings { heading.is_deduction == names.has(heading.name) })
+    and (every name in names {
+      any heading in chart.headings { heading.name == name }
+    })
 }
 
 spec fn is_measure_of(entry: MeasureEntry, measure: Measure, chart: Chart, bands: [Text]) -> Bool {
