@@ -12,12 +12,19 @@ const expected_grade: Str = embed "../test/expected/grade.txt"
 const expected_retention: Str = embed "../test/expected/retain-surplus.txt"
 const expected_sale: Str = embed "../test/expected/sell-equipment.txt"
 
+// A second cooperative, whose policy marks some of its headings.
+const marked: [(Str, [u8])] = embed "../test/marked/"
+const expected_write_off: Str = embed "../test/expected/write-off.txt"
+const expected_provision: Str = embed "../test/expected/provide.txt"
+
 const retention = "policy.json totals.csv retain-surplus.json"
 const sale = "policy.json totals.csv sell-equipment.json"
 
-fn with_example(scene: fn()) {
+fn with_example(scene: fn()) { with_files(example, scene) }
+
+fn with_files(files: [(Str, [u8])], scene: fn()) {
   scenarios.run(main, autostart: false, () => {
-    for (name, contents) in example { write_file(name, contents) }
+    for (name, contents) in files { write_file(name, contents) }
     scene()
   })
 }
@@ -89,6 +96,24 @@ test "a goal or an amount that makes no sense is refused" with scenarios {
   )
 
   with_example(() => { expect run_command(command) == refusal(2, message) })
+}
+
+test "a write-off stops at what the allowance holds" with scenarios {
+  with_files(marked, () => {
+    write_off = "trial policy.json totals.csv write-off.json"
+    expect run_command("{write_off} --amount 17,000,000")
+      == refusal(2, "the remedy can go up to UGX 2,000,000, but not UGX 17,000,000")
+    expect run_command("{write_off} --amount 2,000,000")
+      == CommandResult { stdout: expected_write_off }
+  })
+}
+
+test "an allowance doesn't limit a remedy that adds to it" with scenarios {
+  with_files(marked, () => {
+    provision = "policy.json totals.csv provide.json"
+    expect run_command("find {provision} --measure 'Loan cover' --band Strong")
+      == CommandResult { stdout: expected_provision }
+  })
 }
 
 fn write_cooperative(edit rng: random.Rng) -> (PolicyFile, Ledger) {

@@ -1,0 +1,1 @@
+{"name": "Provide for bad loans", "debit": {"Provisions": 100}, "credit": {"Allowance": 100}}
