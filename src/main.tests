@@ -117,7 +117,8 @@ test "an allowance doesn't limit a remedy that adds to it" with scenarios {
 }
 
 fn write_cooperative(edit rng: random.Rng) -> (PolicyFile, Ledger) {
-  (policy, ledger) = (draw_policy(edit rng), draw_ledger(edit rng))
+  policy = draw_policy(edit rng)
+  ledger = draw_ledger(edit rng, policy.deductions)
   write_file("policy.json", json.encode(policy))
   write_file("totals.csv", ledger.to_csv())
   (policy, ledger)
@@ -199,7 +200,11 @@ fn expect_moves(output: Str, policy: PolicyFile, before: Ledger, remedy: RemedyF
 fn checked_trial(edit rng: random.Rng) -> Text {
   (policy, ledger) = write_cooperative(edit rng)
   remedy = write_remedy(edit rng)
-  amount = min(rng.below(100), remedy.available(ledger))
+  most = remedy.available(policy, ledger)
+  expect run_command("trial policy.json totals.csv remedy.json --amount {most + 1}")
+    == refusal(2, "the remedy can go up to UGX {most}, but not UGX {most + 1}")
+
+  amount = min(rng.below(100), most)
   output = printed_by("trial policy.json totals.csv remedy.json --amount {amount}")
   expect output.lines()[1] == "This is what UGX {amount} would do."
   expect_moves(output, policy, ledger, remedy, amount)
@@ -211,7 +216,7 @@ fn checked_search(edit rng: random.Rng) -> Text {
   remedy = write_remedy(edit rng)
   rule = rng.choice(policy.measures) else return ""
   wanted = 1 + rng.below(3)
-  (band, most) = (band_name(wanted), remedy.available(ledger))
+  (band, most) = (band_name(wanted), remedy.available(policy, ledger))
   output =
     printed_by("find policy.json totals.csv remedy.json --measure '{rule.name}' --band {band}")
   (finding, goal) = (output.lines()[1], "{rule.name} to {band}")

@@ -20,7 +20,13 @@ const total_names: List<Text> = [
 ]
 
 // These are laid out as the treasurer's JSON files are.
-pub data PolicyFile { headings: Map<Text, List<Text>>, bands: List<Text>, measures: List<Rule> }
+pub data PolicyFile {
+  headings: Map<Text, List<Text>>,
+  deductions: List<Text>,
+  bands: List<Text>,
+  measures: List<Rule>,
+}
+
 pub data Range { at_least: Int?, at_most: Int? }
 pub data Limit { needs: Text, ceiling: Text }
 pub data RemedyFile { name: Text, debit: Map<Text, Int>, credit: Map<Text, Int>, at_most: Int }
@@ -216,21 +222,23 @@ pub fn RemedyFile.per_hundred(self) -> Ledger {
   }
 }
 
-pub fn RemedyFile.available(self, ledger: Ledger) -> Int {
+pub fn RemedyFile.available(self, policy: PolicyFile, ledger: Ledger) -> Int {
   entry = @per_hundred()
   var amount = @at_most
   for (name, _) in headings {
-    while -entry.amount(name) * amount > 100 * max(ledger.amount(name), 0) { amount -= 1 }
+    signed = if policy.deductions.has(name) { "-{name}" } else { name }
+    while -entry.amount(signed) * amount > 100 * max(ledger.amount(signed), 0) { amount -= 1 }
   }
 
   amount
 }
 
 // Round figures, so that ratios are often undefined or just on a target.
-pub fn draw_ledger(edit rng: Rng) -> Ledger {
+pub fn draw_ledger(edit rng: Rng, deductions: [Text] = []) -> Ledger {
   var balances = Map<Text, Int>()
   for name in ["Cash", "Motor bikes", "Rent"] { balances[name] = 10 * (rng.below(7) - 1) }
   for name in ["Savings", "Fees"] { balances[name] = -10 * (rng.below(7) - 1) }
+  for name in deductions { balances[name] = -(balances.get(name) else 0) }
   balances["Reserves"] = -balances.values().sum()
   Ledger { balances }
 }
@@ -242,7 +250,8 @@ pub fn draw_policy(edit rng: Rng) -> PolicyFile {
   }
 
   measures = List.filled_by(rng.below(13), at => draw_rule(edit rng, "Ratio {at}"))
-  PolicyFile { headings: sections, bands: band_names.reversed(), measures }
+  deductions = shuffled(edit rng, headings).first_items(rng.below(3)).map(((name, _)) => name)
+  PolicyFile { headings: sections, deductions, bands: band_names.reversed(), measures }
 }
 
 fn draw_rule(edit rng: Rng, name: Str) -> Rule {

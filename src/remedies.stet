@@ -85,10 +85,15 @@ pub fn Remedy.apply(self, books: Books, amount: Amount) -> Books fails TooMuch {
     }
   }
 
-  // No heading is overdrawn, and one that already was doesn't get worse.
+  // No heading crosses from the side where it normally stands, and one that's already across
+  // doesn't get worse. A deduction normally shows as a negative amount.
   claim if succeeds {
-    every heading in 0..books.balances.size {
-      result.amount(heading) >= min(books.amount(heading), 0)
+    every at, heading in books.chart.headings {
+      if heading.is_deduction {
+        result.amount(at) <= max(books.amount(at), 0)
+      } else {
+        result.amount(at) >= min(books.amount(at), 0)
+      }
     }
   }
 
