@@ -1,10 +1,6 @@
 # Notes
 
 ## Open questions
-- **Should a policy be able to mark a heading as a deduction, such as a loan loss allowance?** The
-  spec doesn't say. Here an asset heading with a credit balance is treated as an overdrawn account. So
-  a remedy that adds to the allowance has nothing available, and a write-off may use more of it than
-  there is. With a mark, the limit could run the other way. For now, give a write-off an `at_most`.
 - **How is surplus retained if no dividend has been booked?** A remedy posts only to headings, and
   `Net surplus` isn't one. The example moves a proposed dividend to reserves. A transfer straight from
   the year's surplus would need a new kind of heading, limited by that surplus.
@@ -27,6 +23,7 @@
 ## Rules that must always hold
 1. Figures that don't balance to the shilling get no grade.
 2. Every trial of a remedy leaves the figures balanced, and takes no more from a heading than it holds.
+   So none uses more of an allowance, or of any other deduction, than there is.
 3. A ratio with a zero denominator is undefined, and no ratio earns a band by being rounded.
 4. The overall band is never above the ceiling of a failed critical measure.
 5. The amount found for a remedy is enough, and no smaller amount is. If none is found, none would do.

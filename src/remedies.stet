@@ -47,9 +47,15 @@ fn Remedy.limit_from(self, books: Books, heading: Size) -> Amount? {
     @is_covered(books, heading, amount) == (amount <= (result else amount))
   }
 
-  drawn = -@per_hundred.amount(heading)
+  drawn = -normal_balance(@per_hundred, heading)
   if drawn <= 0 { return none }
-  Amount.of(max(books.amount(heading), 0) * 100 / drawn)
+  Amount.of(max(normal_balance(books, heading), 0) * 100 / drawn)
+}
+
+// A heading's balance on the side where it normally stands.
+fn normal_balance(books: Books, heading: Size) -> Shillings {
+  amount = books.amount(heading)
+  if books.chart.headings[heading].is_deduction { -amount } else { amount }
 }
 
 pub spec fn Remedy.allows(self, books: Books, amount: Int) -> Bool {
@@ -59,8 +65,13 @@ pub spec fn Remedy.allows(self, books: Books, amount: Int) -> Bool {
 
 // The heading holds all that this much of the remedy would take from it.
 spec fn Remedy.is_covered(self, books: Books, heading: Int, amount: Int) -> Bool {
-  sign = books.chart.headings[heading].section.sign
-  -sign * @per_hundred.balances[heading] * amount <= max(sign * books.balances[heading], 0) * 100
+  listed = books.chart.headings[heading]
+  (debited, balance) = (amount * @per_hundred.balances[heading], books.balances[heading])
+  if (listed.section is :assets | :expenses) != listed.is_deduction {
+    -debited <= max(balance, 0) * 100
+  } else {
+    debited <= max(-balance, 0) * 100
+  }
 }
 
 pub fn Remedy.entry(self, amount: Amount) -> Books {
@@ -89,10 +100,8 @@ pub fn Remedy.apply(self, books: Books, amount: Amount) -> Books fails TooMuch {
   // doesn't get worse. A deduction normally shows as a negative amount.
   claim if succeeds {
     every at, heading in books.chart.headings {
-      if heading.is_deduction {
-        result.amount(at) <= max(books.amount(at), 0)
-      } else {
-        result.amount(at) >= min(books.amount(at), 0)
+      if books.amount(at) returns before and result.amount(at) returns after {
+        if heading.is_deduction { after <= max(before, 0) } else { after >= min(before, 0) }
       }
     }
   }

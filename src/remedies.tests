@@ -1,3 +1,5 @@
+import ./books { Account }
+import ./chart { Chart, Heading, Section }
 import ./fixtures { books_of, remedy_of, retain_surplus, sell_equipment, take_deposits }
 
 fn sample() -> Books {
@@ -25,4 +27,32 @@ test "an overdrawn heading can be paid into, but not drawn on" {
   overdrawn = books_of([(:cash, -100), (:equipment, 900)])
   expect sell_equipment(100).available(overdrawn) == 900
   expect remedy_of([(:cash, -100), (:equipment, 100)]).available(overdrawn) == 0
+}
+
+// Debits a deduction with this much, or credits it if that's negative, against ample cash.
+fn against_cash(section: Section, debit: Int, cash: Amount = 0) -> Books {
+  chart = Chart {
+    headings: [
+      Heading { name: "Deduction", section, is_deduction: true },
+      Heading { name: "Cash", section: :assets },
+      Heading { name: "Shares", section: :equity },
+    ],
+  }
+
+  Books(chart, [
+    Account { heading: "Deduction", debit: max(debit, 0), credit: max(-debit, 0) },
+    Account { heading: "Cash", debit: cash + max(-debit, 0), credit: max(debit, 0) },
+    Account { heading: "Shares", credit: cash },
+  ])
+}
+
+test "a deduction of any section holds what stands on the other side, and can always be added to" {
+  section = each(Section.all)
+  other_side = if section is :assets | :expenses { -1 } else { 1 }
+  (balance, holds) = each((70, 70), (0, 0), (-70, 0))
+  books = against_cash(section, other_side * balance, cash: 1000)
+  use_up = Remedy { name: "Use", per_hundred: against_cash(section, -other_side * 100) }
+  add = Remedy { name: "Add", per_hundred: against_cash(section, other_side * 100), at_most: 500 }
+  expect use_up.available(books) == holds
+  expect add.available(books) == 500
 }
