@@ -1,24 +1,7 @@
 # Notes
 
 ## Open questions
-- **How is surplus retained if no dividend has been booked?** A remedy posts only to headings, and
-  `Net surplus` isn't one. The example moves a proposed dividend to reserves. A transfer straight from
-  the year's surplus would need a new kind of heading, limited by that surplus.
-- **Has a critical measure failed if its ratio is undefined?** The spec doesn't say. Here it has, so
-  its ceiling applies: nothing shows that it passed. A cooperative with no savings is therefore held
-  down by a critical "cash to savings" measure.
-- **What band does a ratio with a negative denominator get?** The spec only covers zero. Here it gets
-  the lowest. Otherwise an insolvent cooperative's "debt to equity" would be negative, and would meet
-  any "at most" target.
-- **How do the bands combine into an overall band?** The spec only gives the ceiling. Here it's their
-  weighted average, to the nearest band, and a tie goes to the lower one. Undefined ratios are left
-  out, and if all are undefined there's no overall band. So a remedy can raise the overall band just
-  by making a poor ratio undefined. A federation may have its own formula.
-- **Should a critical rule that does next to nothing be refused?** Here one is accepted even if its
-  ceiling is the best band, or if it needs only the lowest, though either is probably a slip.
-- **May a ratio count a heading twice on purpose?** The spec doesn't say. Here it may not, since that's
-  more likely a slip, and can lift a ceiling. "Total assets", "-Equipment" is accepted, but
-  "Total equity", "Net surplus" is refused.
+None.
 
 ## Rules that must always hold
 1. Figures that don't balance to the shilling get no grade.
@@ -30,9 +13,19 @@
 6. Every band that a remedy moves is reported, for better or for worse.
 7. The overall band is never better than every measure's. Only a ceiling makes it worse than all.
 8. Total assets equal total liabilities plus total equity, before and after a remedy.
-9. No numerator or denominator in a policy file counts a shilling twice.
+9. No numerator or denominator in a policy file counts a heading twice. "Total assets", "-Equipment"
+   is accepted, but "Total equity", "Net surplus" is refused.
+10. No remedy hands out more from the surplus heading than it and the year's surplus hold together.
+11. Moving surplus to another equity heading leaves `Net surplus` and `Total equity` as they were.
+12. Neither `deductions` nor `surplus_heading` changes the grade of any figures.
+13. A policy file is refused if a critical measure needs the lowest band, or has the best as its ceiling.
 
 ## Other rules
+- A critical measure whose ratio is undefined has failed, so its ceiling applies.
+- A ratio with a negative denominator gets the lowest band.
+- The bands' average is weighted, and goes to the nearest band. A tie goes down. Undefined ratios are
+  left out, even where that raises it, and the report says so. If all are undefined, there's no
+  overall band.
 - An amount is written as 1250000, 1,250,000 or 1,250,000.00. In the totals, a blank or a dash is
   zero, and a negative amount is refused, since it belongs in the other column.
 - No single amount, given or found, is above 9,223,372,036,854,775,807 shillings, though sums may be.
