@@ -13,7 +13,15 @@ pub table Section | title: Str              | sign: Int {
 pub data Heading { name: Text, section: Section, is_deduction: Bool = false }
 
 // Balances, ratios and remedies refer to a heading by its position here.
-pub data Chart { headings: List<Heading> }
+pub data Chart {
+  headings: List<Heading>,
+  surplus_heading: Size? = none,  // The year's surplus will be closed into it.
+} where can_take_surplus(headings, surplus_heading)
+
+fn can_take_surplus(headings: [Heading], position: Size?) -> Bool {
+  heading = headings.get(position else return true) else return false
+  heading.section is :equity and not heading.is_deduction
+}
 
 pub fn Chart.find(self, name: Str) -> Size? {
   claim if result is some(at) { at < @headings.size and @headings[at].name == name }

@@ -14,6 +14,7 @@ data PolicyEntry is Json {
   bands: List<Text>,                // From the best to the worst.
   measures: List<MeasureEntry>,
   deductions: List<Text> = [],
+  surplus_heading: Text?,
 }
 
 data MeasureEntry {
@@ -43,7 +44,7 @@ fn to_policy(entry: PolicyEntry) -> Policy {
   if entry.bands.size < 2 { fail invalid("there must be at least two bands") }
 
   var policy = Policy {
-    chart: to_chart(entry.headings, entry.deductions),
+    chart: with_surplus_heading(to_chart(entry.headings, entry.deductions), entry.surplus_heading),
     bands: entry.bands.reversed(),
     measures: [],
   }
@@ -100,6 +101,17 @@ fn to_chart(sections: Map<Text, List<Text>>, deductions: [Text]) -> Chart {
   }
 
   chart
+}
+
+fn with_surplus_heading(chart: Chart, listed: Text?) -> Chart {
+  name = listed else return chart
+  at = chart.headings.find_where(heading => heading.name == name and heading.section is :equity)
+    else fail invalid("the surplus heading \"{name}\" isn't one of the equity headings")
+  if chart.headings[at].is_deduction {
+    fail invalid("the surplus heading \"{name}\" can't also be a deduction")
+  }
+
+  Chart { ..chart, surplus_heading: at }
 }
 
 fn to_measure(entry: MeasureEntry, policy: Policy) -> Measure {

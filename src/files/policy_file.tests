@@ -141,3 +141,14 @@ test "a deduction has to be a heading, and is listed once" {
     == `the deduction "Cash" is listed twice`
   expect complaint_about(`"deductions": [""]`) == "a deduction has no name"
 }
+
+test "the surplus heading is an equity heading that isn't a deduction" {
+  expect read_policy(small).chart.surplus_heading is none
+  expect read_policy(with_fields(`"surplus_heading": "Reserves"`)).chart.surplus_heading == 2
+
+  name = each("Cash", "Savings", "Fees", "Rent", "Land", "Net surplus", "Total equity", "")
+  expect complaint_about("\"surplus_heading\": \"{name}\"")
+    == "the surplus heading \"{name}\" isn't one of the equity headings"
+  expect complaint_about(`"surplus_heading": "Reserves", "deductions": ["Reserves"]`)
+    == `the surplus heading "Reserves" can't also be a deduction`
+}

@@ -4,6 +4,7 @@ part of policy_file
 spec fn is_policy_of(entry: PolicyEntry, policy: Policy) -> Bool {
   is_chart_of(entry.headings, policy.chart)
     and are_deductions_of(entry.deductions, policy.chart)
+    and is_surplus_heading_of(entry.surplus_heading, policy.chart)
     and policy.bands == entry.bands.reversed()
     and policy.measures.size == entry.measures.size
     and every at, measure in policy.measures {
@@ -23,6 +24,13 @@ spec fn are_deductions_of(names: [Text], chart: Chart) -> Bool {
     and (every name in names {
       any heading in chart.headings { heading.name == name }
     })
+}
+
+spec fn is_surplus_heading_of(listed: Text?, chart: Chart) -> Bool {
+  name = listed else return chart.surplus_heading is none
+  at = chart.surplus_heading else return false
+  heading = chart.headings.get(at) else return false
+  heading.name == name and heading.section is :equity and not heading.is_deduction
 }
 
 spec fn is_measure_of(entry: MeasureEntry, measure: Measure, chart: Chart, bands: [Text]) -> Bool {
