@@ -14,8 +14,11 @@ const expected_sale: Str = embed "../test/expected/sell-equipment.txt"
 
 // A second cooperative, whose policy marks some of its headings.
 const marked: [(Str, [u8])] = embed "../test/marked/"
+const marked_totals: Str = embed "../test/marked/totals.csv"
 const expected_write_off: Str = embed "../test/expected/write-off.txt"
 const expected_provision: Str = embed "../test/expected/provide.txt"
+const expected_allocation: Str = embed "../test/expected/allocate.txt"
+const expected_last_allocation: Str = embed "../test/expected/allocate-the-rest.txt"
 
 const retention = "policy.json totals.csv retain-surplus.json"
 const sale = "policy.json totals.csv sell-equipment.json"
@@ -113,6 +116,41 @@ test "an allowance doesn't limit a remedy that adds to it" with scenarios {
     provision = "policy.json totals.csv provide.json"
     expect run_command("find {provision} --measure 'Loan cover' --band Strong")
       == CommandResult { stdout: expected_provision }
+  })
+}
+
+const allocation = "policy.json totals.csv retain.json"
+
+test "the year's surplus can be retained, less what's already allocated" with scenarios {
+  with_files(marked, () => {
+    search = "find {allocation} --measure 'Reserves to assets'"
+    expect run_command("{search} --band Fair") == CommandResult { stdout: expected_allocation }
+
+    totals = marked_totals.replace("Cash,22000000", "Cash,21000000")
+    write_file("totals.csv", totals + "Already allocated,Undistributed,1000000,\n")
+    expect run_command("{search} --band Strong")
+      == CommandResult { stdout: expected_last_allocation }
+  })
+}
+
+test "a deficit reduces the surplus that was brought forward" with scenarios {
+  with_files(marked, () => {
+    totals = marked_totals
+      .replace("Cash,22000000", "Cash,18500000")
+      .replace("Costs,10000000", "Costs,16500000")
+    write_file("totals.csv", totals + "Brought forward,Undistributed,,3000000\n")
+    expect run_command("trial {allocation} --amount 1,500,001")
+      == refusal(2, "the remedy can go up to UGX 1,500,000, but not UGX 1,500,001")
+  })
+}
+
+const mixed_remedy =
+  `a remedy that debits the surplus heading "Undistributed" can't name income or expenses`
+
+test "a remedy can't both hand out the surplus and change it" with scenarios {
+  with_files(marked, () => {
+    expect run_command("trial policy.json totals.csv retain-less-fee.json --amount 1,000")
+      == refusal(2, "retain-less-fee.json: {mixed_remedy}")
   })
 }
 

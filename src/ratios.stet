@@ -36,7 +36,7 @@ pub fn Formula.ratio(self, books: Books) -> Ratio {
   Ratio { numerator: total(@numerator, books), denominator: total(@denominator, books) }
 }
 
-fn total(terms: [Term], books: Books) -> Shillings {
+pub fn total(terms: [Term], books: Books) -> Shillings {
   claim result == exact_total(terms, books)
 
   terms.sum(term => term.value(books))

@@ -1,6 +1,7 @@
 // A remedy is a journal entry whose amount is still to be chosen.
 import ./books { Books }
 import ./money { Amount, Shillings, ugx }
+import ./totals { Total, net_surplus }
 
 pub data Remedy {
   name: Text,
@@ -8,6 +9,18 @@ pub data Remedy {
   // 100, and debits cash with 80 and losses with 20.
   per_hundred: Books,
   at_most: Amount? = none,
+} where not spends_and_changes_surplus(per_hundred)
+
+// Such an entry would move the very surplus that limits it.
+pub fn spends_and_changes_surplus(entry: Books) -> Bool {
+  surplus_heading = entry.chart.surplus_heading else return false
+  if entry.balances[surplus_heading] <= 0 { return false }
+
+  for at, heading in entry.chart.headings {
+    if heading.section is :income | :expenses and entry.balances[at] != 0 { return true }
+  }
+
+  false
 }
 
 pub data TooMuch { amount: Amount, available: Amount }
@@ -49,7 +62,9 @@ fn Remedy.limit_from(self, books: Books, heading: Size) -> Amount? {
 
   drawn = -normal_balance(@per_hundred, heading)
   if drawn <= 0 { return none }
-  Amount.of(max(normal_balance(books, heading), 0) * 100 / drawn)
+
+  surplus = if books.chart.surplus_heading == heading { net_surplus(books) } else { 0 }
+  Amount.of(max(normal_balance(books, heading) + surplus, 0) * 100 / drawn)
 }
 
 // A heading's balance on the side where it normally stands.
@@ -67,7 +82,9 @@ pub spec fn Remedy.allows(self, books: Books, amount: Int) -> Bool {
 spec fn Remedy.is_covered(self, books: Books, heading: Int, amount: Int) -> Bool {
   listed = books.chart.headings[heading]
   (debited, balance) = (amount * @per_hundred.balances[heading], books.balances[heading])
-  if (listed.section is :assets | :expenses) != listed.is_deduction {
+  if books.chart.surplus_heading == heading {
+    debited <= max(Total.surplus.amount(books) - balance, 0) * 100
+  } else if (listed.section is :assets | :expenses) != listed.is_deduction {
     -debited <= max(balance, 0) * 100
   } else {
     debited <= max(-balance, 0) * 100
@@ -100,10 +117,18 @@ pub fn Remedy.apply(self, books: Books, amount: Amount) -> Books fails TooMuch {
   // doesn't get worse. A deduction normally shows as a negative amount.
   claim if succeeds {
     every at, heading in books.chart.headings {
-      if books.amount(at) returns before and result.amount(at) returns after {
+      if books.chart.surplus_heading != at
+          and books.amount(at) returns before
+          and result.amount(at) returns after {
         if heading.is_deduction { after <= max(before, 0) } else { after >= min(before, 0) }
       }
     }
+  }
+
+  // The surplus heading may go below zero, but only as far as the year's surplus will cover.
+  claim if succeeds and books.chart.surplus_heading is some(at) {
+    handed_out = result.balances[at] - books.balances[at]
+    handed_out <= max(Total.surplus.amount(books) - books.balances[at], 0)
   }
 
   if @available(books) is some(available) and amount > available {

@@ -1,6 +1,8 @@
+import sim
+import tasks
 import ./books { Account }
 import ./chart { Chart, Heading, Section }
-import ./fixtures { books_of, remedy_of, retain_surplus, sell_equipment, take_deposits }
+import ./fixtures { Line, books_of, remedy_of, retain_surplus, sell_equipment, take_deposits }
 
 fn sample() -> Books {
   books_of([(:cash, 100), (:equipment, 900), (:dividends, -50)])
@@ -55,4 +57,38 @@ test "a deduction of any section holds what stands on the other side, and can al
   add = Remedy { name: "Add", per_hundred: against_cash(section, other_side * 100), at_most: 500 }
   expect use_up.available(books) == holds
   expect add.available(books) == 500
+}
+
+// The same figures, if the year's surplus will be closed into reserves.
+fn closing_to_reserves(books: Books) -> Books {
+  chart = Chart { ..books.chart, surplus_heading: Line.reserves.position() }
+  Books(chart, Line.all.map(line => fixtures.account(line, Int(books.balances[line.position()]))))
+}
+
+fn surplus_remedy(per_hundred: [(Line, Int)]) -> Remedy {
+  Remedy { name: "A remedy", per_hundred: closing_to_reserves(books_of(per_hundred)) }
+}
+
+test "the surplus heading holds its balance plus the year's surplus, or else nothing" {
+  (balance, surplus, holds) =
+    each((0, 50, 50), (30, 50, 80), (-30, 50, 20), (-60, 50, 0), (30, -10, 20), (30, -40, 0))
+  books = closing_to_reserves(books_of([
+    (:cash, balance + surplus),
+    (:interest, -100 - surplus),
+    (:costs, 100),
+  ]))
+  declare_dividend = surplus_remedy([(:dividends, -100)])
+  expect declare_dividend.available(books) == holds
+  expect declare_dividend.apply(books, holds).amount(Line.reserves.position()) == balance - holds
+
+  // Crediting it has no limit, and may go with an expense.
+  expect surplus_remedy([(:costs, 100)]).available(books) is none
+}
+
+test "a remedy that hands out the surplus and changes it can't be built by hand either" {
+  sim.allow_panics(1)
+  line = (each(Line.interest, Line.costs), each(2, -2))
+  expect tasks.isolated(() => surplus_remedy([(:dividends, -100), line])) fails tasks.StopReport {
+    ..,
+  }
 }

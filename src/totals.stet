@@ -3,7 +3,7 @@ part proofs/totals
 
 import ./books { Books }
 import ./chart { Chart, Section }
-import ./money { Amount }
+import ./money { Amount, Shillings }
 import ./ratios { Term, exact_total }
 import ./remedies { Remedy }
 
@@ -69,6 +69,12 @@ pub fn Total.terms(self, chart: Chart, is_subtracted: Bool = false) -> List<Term
   }
 
   terms
+}
+
+pub fn net_surplus(books: Books) -> Shillings {
+  claim result == Total.surplus.amount(books)
+
+  ratios.total(Total.surplus.terms(books.chart), books)
 }
 
 // What an accountant means by each total.

@@ -4,7 +4,7 @@ import ../books { Account, Books }
 import ../chart { Chart }
 import ../money { Amount }
 import ../ratios { max_percent }
-import ../remedies { Remedy }
+import ../remedies { Remedy, spends_and_changes_surplus }
 import ./input { check_names, decode_json, invalid, known_heading }
 
 type WholePercent = Int where 1 <= it <= max_percent
@@ -29,6 +29,13 @@ pub fn read_remedy(text: Str, chart: Chart) -> Remedy {
     entry.credit.map((name, credit) => Account { heading: known_heading(chart, name), credit })
   per_hundred = Books(chart, debits + credits) catch e {
     fail invalid("the remedy doesn't balance: it debits {e.debits}% and credits {e.credits}%")
+  }
+
+  if chart.surplus_heading is some(at) and spends_and_changes_surplus(per_hundred) {
+    name = chart.headings[at].name
+    fail invalid(
+      "a remedy that debits the surplus heading \"{name}\" can't name income or expenses"
+    )
   }
 
   Remedy { name: entry.name, per_hundred, at_most: entry.at_most }

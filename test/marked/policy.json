@@ -7,6 +7,7 @@
     "expenses": ["Costs", "Provisions"]
   },
   "deductions": ["Allowance"],
+  "surplus_heading": "Undistributed",
   "bands": ["Strong", "Fair", "Weak"],
   "measures": [
     {

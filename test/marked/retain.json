@@ -1,0 +1,1 @@
+{"name": "Retain surplus", "debit": {"Undistributed": 100}, "credit": {"Reserves": 100}}
