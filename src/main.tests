@@ -144,13 +144,14 @@ test "a deficit reduces the surplus that was brought forward" with scenarios {
   })
 }
 
-const mixed_remedy =
-  `a remedy that debits the surplus heading "Undistributed" can't name income or expenses`
+fn misuse_of(heading: Str) -> Text {
+  "a remedy that debits the surplus heading \"{heading}\" can't name income or expenses"
+}
 
 test "a remedy can't both hand out the surplus and change it" with scenarios {
   with_files(marked, () => {
     expect run_command("trial policy.json totals.csv retain-less-fee.json --amount 1,000")
-      == refusal(2, "retain-less-fee.json: {mixed_remedy}")
+      == refusal(2, "retain-less-fee.json: {misuse_of("Undistributed")}")
   })
 }
 
@@ -162,10 +163,15 @@ fn write_cooperative(edit rng: random.Rng) -> (PolicyFile, Ledger) {
   (policy, ledger)
 }
 
-fn write_remedy(edit rng: random.Rng) -> RemedyFile {
-  remedy = draw_remedy(edit rng)
-  write_file("remedy.json", json.encode(remedy))
-  remedy
+// Draws remedies until the policy allows one, and expects the others to be refused.
+fn write_remedy(edit rng: random.Rng, policy: PolicyFile) -> RemedyFile {
+  loop {
+    remedy = draw_remedy(edit rng)
+    write_file("remedy.json", json.encode(remedy))
+    heading = remedy.misused_heading(policy) else return remedy
+    expect run_command("trial policy.json totals.csv remedy.json --amount 0")
+      == refusal(2, "remedy.json: {misuse_of(heading)}")
+  }
 }
 
 fn printed_by(command: Str) -> Text {
@@ -206,6 +212,21 @@ test "a printed grade agrees with a plain model" (seed: u32) with scenarios {
   })
 }
 
+test "deductions and a surplus heading change nothing in a grade" (seed: u32) with scenarios {
+  scenarios.run(main, autostart: false, () => {
+    var rng = random.new(seed)
+    (policy, _) = write_cooperative(edit rng)
+    write_file("unmarked.json", json.encode(PolicyFile {
+      ..policy,
+      deductions: [],
+      surplus_heading: none,
+    }))
+
+    expect printed_by("grade policy.json totals.csv")
+      == printed_by("grade unmarked.json totals.csv")
+  })
+}
+
 // Posts the printed journal entry, as the treasurer would.
 fn posted(output: Str, ledger: Ledger) -> Ledger {
   var after = copy ledger
@@ -237,7 +258,7 @@ fn expect_moves(output: Str, policy: PolicyFile, before: Ledger, remedy: RemedyF
 // These two each check a command on a generated cooperative, and return what it printed.
 fn checked_trial(edit rng: random.Rng) -> Text {
   (policy, ledger) = write_cooperative(edit rng)
-  remedy = write_remedy(edit rng)
+  remedy = write_remedy(edit rng, policy)
   most = remedy.available(policy, ledger)
   expect run_command("trial policy.json totals.csv remedy.json --amount {most + 1}")
     == refusal(2, "the remedy can go up to UGX {most}, but not UGX {most + 1}")
@@ -251,7 +272,7 @@ fn checked_trial(edit rng: random.Rng) -> Text {
 
 fn checked_search(edit rng: random.Rng) -> Text {
   (policy, ledger) = write_cooperative(edit rng)
-  remedy = write_remedy(edit rng)
+  remedy = write_remedy(edit rng, policy)
   rule = rng.choice(policy.measures) else return ""
   wanted = 1 + rng.below(3)
   (band, most) = (band_name(wanted), remedy.available(policy, ledger))

@@ -10,6 +10,7 @@ const headings: List<(Text, Text)> = [
   ("Motor bikes", "assets"),
   ("Savings", "liabilities"),
   ("Reserves", "equity"),
+  ("Undistributed", "equity"),
   ("Fees", "income"),
   ("Rent", "expenses"),
 ]
@@ -23,6 +24,7 @@ const total_names: List<Text> = [
 pub data PolicyFile {
   headings: Map<Text, List<Text>>,
   deductions: List<Text>,
+  surplus_heading: Text?,
   bands: List<Text>,
   measures: List<Rule>,
 }
@@ -60,7 +62,7 @@ pub fn Ledger.amount(self, name: Str) -> Int {
     "Total income" => @amount("Fees")
     "Total expenses" => @amount("Rent")
     "Net surplus" => @amount("Fees") - @amount("Rent")
-    "Savings" | "Reserves" | "Fees" => -(@balances.get(name) else 0)
+    "Savings" | "Reserves" | "Undistributed" | "Fees" => -(@balances.get(name) else 0)
     else => @balances.get(name) else 0
   }
 }
@@ -74,7 +76,7 @@ pub fn counts_twice(names: [Text]) -> Bool {
   // This ledger doesn't balance, so equity can't be found from the assets and liabilities.
   spelled_out = names.flat_map(name => {
     if not name.ends_with("Total equity") { return [name] }
-    ["Reserves", "Net surplus"].map(part => name.replace("Total equity", part))
+    ["Reserves", "Undistributed", "Net surplus"].map(part => name.replace("Total equity", part))
   })
 
   headings.any(
@@ -227,17 +229,26 @@ pub fn RemedyFile.available(self, policy: PolicyFile, ledger: Ledger) -> Int {
   var amount = @at_most
   for (name, _) in headings {
     signed = if policy.deductions.has(name) { "-{name}" } else { name }
-    while -entry.amount(signed) * amount > 100 * max(ledger.amount(signed), 0) { amount -= 1 }
+    holds =
+      ledger.sum(if policy.surplus_heading == name { [name, "Net surplus"] } else { [signed] })
+    while -entry.amount(signed) * amount > 100 * max(holds, 0) { amount -= 1 }
   }
 
   amount
+}
+
+// Returns the surplus heading, if the remedy debits that and also names income or an expense.
+pub fn RemedyFile.misused_heading(self, policy: PolicyFile) -> Text? {
+  name = try policy.surplus_heading
+  names = @debit.keys() + @credit.keys()
+  if @debit.has(name) and (names.has("Fees") or names.has("Rent")) { name } else { none }
 }
 
 // Round figures, so that ratios are often undefined or just on a target.
 pub fn draw_ledger(edit rng: Rng, deductions: [Text] = []) -> Ledger {
   var balances = Map<Text, Int>()
   for name in ["Cash", "Motor bikes", "Rent"] { balances[name] = 10 * (rng.below(7) - 1) }
-  for name in ["Savings", "Fees"] { balances[name] = -10 * (rng.below(7) - 1) }
+  for name in ["Savings", "Undistributed", "Fees"] { balances[name] = -10 * (rng.below(7) - 1) }
   for name in deductions { balances[name] = -(balances.get(name) else 0) }
   balances["Reserves"] = -balances.values().sum()
   Ledger { balances }
@@ -251,7 +262,15 @@ pub fn draw_policy(edit rng: Rng) -> PolicyFile {
 
   measures = List.filled_by(rng.below(13), at => draw_rule(edit rng, "Ratio {at}"))
   deductions = shuffled(edit rng, headings).first_items(rng.below(3)).map(((name, _)) => name)
-  PolicyFile { headings: sections, deductions, bands: band_names.reversed(), measures }
+  closing = ["Reserves", "Undistributed"].filter(name => not deductions.has(name))
+  surplus_heading = closing.get(rng.below(3))
+  PolicyFile {
+    headings: sections,
+    deductions,
+    surplus_heading,
+    bands: band_names.reversed(),
+    measures,
+  }
 }
 
 fn draw_rule(edit rng: Rng, name: Str) -> Rule {
