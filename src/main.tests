@@ -14,6 +14,7 @@ const expected_sale: Str = embed "../test/expected/sell-equipment.txt"
 
 // A second cooperative, whose policy marks some of its headings.
 const marked: [(Str, [u8])] = embed "../test/marked/"
+const marked_policy: Str = embed "../test/marked/policy.json"
 const marked_totals: Str = embed "../test/marked/totals.csv"
 const expected_write_off: Str = embed "../test/expected/write-off.txt"
 const expected_provision: Str = embed "../test/expected/provide.txt"
@@ -152,6 +153,23 @@ test "a remedy can't both hand out the surplus and change it" with scenarios {
   with_files(marked, () => {
     expect run_command("trial policy.json totals.csv retain-less-fee.json --amount 1,000")
       == refusal(2, "retain-less-fee.json: {misuse_of("Undistributed")}")
+  })
+}
+
+test "a critical rule that's no safeguard is refused, and its measure is named" with scenarios {
+  (right, wrong, reason) = each(
+    (`"needs": "Fair"`, `"needs": "Weak"`, "it has to need a better band than Weak, the lowest"),
+    (
+      `"ceiling": "Weak"`,
+      `"ceiling": "Strong"`,
+      "its ceiling has to be below Strong, the best band",
+    ),
+  )
+
+  with_files(marked, () => {
+    write_file("policy.json", marked_policy.replace(right, wrong))
+    expect run_command("grade policy.json totals.csv")
+      == refusal(2, "policy.json: measure \"Reserves to assets\": it's critical, so {reason}")
   })
 }
 

@@ -287,7 +287,7 @@ fn draw_rule(edit rng: Rng, name: Str) -> Rule {
     }
   }
 
-  limit = Limit { needs: band_names[rng.below(4)], ceiling: band_names[rng.below(4)] }
+  limit = Limit { needs: band_names[1 + rng.below(3)], ceiling: band_names[rng.below(3)] }
   Rule {
     name,
     numerator: draw_names(edit rng),

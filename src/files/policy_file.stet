@@ -231,7 +231,16 @@ fn to_standard(name: Str, target: Target, policy: Policy) -> Standard {
 }
 
 fn to_critical(entry: CriticalEntry, policy: Policy) -> Critical {
-  Critical { needs: find_band(policy, entry.needs), ceiling: find_band(policy, entry.ceiling) }
+  (needs, ceiling) = (find_band(policy, entry.needs), find_band(policy, entry.ceiling))
+  if needs == lowest_band {
+    fail invalid("it's critical, so it has to need a better band than {entry.needs}, the lowest")
+  }
+
+  if ceiling == policy.bands.size - 1 {
+    fail invalid("it's critical, so its ceiling has to be below {entry.ceiling}, the best band")
+  }
+
+  Critical { needs, ceiling }
 }
 
 pub fn find_band(policy: Policy, name: Str) -> Band {

@@ -109,6 +109,16 @@ test "targets that make no sense are refused" {
   expect complaint(`"B": `, `"C": `) == "C is the lowest band, so it takes no target"
 }
 
+test "of all critical rules, just those that are no safeguard are refused" {
+  (needs, ceiling) = (each("A", "B", "C"), each("A", "B", "C"))
+  critical = "\{\"needs\": \"{needs}\", \"ceiling\": \"{ceiling}\"}"
+  expect complaint(`"targets"`, "\"critical\": {critical}, \"targets\"") == match (needs, ceiling) {
+    ("C", _) => "it's critical, so it has to need a better band than C, the lowest"
+    (_, "A") => "it's critical, so its ceiling has to be below A, the best band"
+    else => "accepted"
+  }
+}
+
 test "a policy with a part missing or misspelled is refused" {
   expect complaint(`, "B", "C"`, "") == "there must be at least two bands"
   expect complaint(`"A": {"at_least": 10}, "B": {"at_least": 5}`, "") == "it has no targets"

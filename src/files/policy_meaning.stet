@@ -42,6 +42,7 @@ spec fn is_measure_of(entry: MeasureEntry, measure: Measure, chart: Chart, bands
     and counts_nothing_twice(measure.formula.denominator, chart)
     and are_standards_of(entry.targets, measure.standards, bands)
     and is_critical_of(entry.critical, measure.critical, bands)
+    and (if measure.critical is some(rule) { is_safeguard(rule, bands) } else { true })
 }
 
 // Each target earns the band that it's listed for, and nothing else earns one.
@@ -60,6 +61,11 @@ spec fn is_critical_of(entry: CriticalEntry?, critical: Critical?, bands: [Text]
   listed = entry else return critical is none
   rule = critical else return false
   bands.get(rule.needs) == listed.needs and bands.get(rule.ceiling) == listed.ceiling
+}
+
+// Some band fails the rule, and failing it rules some band out.
+spec fn is_safeguard(rule: Critical, bands: [Text]) -> Bool {
+  rule.needs > 0 and rule.ceiling + 1 < bands.size
 }
 
 // On any figures, the terms come to the sum of what the names stand for.
