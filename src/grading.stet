@@ -3,7 +3,7 @@ part proofs/grading
 
 import ./books { Books }
 import ./policy { Band, Measure, Policy }
-import ./ratios { Ratio }
+import ./ratios { Ratio, Term, exact_total }
 
 // How the books do on one measure. `band` is none if the ratio is undefined.
 pub data Reading { measure: Measure, ratio: Ratio, band: Band? }
@@ -86,6 +86,33 @@ pub fn grade(policy: Policy, books: Books) -> Grade {
   average = average_band(readings)
   ceiling = readings.filter_map(reading => reading.ceiling()).min()
   Grade { readings, average, overall: average.map(band => min(band, ceiling else band)) }
+}
+
+// A grade depends on the headings' sections and balances, and not on how they're marked.
+pub proof fn marks_leave_the_grade(policy: Policy, books: Books, marked: Books) {
+  require books.chart == policy.chart, are_same_figures(books, marked)
+
+  claim if grade(policy, books) returns plain
+      and grade(Policy { ..policy, chart: marked.chart }, marked) returns graded {
+    graded == plain
+  }
+
+  prove every measure in policy.measures {
+    exact_total(measure.formula.numerator, marked) == exact_total(measure.formula.numerator, books)
+      and exact_total(measure.formula.denominator, marked)
+        == exact_total(measure.formula.denominator, books)
+  } by {
+    same_total(measure.formula.numerator, books, marked)
+    same_total(measure.formula.denominator, books, marked)
+  }
+}
+
+spec fn are_same_figures(books: Books, other: Books) -> Bool {
+  other.balances == books.balances
+    and other.chart.headings.size == books.chart.headings.size
+    and every at, heading in books.chart.headings {
+      other.chart.headings[at].section == heading.section
+    }
 }
 
 // The weighted average of the defined ratios' bands, to the nearest band. A tie goes to the lower.

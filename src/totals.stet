@@ -123,3 +123,41 @@ pub proof fn balance_sheet_balances_after(books: Books, remedy: Remedy, amount: 
 
   if remedy.apply(books, amount) returns changed { balance_sheet_balances(changed) }
 }
+
+// A move among equity headings, such as from the surplus heading to reserves, earns nothing.
+pub proof fn equity_moves_keep_totals(books: Books, remedy: Remedy, amount: Amount) {
+  require books.chart == remedy.per_hundred.chart
+  require every at, share in remedy.per_hundred.balances {
+    share == 0 or books.chart.headings[at].section is :equity
+  }
+
+  claim if remedy.apply(books, amount) returns changed {
+    Total.surplus.amount(changed) == Total.surplus.amount(books)
+      and Total.equity.amount(changed) == Total.equity.amount(books)
+  }
+
+  if remedy.apply(books, amount) returns changed {
+    end = books.balances.size
+    section_is_kept(end, :assets, books, changed)
+    section_is_kept(end, :liabilities, books, changed)
+    section_is_kept(end, :income, books, changed)
+    section_is_kept(end, :expenses, books, changed)
+    sections_cover_books(end, books)
+    sections_cover_books(end, changed)
+  }
+}
+
+// Whatever else it does, a remedy that draws on the surplus doesn't change the year's surplus.
+pub proof fn handing_out_keeps_surplus(books: Books, remedy: Remedy, amount: Amount) {
+  require books.chart == remedy.per_hundred.chart
+  require books.chart.surplus_heading is some(at) and remedy.per_hundred.balances[at] > 0
+
+  claim if remedy.apply(books, amount) returns changed {
+    Total.surplus.amount(changed) == Total.surplus.amount(books)
+  }
+
+  if remedy.apply(books, amount) returns changed {
+    section_is_kept(books.balances.size, :income, books, changed)
+    section_is_kept(books.balances.size, :expenses, books, changed)
+  }
+}

@@ -25,3 +25,11 @@ proof fn average_is_between_bands(average: Int, readings: [Reading]) {
   points_at_most(readings, average - 1)
   points_at_least(readings, average + 1)
 }
+
+proof fn same_total(terms: [Term], books: Books, other: Books) {
+  require are_same_figures(books, other)
+
+  claim exact_total(terms, other) == exact_total(terms, books)
+
+  if terms.size > 0 { same_total(terms[..terms.size - 1], books, other) }
+}

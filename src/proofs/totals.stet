@@ -28,3 +28,14 @@ proof fn sections_cover_books(end: Int, books: Books) {
 
   if end > 0 { sections_cover_books(end - 1, books) }
 }
+
+proof fn section_is_kept(end: Int, section: Section, books: Books, changed: Books) {
+  require changed.chart == books.chart, 0 <= end <= books.balances.size
+  require every at, heading in books.chart.headings {
+    heading.section != section or changed.balances[at] == books.balances[at]
+  }
+
+  claim net_debits_before(end, changed, section) == net_debits_before(end, books, section)
+
+  if end > 0 { section_is_kept(end - 1, section, books, changed) }
+}
