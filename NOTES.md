@@ -1,7 +1,10 @@
 # Notes
 
 ## Open questions
-None.
+- **Should a policy with a surplus heading refuse a remedy that debits income and credits equity?**
+  That's another way to move the year's earnings to reserves, and it lowers `Net surplus`. Here it's
+  accepted up to what the income heading holds, which may be more than the surplus, since a heading
+  that isn't marked keeps its own limit.
 
 ## Rules that must always hold
 1. Figures that don't balance to the shilling get no grade.
@@ -34,6 +37,7 @@ None.
   headings, bands and measures have to match exactly, but for spaces around a name in a ratio or in
   the totals. So a heading's own name can't begin or end with a space.
 - A numerator or a denominator can't list a name twice with the same sign, however it's spaced.
+- A deduction can't be listed twice. A deduction or a surplus heading has to be one of the headings.
 - An account can't be listed twice under one heading. A heading with no accounts is zero.
 - A target includes its ends. A better band's target has to lie within a worse band's. A measure may
   skip a band, and the lowest band takes no target.

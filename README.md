@@ -55,7 +55,27 @@ Leave out any row of totals.
 | `numerator`, `denominator` | Headings to add up. A leading minus subtracts one. These may be used too: `Total assets`, `Total liabilities`, `Total income`, `Total expenses`, `Net surplus`, and `Total equity`, which includes the net surplus. No heading may be counted twice. |
 | `targets` | For each band, `at_least`, `at_most` or both, in percent with up to two places. A ratio gets the best band whose target it meets, or else the lowest. |
 | `weight` | How much it counts in the average that gives the overall band. The default is 1. |
-| `critical` | Optional. Unless the measure reaches the band that it `needs`, the overall band is at most `ceiling`. |
+| `critical` | Optional. Unless the measure reaches the band that it `needs`, the overall band is at most `ceiling`. A rule that needs the lowest band, or whose ceiling is the best, is refused. |
+
+A policy may also mark some of its headings, as [this one](test/marked/policy.json) does:
+
+```json
+"deductions": ["Allowance"],
+"surplus_heading": "Undistributed"
+```
+
+- `deductions` are headings, of any section, that normally stand on the other side from their section,
+  such as a loan loss allowance. A deduction holds its balance on that other side, so an asset
+  deduction holds its credit balance. On its section's usual side it holds nothing. A remedy may use it
+  up only as far as it holds, and it sets no limit on a remedy that adds to it.
+- `surplus_heading` is the equity heading that the year's surplus will be closed into. It can't also
+  be a deduction. It holds its own balance plus `Net surplus`, or nothing if that sum is below zero. So
+  to retain surplus, [debit it and credit reserves](test/marked/retain.json), which may leave the
+  heading itself below zero. A remedy that debits it can't also name an income or an expense heading.
+
+Both fields change only how far a remedy may go. Every heading is printed, and counts in ratios and
+totals, with its section's sign, marked or not. So an allowance is printed as a negative asset, and a
+ratio writes `"-Allowance"` to get it as a positive figure.
 
 **A remedy** ([sell-equipment.json](example/sell-equipment.json)) is a journal entry whose amount is
 left open. It gives the headings to `debit` and to `credit`, each with a whole percentage of that
@@ -86,6 +106,7 @@ pub fn mend_reserves(policy_json: Str, totals_csv: Str, remedy_json: Str) -> Tri
 
 A caller can also build a Policy, Accounts and a Remedy directly. Accounts name their headings, so they
 suit any policy that has those. Books, a Remedy and a Formula each belong to one chart of headings.
+The marks are part of the chart, as a Heading's `is_deduction` and the Chart's `surplus_heading`.
 
 ## What's proved
 
@@ -93,9 +114,15 @@ These are proved of the functions in src/, for every call that returns:
 
 - Accounts are accepted exactly when their debits equal their credits, and each heading is the sum of
   the accounts that name it. Only figures that balance can be graded.
-- The figures balance after any amount of any remedy. A remedy takes no heading below zero, or
-  further below it. It moves each heading by just its line of the journal entry, which is less than
-  a shilling from its exact percentage.
+- The figures balance after any amount of any remedy. It moves each heading by just its line of the
+  journal entry, which is less than a shilling from its exact percentage.
+- An amount of a remedy is refused exactly when it's above `at_most`, or its exact percentage would
+  take more from a heading than that holds. A remedy takes no unmarked heading below zero, or further
+  below it, and no deduction onto its section's usual side, or further onto it. It debits the surplus
+  heading with no more than that and `Net surplus` hold together.
+- A remedy that debits the surplus heading leaves `Net surplus` as it was. One that names only equity
+  headings leaves both `Net surplus` and `Total equity` as they were.
+- The same balances get the same grade from the same measures, however their headings are marked.
 - `Total assets`, `Total liabilities`, `Total income` and `Total expenses` each add up every heading
   of their section once, and no other. `Net surplus` is income less expenses, and `Total equity` is
   the equity headings plus that surplus.
@@ -103,7 +130,9 @@ These are proved of the functions in src/, for every call that returns:
 - If a policy is accepted, it means what its decoded JSON says. Each heading is in the section that
   lists it, each ratio adds and subtracts just the headings and totals that it names, and each
   measure has the weight, the targets and the ceiling that it was given. No numerator or denominator
-  counts a heading twice, whether by its name or through a total.
+  counts a heading twice, whether by its name or through a total. The deductions are just the headings
+  that are listed as such, and the surplus heading is the one that's named, is in equity and isn't a
+  deduction. No critical measure needs the lowest band, or has the best as its ceiling.
 - A ratio has no band exactly when its denominator is zero. With a positive denominator it has the
   best band whose target it meets, unrounded. Otherwise it has the lowest.
 - The average band is the one nearest to the weighted average of the defined ratios' bands, and a
@@ -123,7 +152,8 @@ These are proved of the functions in src/, for every call that returns:
 
 Only tested:
 
-- Decoding JSON, reading the totals and a remedy, and which policies are accepted or refused.
+- Decoding JSON, reading the totals and a remedy, and which other policies are accepted or refused.
+- That a policy file with marks prints the same grade report as it does without them.
 - How a table's rows are laid out as text, which is left to `unicode.format_table`, and how a name
   with control codes is shown.
 - The rest of a report: its other amounts, percentages, journal entry and explanations, a grade's
@@ -138,6 +168,8 @@ that shares no code with the program. For a remedy, they post the printed journa
 and expect just the moves that were printed.
 
 Overflow stops the program. So does giving one of bands.stet's functions a Policy, Books and a Remedy
-whose charts differ, or giving Books an account whose heading isn't in its chart. Those are checked at
-run time. A Formula and a Band are only positions, though. Nothing checks that `Formula.ratio` is given
-the right chart's books, or that a Policy built by hand makes sense, until a position is out of range.
+whose charts differ, or giving Books an account whose heading isn't in its chart. So does building by
+hand a Chart whose surplus heading isn't in equity or is a deduction, or a Remedy that debits the
+surplus heading and names income or expenses. Those are checked at run time. A Formula and a Band are
+only positions, though. Nothing checks that `Formula.ratio` is given the right chart's books, or that a
+Policy built by hand makes sense, until a position is out of range.
