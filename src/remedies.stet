@@ -113,8 +113,8 @@ pub fn Remedy.apply(self, books: Books, amount: Amount) -> Books fails TooMuch {
     }
   }
 
-  // No heading crosses from the side where it normally stands, and one that's already across
-  // doesn't get worse. A deduction normally shows as a negative amount.
+  // No heading but the surplus heading crosses from the side where it normally stands, and one
+  // that's already across doesn't get worse. A deduction normally shows as a negative amount.
   claim if succeeds {
     every at, heading in books.chart.headings {
       if books.chart.surplus_heading != at

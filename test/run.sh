@@ -35,6 +35,22 @@ expect_text out 'No amount brings Liquidity to Strong.'
 "$PROGRAM" trial policy.json totals.csv remedy.json --amount 9223372036854775807 > out
 expect_text out '25.00%  35.00%  still Fair'
 
+# Nor do the limits of a deduction or of the surplus, when they hold the sum of such amounts.
+sed 's/,Equipment,/,Drawings,/; s/,Savings,/,Interest,/' totals.csv > marked.csv
+cat > marked.json <<'END'
+{
+  "headings": {"assets": ["Cash"], "equity": ["Drawings", "Undistributed"], "income": ["Interest"]},
+  "deductions": ["Drawings"], "surplus_heading": "Undistributed", "bands": ["Strong", "Weak"],
+  "measures": [{
+    "name": "Drawn", "numerator": ["-Drawings"], "denominator": ["Net surplus"],
+    "targets": {"Strong": {"at_most": 70}}
+  }]
+}
+END
+echo '{"name": "Clear", "debit": {"Undistributed": 1000000}, "credit": {"Drawings": 1000000}}' > clear.json
+"$PROGRAM" find marked.json marked.csv clear.json --measure Drawn --band Strong > out
+expect_text out 'It takes UGX 4,611,686,018,427,387,904 to bring Drawn to Strong.'
+
 # A report that's lost isn't passed off as written.
 if [ -w /dev/full ]; then
   code=0
