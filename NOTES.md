@@ -1,10 +1,7 @@
 # Notes
 
 ## Open questions
-- **Should a policy with a surplus heading refuse a remedy that debits income and credits equity?**
-  That's another way to move the year's earnings to reserves, and it lowers `Net surplus`. Here it's
-  accepted up to what the income heading holds, which may be more than the surplus, since a heading
-  that isn't marked keeps its own limit.
+None.
 
 ## Rules that must always hold
 1. Figures that don't balance to the shilling get no grade.
@@ -13,6 +10,7 @@
 3. A ratio with a zero denominator is undefined, and no ratio earns a band by being rounded.
 4. The overall band is never above the ceiling of a failed critical measure.
 5. The amount found for a remedy is enough, and no smaller amount is. If none is found, none would do.
+   That goes for the overall band as well as a measure's.
 6. Every band that a remedy moves is reported, for better or for worse.
 7. The overall band is never better than every measure's. Only a ceiling makes it worse than all.
 8. Total assets equal total liabilities plus total equity, before and after a remedy.
@@ -22,6 +20,10 @@
 11. Moving surplus to another equity heading leaves `Net surplus` and `Total equity` as they were.
 12. Neither `deductions` nor `surplus_heading` changes the grade of any figures.
 13. A policy file is refused if a critical measure needs the lowest band, or has the best as its ceiling.
+14. A plan calls a goal met exactly when its final figures reach that band or a better one.
+15. The figures balance after every step of a plan, and no step takes what an earlier one has used.
+16. No step names income or expenses after an earlier step's remedy debits the surplus heading,
+    whatever their amounts.
 
 ## Other rules
 - A critical measure whose ratio is undefined has failed, so its ceiling applies.
@@ -48,4 +50,12 @@
   line gets the odd one.
 - A remedy changes only the headings that it names. Later effects, such as interest that would be
   saved, aren't estimated.
+- A remedy may debit income and credit equity, since that corrects a misposted grant. It's limited by
+  what the income heading holds, and not by the year's surplus.
+- The lowest band is refused as a goal, for a measure or for the overall band. Figures that have no
+  band meet no goal.
+- A step's `amount` is a JSON number, as `at_most` is, and may be zero.
+- If several of a plan's steps are at fault, the message names the first that can't be read, or else
+  the first that can't be taken.
+- If a plan changes nothing in the end, the whole plan's journal entry has only its header.
 - An unknown field in a JSON file is refused.
