@@ -14,6 +14,8 @@ pub data Grade {
   overall: Band?,
 }
 
+pub fn Grade.reaches(self, wanted: Band) -> Bool { @overall is some(band) and band >= wanted }
+
 pub fn read_measure(measure: Measure, books: Books) -> Reading {
   claim result.measure == measure and result.ratio == measure.formula.ratio(books)
   claim result.has_right_band()
@@ -82,7 +84,10 @@ pub fn grade(policy: Policy, books: Books) -> Grade {
     }
   }
 
-  readings = policy.measures.map(measure => read_measure(measure, books))
+  grade_readings(policy.measures.map(measure => read_measure(measure, books)))
+}
+
+pub fn grade_readings(take readings: List<Reading>) -> Grade {
   average = average_band(readings)
   ceiling = readings.filter_map(reading => reading.ceiling()).min()
   Grade { readings, average, overall: average.map(band => min(band, ceiling else band)) }

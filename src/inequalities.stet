@@ -9,6 +9,13 @@ pub spec fn all_hold_at(inequalities: [Inequality], n: Int) -> Bool {
   n >= 0 and every inequality in inequalities { inequality.holds_at(n) }
 }
 
+// The one n at which it holds but didn't at n - 1, or the other way round.
+pub fn Inequality.turning_point(self) -> i128? {
+  if @slope > 0 { return -@start.floor_div(@slope) }
+  if @slope < 0 { return @start.floor_div(-@slope) + 1 }
+  none
+}
+
 // Returns the least Int, from 0 up, for which they all hold.
 pub fn least_solution(inequalities: [Inequality]) -> Int? {
   claim if result is some(least) { all_hold_at(inequalities, least) }
@@ -40,4 +47,12 @@ test "it finds what counting up finds" (pairs: List<(i8, i8)>) {
     .filled_by(130, n => n)
     .first_where(n => pairs.all(((start, slope)) => start + n * slope >= 0))
   expect least_solution(inequalities).map(n => Int(n)) == counted
+}
+
+test "an inequality turns just at its turning point" (start: i8, slope: i8) {
+  inequality = Inequality { start, slope }
+  for n in -130..130 {
+    has_turned = (start + n * slope >= 0) != (start + (n - 1) * slope >= 0)
+    expect has_turned == (inequality.turning_point() == i128(n))
+  }
 }

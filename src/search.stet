@@ -4,13 +4,13 @@
 // rounding to whole shillings can undo at one amount what the one before achieved. But every
 // further 100 shillings adds exactly the same entry. So among amounts that end in the same two
 // digits, a target is a few linear inequalities, which are solved directly.
-part proofs/search
+part overall_search, proofs/search
 
 import ./books { Books, rounded_share }
-import ./grading { read_measure }
+import ./grading { Reading, grade_readings, read_measure }
 import ./inequalities { Inequality, all_hold_at, least_solution }
 import ./money { Amount }
-import ./policy { Band, Measure, lowest_band }
+import ./policy { Band, Measure, Policy, lowest_band }
 import ./ratios { Formula, Ratio, Target, Term, exact_total, is_within }
 import ./remedies { Remedy }
 
@@ -127,6 +127,11 @@ fn steps_to_meet(start: Ratio, step: Ratio, target: Target) -> Int? {
     if n >= 0 and meets_after_steps(n, start, step, target) { result is some(found) and found <= n }
   }
 
+  least_solution(conditions_to_meet(start, step, target))
+}
+
+// What has to hold of the number of steps, for the ratio to meet the target.
+fn conditions_to_meet(start: Ratio, step: Ratio, target: Target) -> List<Inequality> {
   var conditions: List<Inequality> = [
     Inequality { start: start.denominator - 1, slope: step.denominator },
   ]
@@ -138,5 +143,5 @@ fn steps_to_meet(start: Ratio, step: Ratio, target: Target) -> Int? {
     conditions.push(Inequality { start: -start.excess_over(high), slope: -step.excess_over(high) })
   }
 
-  least_solution(conditions)
+  conditions
 }

@@ -1,10 +1,10 @@
 import random
 import ./fixtures {
-  Line, books_of, fair, remedy_of, retain_surplus, sell_equipment, share_of_assets, strong,
-  take_deposits, terms,
+  Line, books_of, fair, policy_of, weak, remedy_of, retain_surplus, sell_equipment, share_of_assets,
+  strong, take_deposits, terms,
 }
-import ./grading { read_measure }
-import ./policy { Standard }
+import ./grading { grade, read_measure }
+import ./policy { Critical, Standard }
 import ./ratios { Hundredths, Percent, Term }
 
 fn sample() -> Books {
@@ -135,4 +135,98 @@ test "the search agrees with trying every shilling in turn" {
   // The cases have to include plenty of both outcomes to be worth anything.
   expect found.count(amount => amount is none) >= 50
   expect found.count(amount => amount is some(n) and n > 0) >= 50
+}
+
+test "the overall band is found although it falls again further on" {
+  // Deposits bring cash to 20% of assets at 125,000, and take reserves below 7.11% at 125,176.
+  policy = policy_of([share_of_assets(:cash, 15, 20), share_of_assets(:reserves, 5, 7.11)])
+  expect amount_for_overall(policy, sample(), take_deposits(), strong) == 125_000
+  expect grade(policy, take_deposits().apply(sample(), 125_176)).overall == fair
+
+  expect amount_for_overall(
+    policy,
+    sample(),
+    Remedy { ..take_deposits(), at_most: 124_999 },
+    strong,
+  ) is none
+}
+
+test "a ceiling has to be lifted, however good the average is" {
+  liquidity = share_of_assets(:cash, 15, 20)
+  capital = Measure { ..share_of_assets(:reserves, 1, 2), weight: 9 }
+  expect amount_for_overall(policy_of([liquidity, capital]), sample(), take_deposits(), strong) == 0
+
+  critical = Measure { ..liquidity, critical: Critical { needs: fair, ceiling: weak } }
+  expect amount_for_overall(policy_of([critical, capital]), sample(), take_deposits(), strong)
+    == 58_824
+}
+
+test "the one amount that leaves a poor ratio undefined is found, unless that's critical" {
+  // Reserves pass through zero, from below.
+  insolvent = books_of([(:cash, 800), (:savings, -351), (:dividends, -700)])
+  gearing = aiming_at(Target { at_most: 1 }, [:savings], [:reserves])
+  liquidity = share_of_assets(:cash, 15, 20)
+  expect amount_for_overall(policy_of([gearing, liquidity]), insolvent, retain_surplus(), strong)
+    == 251
+
+  critical = Measure { ..gearing, critical: Critical { needs: fair, ceiling: fair } }
+  expect amount_for_overall(policy_of([critical, liquidity]), insolvent, retain_surplus(), strong)
+    is none
+}
+
+test "no amount gives an overall band to a policy that has no measures" {
+  expect amount_for_overall(policy_of([]), sample(), take_deposits(), fair) is none
+}
+
+test "the overall search reaches the largest amount, and goes no further" {
+  policy = policy_of([aiming_at(Target { at_least: 100 }, [:cash], [:equipment])])
+  largest = Int.max_value()
+  books = books_of([(:equipment, largest), (:savings, -largest)])
+  expect amount_for_overall(policy, books, take_deposits(), strong) == largest
+
+  overdrawn = books.plus(books_of([(:cash, -1)]))
+  expect amount_for_overall(policy, overdrawn, take_deposits(), strong) is none
+}
+
+// Its targets are near the ratio that some amount of the remedy would give.
+fn draw_measure(edit rng: random.Rng, books: Books, remedy: Remedy) -> Measure {
+  formula = Formula { numerator: draw_terms(edit rng), denominator: draw_terms(edit rng) }
+  near = formula.ratio(books.plus(remedy.entry(rng.below(350))))
+  critical = Critical { needs: fair + rng.below(2), ceiling: weak + rng.below(2) }
+  Measure {
+    name: "A measure",
+    formula,
+    standards: [fair, strong].map(band => Standard { band, target: draw_target(edit rng, near) }),
+    weight: u32(1 + rng.below(3)),
+    critical: if rng.below(4) == 0 { critical } else { none },
+  }
+}
+
+// Whether each available amount, from zero up, reaches the overall band.
+fn grading_each_shilling(policy: Policy, books: Books, remedy: Remedy, wanted: Band) -> List<Bool> {
+  var reached = List<Bool>()
+  loop {
+    changed = remedy.apply(books, reached.size) catch _ { return reached }
+    reached.push((grade(policy, changed).overall else weak) >= wanted)
+  }
+}
+
+test "the overall search agrees with grading every shilling in turn" {
+  var rng = random.new(1), found = List<Size?>(), falls = 0
+  for _ in 0..600 {
+    books = books_of(draw_balances(edit rng))
+    remedy = draw_remedy(edit rng)
+    policy = policy_of(List.filled_by(1 + rng.below(4), _ => draw_measure(edit rng, books, remedy)))
+    wanted = fair + rng.below(2)
+    reached = grading_each_shilling(policy, books, remedy, wanted)
+    least = reached.find(true)
+    expect amount_for_overall(policy, books, remedy, wanted) == least
+    found.push(least)
+    if least is some(n) and n > 0 and reached[n..].has(false) { falls += 1 }
+  }
+
+  // The cases have to include both outcomes, and bands that rise and then fall.
+  expect found.count(amount => amount is none) >= 50
+  expect found.count(amount => amount is some(n) and n > 0) >= 50
+  expect falls >= 10
 }
