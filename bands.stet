@@ -6,17 +6,17 @@ pub module
 
 import ./src/books as ledger
 import ./src/chart as charts
-import ./src/files/input { invalid }
+import ./src/files/input
 import ./src/files/policy_file
 import ./src/files/remedy_file
 import ./src/files/totals_file
+import ./src/goals
 import ./src/grading
 import ./src/money
-import ./src/policy as policies { lowest_band }
+import ./src/policy as policies
 import ./src/ratios
 import ./src/remedies
 import ./src/report
-import ./src/search
 import ./src/trials
 
 // ## The figures
@@ -83,34 +83,19 @@ pub fn trial_report(policy: Policy, books: Books, remedy: Remedy, amount: Amount
   report.trial_report(policy, books, remedy, amount)
 }
 
-// A measure, and the band that it should reach. They go by name, so that neither can be taken from
-// another policy by mistake.
-pub data Goal { measure: Text, band: Text }
-
-fn Goal.look_up(self, policy: Policy) -> (Measure, Band) {
-  measure = policy.measures.first_where(measure => measure.name == @measure)
-    else fail invalid("the policy has no measure \"{@measure}\"")
-  band = policy_file.find_band(policy, @band)
-  if band == lowest_band {
-    fail invalid("{@band} is the lowest band, so aim for a better one")
-  }
-
-  (measure, band)
-}
+// A band that a measure should reach, or that the overall band should if there's no measure.
+pub type Goal = goals.Goal
 
 // Returns the least amount that reaches the goal, or none if no available amount does.
 pub fn amount_needed(policy: Policy, books: Books, remedy: Remedy, goal: Goal) -> Amount?
     fails InputError {
-  require books.chart == policy.chart
-
-  (measure, band) = goal.look_up(policy)
-  search.amount_needed(books, remedy, measure, band)
+  goals.look_up(goal, policy).amount_needed(policy, books, remedy)
 }
 
 pub fn search_report(policy: Policy, books: Books, remedy: Remedy, goal: Goal) -> Text
     fails InputError {
-  (measure, band) = goal.look_up(policy)
-  report.search_report(policy, books, remedy, measure, band) catch _ {
+  aim = goals.look_up(goal, policy)
+  report.search_report(policy, books, remedy, aim) catch _ {
     panic("a search never tries more than is available")
   }
 }

@@ -31,3 +31,11 @@ test "the example is graded" {
   graded = grade(policy, Books(policy.chart, read_accounts(example_totals, policy.chart)))
   expect graded.overall.map(band => policy.bands[band]) == "Weak"
 }
+
+test "a goal without a measure is for the overall band" {
+  policy = read_policy(example_policy)
+  books = Books(policy.chart, read_accounts(example_totals, policy.chart))
+  remedy = read_remedy(example_remedy, policy.chart)
+  expect amount_needed(policy, books, remedy, Goal { band: "Fair" }) == 6_250_000
+  expect amount_needed(policy, books, remedy, Goal { band: "Strong" }) is none
+}

@@ -14,8 +14,8 @@ type Command =
   | trial(policy: cli.File, totals: cli.File, remedy: cli.File, Proposal)  // try a given amount
 
 data Goal {
-  measure: Text,  // the measure to improve
-  band: Text,     // the band that it should reach
+  measure: Text?,  // the measure to improve, or else the overall band
+  band: Text,      // the band that it should reach
 }
 
 data Proposal {

@@ -11,6 +11,7 @@ const example_totals: Str = embed "../example/totals.csv"
 const expected_grade: Str = embed "../test/expected/grade.txt"
 const expected_retention: Str = embed "../test/expected/retain-surplus.txt"
 const expected_sale: Str = embed "../test/expected/sell-equipment.txt"
+const expected_full_sale: Str = embed "../test/expected/sell-for-overall.txt"
 
 // A second cooperative, whose policy marks some of its headings.
 const marked: [(Str, [u8])] = embed "../test/marked/"
@@ -20,6 +21,12 @@ const expected_write_off: Str = embed "../test/expected/write-off.txt"
 const expected_provision: Str = embed "../test/expected/provide.txt"
 const expected_allocation: Str = embed "../test/expected/allocate.txt"
 const expected_last_allocation: Str = embed "../test/expected/allocate-the-rest.txt"
+
+// Two more, each with a remedy that lifts the overall band.
+const deposits: [(Str, [u8])] = embed "../test/deposits/"
+const repayment: [(Str, [u8])] = embed "../test/repayment/"
+const expected_deposits: Str = embed "../test/expected/deposits.txt"
+const expected_repayment: Str = embed "../test/expected/repayment.txt"
 
 const retention = "policy.json totals.csv retain-surplus.json"
 const sale = "policy.json totals.csv sell-equipment.json"
@@ -47,6 +54,7 @@ test "figures that are a shilling out get no grade from any command" with scenar
   command = each(
     "grade policy.json totals.csv",
     "find {sale} --measure 'Cash to savings' --band Fair",
+    "find {sale} --band Fair",
     "trial {sale} --amount 1",
   )
   with_example(() => {
@@ -76,6 +84,28 @@ test "each of the example's remedies helps one band and harms another" with scen
   })
 }
 
+test "without a measure, the goal is the overall band" with scenarios {
+  with_example(() => {
+    expect run_command("find {sale} --band Fair") == CommandResult { stdout: expected_full_sale }
+    expect run_command("find {sale} --band Weak").stdout.lines()[1..]
+      == ["Nothing is needed: the overall band already reaches Weak."]
+  })
+}
+
+test "an overall band that later falls again is found among billions" with scenarios {
+  with_files(deposits, () => {
+    expect run_command("find policy.json totals.csv remedy.json --band Strong")
+      == CommandResult { stdout: expected_deposits }
+  })
+}
+
+test "the overall band can rise because a ratio becomes undefined" with scenarios {
+  with_files(repayment, () => {
+    expect run_command("find policy.json totals.csv remedy.json --band Strong")
+      == CommandResult { stdout: expected_repayment }
+  })
+}
+
 test "a shilling less than the amount needed leaves the ceiling in place" with scenarios {
   with_example(() => {
     output = run_command("trial {retention} --amount 6,249,999").stdout
@@ -92,6 +122,8 @@ test "a goal or an amount that makes no sense is refused" with scenarios {
       "find {sale} --measure 'Cash to savings' --band Distressed",
       "Distressed is the lowest band, so aim for a better one",
     ),
+    ("find {sale} --band Good", `the policy has no band "Good"`),
+    ("find {sale} --band Distressed", "Distressed is the lowest band, so aim for a better one"),
     ("trial {sale} --amount 7.5m", `can't read "7.5m" as whole shillings`),
     (
       "trial {sale} --amount 20000001",

@@ -5,12 +5,13 @@ import printf
 import unicode
 import ./books { Books }
 import ./chart { Section }
+import ./goals { Aim }
 import ./grading { Grade, Reading, grade }
 import ./money { Amount, ugx, with_commas }
-import ./policy { Band, Measure, Policy, lowest_band }
+import ./policy { Band, Policy }
 import ./ratios { whole }
 import ./remedies { Remedy }
-import ./search { amount_needed, enough_means_reached }
+import ./search { enough_means_reached }
 import ./trials { Effect, Trial, effect_on, try_remedy }
 
 pub fn grade_report(policy: Policy, books: Books) -> Text {
@@ -25,47 +26,39 @@ pub fn grade_report(policy: Policy, books: Books) -> Text {
   ].join("\n")
 }
 
-// Says how much of the remedy brings the measure to the wanted band, and what else that does. If no
+// Says how much of the remedy reaches the band that's aimed at, and what else that does. If no
 // amount is enough, it shows what all that's available would do.
-pub fn search_report(
-  policy: Policy,
-  books: Books,
-  remedy: Remedy,
-  measure: Measure,
-  wanted: Band,
-) -> Text {
+pub fn search_report(policy: Policy, books: Books, remedy: Remedy, aim: Aim) -> Text {
   require books.chart == policy.chart, books.chart == remedy.per_hundred.chart
-  require policy.measures.has(measure), lowest_band < wanted < policy.bands.size
+  require aim.belongs_to(policy)
 
   // It shows every move for the amount that it found, or else for all that's available.
   claim if succeeds
-      and (amount_needed(books, remedy, measure, wanted) else remedy.available(books))
-        is some(amount)
+      and (aim.amount_needed(policy, books, remedy) else remedy.available(books)) is some(amount)
       and amount > 0
       and try_remedy(policy, books, remedy, amount) returns trial {
     result.contains(moves(policy, trial))
   }
 
-  // It announces the amount that it found, which brings the policy's own measure to the band.
+  // It announces the amount that it found, which brings the policy's own measure, or the overall
+  // band, to the band that's aimed at.
   claim if succeeds
-      and amount_needed(books, remedy, measure, wanted) is some(amount)
+      and aim.amount_needed(policy, books, remedy) is some(amount)
       and try_remedy(policy, books, remedy, amount) returns trial {
     result.starts_with(
-      title(remedy) + line(announcement(amount, measure.name, policy.bands[wanted]))
-    )
-      and any reading in trial.after.readings {
-        reading.measure == measure and reading.reaches(wanted)
-      }
+      title(remedy) + line(announcement(amount, subject(aim), policy.bands[aim.band]))
+    ) and aim.is_shown_by(trial.after)
   } by {
-    found_amount_reaches(policy, books, remedy, measure, wanted)
+    found_amount_reaches(policy, books, remedy, aim)
   }
 
   // It never tries more than is available.
   claim succeeds
 
-  goal = "{measure.name} to {policy.bands[wanted]}"
-  finding = match amount_needed(books, remedy, measure, wanted) {
-    some(0) => line("Nothing is needed: {measure.name} already reaches {policy.bands[wanted]}.")
+  (name, wanted) = (subject(aim), policy.bands[aim.band])
+  goal = "{name} to {wanted}"
+  finding = match aim.amount_needed(policy, books, remedy) {
+    some(0) => line("Nothing is needed: {name} already reaches {wanted}.")
     some(amount) =>
       line("It takes {ugx(amount)} to bring {goal}.") + outcome(policy, books, remedy, amount)
     none => match remedy.available(books) {
@@ -95,6 +88,8 @@ pub fn trial_report(policy: Policy, books: Books, remedy: Remedy, amount: Amount
 }
 
 fn title(remedy: Remedy) -> Text { line("Remedy: {remedy.name}") }
+
+fn subject(aim: Aim) -> Text { aim.measure?.name else "the overall band" }
 
 fn outcome(policy: Policy, books: Books, remedy: Remedy, amount: Amount) -> Text {
   require books.chart == remedy.per_hundred.chart

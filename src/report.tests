@@ -59,7 +59,7 @@ test "the report explains zero and negative denominators" {
 fn searched(remedy: Remedy, savings: Int, dividends: Int) -> Text {
   measure = share_of_assets(:reserves, 10, 20)
   books = books_of([(:cash, 1000), (:savings, -savings), (:dividends, -dividends)])
-  search_report(policy_of([measure]), books, remedy, measure, fair)
+  search_report(policy_of([measure]), books, remedy, Aim { measure, band: fair })
     .trim_prefix("Remedy: A remedy\n")
 }
 
@@ -82,9 +82,10 @@ test "a search for another policy's measure stops, and doesn't report a wrong fi
   policy = policy_of([share_of_assets(:reserves, 10, 20)])
   foreign = Measure { ..share_of_assets(:cash, 10, 20), name: policy.measures[0].name }
   books = books_of([(:cash, 1000), (:savings, -950), (:dividends, -20)])
-  expect tasks.isolated(
-    () => search_report(policy, books, retain_surplus(), foreign, fair)
-  ) fails tasks.StopReport { .. }
+  expect tasks.isolated(() => search_report(policy, books, retain_surplus(), Aim {
+    measure: foreign,
+    band: fair,
+  })) fails tasks.StopReport { .. }
 }
 
 test "a band that appears is reported" {

@@ -9,34 +9,29 @@ pub proof fn every_move_has_a_row(policy: Policy, books: Books, remedy: Remedy, 
   }
 }
 
-spec fn announcement(amount: Amount, measure: Str, band: Str) -> Text {
+spec fn announcement(amount: Amount, subject: Str, band: Str) -> Text {
   if amount == 0 {
-    return "Nothing is needed: {measure} already reaches {band}."
+    return "Nothing is needed: {subject} already reaches {band}."
   }
 
-  "It takes {ugx(amount)} to bring {measure} to {band}."
+  "It takes {ugx(amount)} to bring {subject} to {band}."
 }
 
 // A search and a trial agree, so long as the measure is one of the policy's.
-proof fn found_amount_reaches(
-  policy: Policy,
-  books: Books,
-  remedy: Remedy,
-  measure: Measure,
-  wanted: Band,
-) {
+proof fn found_amount_reaches(policy: Policy, books: Books, remedy: Remedy, aim: Aim) {
   require books.chart == policy.chart, books.chart == remedy.per_hundred.chart
-  require policy.measures.has(measure), wanted > lowest_band
+  require aim.belongs_to(policy)
 
-  claim if amount_needed(books, remedy, measure, wanted) returns some(amount)
+  claim if aim.amount_needed(policy, books, remedy) returns some(amount)
       and try_remedy(policy, books, remedy, amount) returns trial {
-    any reading in trial.after.readings { reading.measure == measure and reading.reaches(wanted) }
+    aim.is_shown_by(trial.after)
   }
 
-  if amount_needed(books, remedy, measure, wanted) returns some(amount)
+  if aim.amount_needed(policy, books, remedy) returns some(amount)
       and try_remedy(policy, books, remedy, amount) returns trial
+      and aim.measure is some(measure)
       and policy.measures.find(measure) is some(at) {
-    enough_means_reached(amount, books, remedy, measure, wanted)
+    enough_means_reached(amount, books, remedy, measure, aim.band)
     prove trial.after.readings[at].measure == measure
   }
 }

@@ -1,0 +1,54 @@
+// A band that one measure, or the cooperative as a whole, should reach.
+import ./books { Books }
+import ./files/input { invalid }
+import ./files/policy_file { find_band }
+import ./grading { Grade }
+import ./money { Amount }
+import ./policy { Band, Measure, Policy, lowest_band }
+import ./remedies { Remedy }
+import ./search
+
+// Without a measure, it's the overall band that should reach `band`. They go by name, so that
+// neither can be taken from another policy by mistake.
+pub data Goal { measure: Text? = none, band: Text }
+
+// A goal whose names have been looked up in a policy.
+pub data Aim { measure: Measure?, band: Band } where band > lowest_band
+
+pub fn look_up(goal: Goal, policy: Policy) -> Aim {
+  measure = if goal.measure is some(name) { find_measure(policy, name) } else { none }
+  band = find_band(policy, goal.band)
+  if band == lowest_band {
+    fail invalid("{goal.band} is the lowest band, so aim for a better one")
+  }
+
+  Aim { measure, band }
+}
+
+fn find_measure(policy: Policy, name: Str) -> Measure {
+  policy.measures.first_where(measure => measure.name == name)
+    else fail invalid("the policy has no measure \"{name}\"")
+}
+
+pub fn Aim.belongs_to(self, policy: Policy) -> Bool {
+  if @measure is some(measure) and not policy.measures.has(measure) { return false }
+  @band < policy.bands.size
+}
+
+// The grade has the band that's aimed at, or a better one.
+pub spec fn Aim.is_shown_by(self, graded: Grade) -> Bool {
+  measure = @measure else return graded.overall is some(overall) and overall >= @band
+  any reading in graded.readings {
+    reading.measure == measure and reading.band is some(band) and band >= @band
+  }
+}
+
+// Returns the least amount that reaches the band, or none if no available amount does.
+pub fn Aim.amount_needed(self, policy: Policy, books: Books, remedy: Remedy) -> Amount? {
+  require books.chart == policy.chart, books.chart == remedy.per_hundred.chart
+
+  match @measure {
+    some(measure) => search.amount_needed(books, remedy, measure, @band)
+    none => search.amount_for_overall(policy, books, remedy, @band)
+  }
+}

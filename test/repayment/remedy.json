@@ -1,0 +1,1 @@
+{"name": "Repay the federation", "debit": {"Borrowing": 100}, "credit": {"Cash": 100}}
