@@ -70,6 +70,17 @@ pub fn Books.plus(self, entry: Books) -> Books {
   Books { chart: @chart, balances }
 }
 
+// Returns the one journal entry that turns the earlier books into these.
+pub fn Books.minus(self, earlier: Books) -> Books {
+  require earlier.chart == @chart
+
+  claim result.chart == @chart
+  claim every at, balance in result.balances { balance == @balances[at] - earlier.balances[at] }
+
+  balances = List.filled_by(@balances.size, at => @balances[at] - earlier.balances[at])
+  Books { chart: @chart, balances }
+}
+
 // Multiplies every balance by `hundredths` / 100, in whole shillings. Rounding each balance by
 // itself could lose a shilling, so it's their running total that's rounded, which ends at zero.
 pub fn Books.scaled(self, hundredths: Amount) -> Books {

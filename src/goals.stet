@@ -2,7 +2,7 @@
 import ./books { Books }
 import ./files/input { invalid }
 import ./files/policy_file { find_band }
-import ./grading { Grade }
+import ./grading { Grade, grade, read_measure }
 import ./money { Amount }
 import ./policy { Band, Measure, Policy, lowest_band }
 import ./remedies { Remedy }
@@ -33,6 +33,13 @@ fn find_measure(policy: Policy, name: Str) -> Measure {
 pub fn Aim.belongs_to(self, policy: Policy) -> Bool {
   if @measure is some(measure) and not policy.measures.has(measure) { return false }
   @band < policy.bands.size
+}
+
+pub fn Aim.is_met(self, policy: Policy, books: Books) -> Bool {
+  match @measure {
+    some(measure) => read_measure(measure, books).reaches(@band)
+    none => grade(policy, books).reaches(@band)
+  }
 }
 
 // The grade has the band that's aimed at, or a better one.

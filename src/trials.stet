@@ -46,9 +46,12 @@ pub fn try_remedy(policy: Policy, books: Books, remedy: Remedy, amount: Amount) 
   changed = remedy.apply(books, amount)
   before = grade(policy, books)
   after = grade(policy, changed)
-  effects = List.filled_by(
-    policy.measures.size,
+  Trial { amount, books: changed, before, after, effects: effects_between(before, after) }
+}
+
+pub fn effects_between(before: Grade, after: Grade) -> List<Effect> {
+  List.filled_by(
+    before.readings.size,
     at => effect_on(before.readings[at].band, after.readings[at].band),
   )
-  Trial { amount, books: changed, before, after, effects }
 }

@@ -1,0 +1,85 @@
+import ./fixtures {
+  books_of, fair, policy_of, remedy_of, retain_surplus, sell_equipment, share_of_assets,
+  take_deposits, weak,
+}
+
+// Cash is 10% of assets and reserves are 8%, so both are Weak.
+fn sample() -> Books {
+  books_of([(:cash, 100), (:equipment, 900), (:savings, -890), (:dividends, -30)])
+}
+
+fn tried(steps: [Step]) -> PlanTrial {
+  policy = policy_of([share_of_assets(:cash, 15, 20), share_of_assets(:reserves, 10, 12)])
+  try_plan(policy, sample(), Plan { name: "A plan", steps })
+}
+
+fn amounts(steps: [Step]) -> List<Amount> { tried(steps).steps.map(trial => trial.amount) }
+
+fn taking(remedy: Remedy, amount: Amount) -> Step { Step { remedy, extent: :amount(amount) } }
+
+fn aiming(remedy: Remedy, measure: Text?, band: Str) -> Step {
+  Step { remedy, extent: :goal(Goal { measure, band }) }
+}
+
+fn retain_until(band: Str) -> Step { aiming(retain_surplus(), "reserves to assets", band) }
+
+test "each step changes what the next one needs" {
+  expect amounts([retain_until("Fair")]) == [20]
+  expect amounts([taking(take_deposits(), 50), retain_until("Fair")]) == [50, 25]
+  expect amounts([retain_until("Fair"), retain_until("Fair")]) == [20, 0]
+}
+
+test "a step can't take what an earlier one used, but can take what it added" {
+  expect amounts([taking(retain_surplus(), 20), taking(retain_surplus(), 10)]) == [20, 10]
+  expect tried([taking(retain_surplus(), 20), taking(retain_surplus(), 11)]) fails InputError {
+    message: "step 2: the remedy can go up to UGX 10, but not UGX 11",
+  }
+
+  repay_savers = remedy_of([(:savings, 100), (:cash, -100)])
+  expect amounts([taking(sell_equipment(100), 50), taking(repay_savers, 150)]) == [50, 150]
+}
+
+test "at_most limits its own step alone" {
+  step = aiming(Remedy { ..retain_surplus(), at_most: 12 }, "reserves to assets", "Strong")
+  expect amounts([step, step, step, step]) == [12, 12, 6, 0]
+}
+
+test "a goal that's out of reach takes all there is, or nothing if there's no limit" {
+  steps = [retain_until("Strong"), aiming(take_deposits(), "reserves to assets", "Strong")]
+  expect amounts(steps) == [30, 0]
+  expect tried(steps).goals_met == [false, false]
+}
+
+test "the final figures decide whether a goal is met" {
+  expect tried([retain_until("Fair"), taking(take_deposits(), 1)]).goals_met == [false, none]
+
+  levy = remedy_of([(:cash, 100), (:reserves, -100)])
+  expect tried([retain_until("Strong"), taking(levy, 12)]).goals_met == [true, none]
+  expect tried([aiming(retain_surplus(), none, "Fair"), taking(levy, 59)]).goals_met == [true, none]
+}
+
+test "figures that have no band meet no goal" {
+  step = aiming(retain_surplus(), each(none, "cash to assets"), "Fair")
+  policy = policy_of([share_of_assets(:cash, 0, 0)])
+  expect try_plan(policy, books_of([]), Plan { name: "A plan", steps: [step] }).goals_met == [false]
+}
+
+test "the whole plan compares the supplied figures with the final ones" {
+  buy_equipment = remedy_of([(:equipment, 100), (:cash, -100)])
+  whole = tried([taking(buy_equipment, 40), taking(take_deposits(), 40), retain_until("Fair")])
+  expect whole.entry == books_of([(:equipment, 40), (:savings, -40), (:dividends, 24)])
+  expect whole.books == sample().plus(whole.entry)
+  expect whole.after.readings.map(reading => reading.band) == [weak, fair]
+  expect whole.effects == [:unchanged, :helped]
+}
+
+test "a plan with no steps, or with a goal that makes no sense, is refused" {
+  expect tried([]) fails InputError { message: "a plan needs at least one step" }
+
+  (step, reason) = each(
+    (aiming(take_deposits(), "Luck", "Fair"), `the policy has no measure "Luck"`),
+    (aiming(take_deposits(), none, "Good"), `the policy has no band "Good"`),
+    (retain_until("Weak"), "Weak is the lowest band, so aim for a better one"),
+  )
+  expect tried([retain_until("Fair"), step]) fails InputError { message: "step 2: {reason}" }
+}
