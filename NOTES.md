@@ -55,7 +55,7 @@ None.
 - The lowest band is refused as a goal, for a measure or for the overall band. Figures that have no
   band meet no goal.
 - A step's `amount` is a JSON number, as `at_most` is, and may be zero.
-- If several of a plan's steps are at fault, the message names the first that can't be read, or else
-  the first that can't be taken.
+- If several of a plan's steps are at fault, only one is named. A step that can't be read comes first,
+  then one that's out of order with the surplus heading, and then the first that can't be taken.
 - If a plan changes nothing in the end, the whole plan's journal entry has only its header.
 - An unknown field in a JSON file is refused.

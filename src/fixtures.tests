@@ -65,3 +65,13 @@ pub fn sell_equipment(percent: Int) -> Remedy {
 }
 
 pub fn take_deposits() -> Remedy { remedy_of([(:cash, 100), (:savings, -100)]) }
+
+// The same figures, if the year's surplus will be closed into reserves.
+pub fn closing_to_reserves(books: Books) -> Books {
+  chart = Chart { ..books.chart, surplus_heading: Line.reserves.position() }
+  Books(chart, Line.all.map(line => account(line, Int(books.balances[line.position()]))))
+}
+
+pub fn surplus_remedy(per_hundred: [(Line, Int)]) -> Remedy {
+  Remedy { name: "A remedy", per_hundred: closing_to_reserves(books_of(per_hundred)) }
+}

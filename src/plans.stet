@@ -5,7 +5,7 @@ import ./goals { Goal, look_up }
 import ./grading { Grade, grade }
 import ./money { Amount }
 import ./policy { Policy }
-import ./remedies { Remedy }
+import ./remedies { Remedy, debits_surplus_heading, names_income_or_expenses }
 import ./trials { Effect, Trial, effects_between, try_remedy }
 
 // How much of its remedy a step takes.
@@ -30,6 +30,7 @@ pub fn try_plan(policy: Policy, books: Books, plan: Plan) -> PlanTrial {
   require plan.steps.all(step => step.remedy.per_hundred.chart == policy.chart)
 
   if plan.steps.is_empty() { fail invalid("a plan needs at least one step") }
+  check_order(policy, plan.steps)
 
   steps = take_steps(policy, books, plan.steps)
   final = books_after(steps, books)
@@ -52,6 +53,22 @@ pub fn books_after(taken: [Trial], supplied: Books) -> Books {
 
 // `at` counts from zero, and the treasurer counts from one.
 pub fn fault_in_step(at: Size, reason: Str) -> InputError { invalid("step {at + 1}: {reason}") }
+
+// A surplus that has been handed out mustn't be lost afterward. This goes by the remedies alone, so
+// that whether an order is allowed doesn't depend on the figures.
+fn check_order(policy: Policy, steps: [Step]) {
+  surplus_heading = policy.chart.surplus_heading else return
+  var is_handed_out = false
+  for at, step in steps {
+    if is_handed_out and names_income_or_expenses(step.remedy.per_hundred) {
+      name = policy.chart.headings[surplus_heading].name
+      cause = "an earlier step debits the surplus heading \"{name}\""
+      fail fault_in_step(at, "{cause}, so this one can't name income or expenses")
+    }
+
+    if debits_surplus_heading(step.remedy.per_hundred) { is_handed_out = true }
+  }
+}
 
 fn take_steps(policy: Policy, books: Books, steps: [Step]) -> List<Trial> {
   var taken = List<Trial>()

@@ -1,6 +1,6 @@
 import ./fixtures {
-  books_of, fair, policy_of, remedy_of, retain_surplus, sell_equipment, share_of_assets,
-  take_deposits, weak,
+  Line, books_of, closing_to_reserves, fair, policy_of, surplus_remedy, remedy_of, retain_surplus,
+  sell_equipment, share_of_assets, take_deposits, weak,
 }
 
 // Cash is 10% of assets and reserves are 8%, so both are Weak.
@@ -82,4 +82,42 @@ test "a plan with no steps, or with a goal that makes no sense, is refused" {
     (retain_until("Weak"), "Weak is the lowest band, so aim for a better one"),
   )
   expect tried([retain_until("Fair"), step]) fails InputError { message: "step 2: {reason}" }
+}
+
+// The year's surplus is 50, and will be closed into reserves, which are empty.
+fn tried_on_surplus(steps: [Step]) -> PlanTrial {
+  books = closing_to_reserves(books_of([(:cash, 50), (:interest, -150), (:costs, 100)]))
+  try_plan(Policy { ..policy_of([]), chart: books.chart }, books, Plan { name: "A plan", steps })
+}
+
+fn declare_dividend(amount: Amount) -> Step { taking(surplus_remedy([(:dividends, -100)]), amount) }
+
+fn against_cash(line: Line, debit: Int, amount: Amount) -> Step {
+  taking(surplus_remedy([(line, debit), (:cash, -debit)]), amount)
+}
+
+test "the surplus is worked out afresh for each step" {
+  (first, left) = each(
+    (declare_dividend(30), 20),
+    (against_cash(:costs, 100, 15), 35),
+    (against_cash(:interest, -100, 15), 65),
+  )
+  expect tried_on_surplus([first, declare_dividend(left)]).steps[1].amount == left
+  expect tried_on_surplus([first, declare_dividend(left + 1)]) fails InputError {
+    message: "step 2: the remedy can go up to UGX {left}, but not UGX {left + 1}",
+  }
+}
+
+test "income and expenses can't follow a debit of the surplus heading, whatever the amounts" {
+  later = against_cash(each(Line.interest, Line.costs), each(100, -100), each(0, 1))
+  steps = [declare_dividend(each(0, 1)), against_cash(:savings, -100, 5), later]
+  cause = `an earlier step debits the surplus heading "reserves"`
+  expect tried_on_surplus(steps) fails InputError {
+    message: "step 3: {cause}, so this one can't name income or expenses",
+  }
+}
+
+test "income and expenses can follow a credit of the surplus heading" {
+  correct_grant = taking(surplus_remedy([(:interest, 100)]), 120)
+  expect tried_on_surplus([correct_grant, against_cash(:costs, 100, 5)]).steps.size == 2
 }

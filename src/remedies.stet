@@ -13,9 +13,14 @@ pub data Remedy {
 
 // Such an entry would move the very surplus that limits it.
 pub fn spends_and_changes_surplus(entry: Books) -> Bool {
-  surplus_heading = entry.chart.surplus_heading else return false
-  if entry.balances[surplus_heading] <= 0 { return false }
+  debits_surplus_heading(entry) and names_income_or_expenses(entry)
+}
 
+pub fn debits_surplus_heading(entry: Books) -> Bool {
+  entry.chart.surplus_heading is some(at) and entry.balances[at] > 0
+}
+
+pub fn names_income_or_expenses(entry: Books) -> Bool {
   for at, heading in entry.chart.headings {
     if heading.section is :income | :expenses and entry.balances[at] != 0 { return true }
   }

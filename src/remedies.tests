@@ -2,7 +2,10 @@ import sim
 import tasks
 import ./books { Account }
 import ./chart { Chart, Heading, Section }
-import ./fixtures { Line, books_of, remedy_of, retain_surplus, sell_equipment, take_deposits }
+import ./fixtures {
+  Line, books_of, closing_to_reserves, remedy_of, retain_surplus, sell_equipment, surplus_remedy,
+  take_deposits,
+}
 
 fn sample() -> Books {
   books_of([(:cash, 100), (:equipment, 900), (:dividends, -50)])
@@ -57,16 +60,6 @@ test "a deduction of any section holds what stands on the other side, and can al
   add = Remedy { name: "Add", per_hundred: against_cash(section, other_side * 100), at_most: 500 }
   expect use_up.available(books) == holds
   expect add.available(books) == 500
-}
-
-// The same figures, if the year's surplus will be closed into reserves.
-fn closing_to_reserves(books: Books) -> Books {
-  chart = Chart { ..books.chart, surplus_heading: Line.reserves.position() }
-  Books(chart, Line.all.map(line => fixtures.account(line, Int(books.balances[line.position()]))))
-}
-
-fn surplus_remedy(per_hundred: [(Line, Int)]) -> Remedy {
-  Remedy { name: "A remedy", per_hundred: closing_to_reserves(books_of(per_hundred)) }
 }
 
 test "the surplus heading holds its balance plus the year's surplus, or else nothing" {
