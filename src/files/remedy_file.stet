@@ -9,7 +9,7 @@ import ./input { check_names, decode_json, invalid, known_heading }
 
 type WholePercent = Int where 1 <= it <= max_percent
 
-data RemedyEntry is Json {
+pub data RemedyEntry is Json {
   name: Text,
   debit: Map<Text, WholePercent>,
   credit: Map<Text, WholePercent>,
@@ -17,7 +17,10 @@ data RemedyEntry is Json {
 }
 
 pub fn read_remedy(text: Str, chart: Chart) -> Remedy {
-  entry = decode_json<RemedyEntry>(text)
+  to_remedy(decode_json<RemedyEntry>(text), chart)
+}
+
+pub fn to_remedy(entry: RemedyEntry, chart: Chart) -> Remedy {
   if entry.debit.is_empty() or entry.credit.is_empty() {
     fail invalid("a remedy needs a debit and a credit")
   }

@@ -1,0 +1,53 @@
+// Reads a plan from JSON.
+import json { Json }
+import ../chart { Chart }
+import ../goals { Goal }
+import ../money { Amount }
+import ../plans { Extent, Plan, Step, fault_in_step }
+import ./input { InputError, invalid }
+import ./remedy_file { RemedyEntry, to_remedy }
+
+data PlanEntry is Json { name: Text, steps: List<StepEntry> }
+
+data StepEntry { remedy: RemedyEntry, amount: Amount?, measure: Text?, band: Text? }
+
+pub fn read_plan(text: Str, chart: Chart) -> Plan {
+  entry = json.decode_strict<PlanEntry>(text) catch e { fail decoding_fault(e) }
+  var steps = List<Step>()
+  for at, listed in entry.steps {
+    step = to_step(listed, chart) catch e { fail fault_in_step(at, e.message) }
+    steps.push(step)
+  }
+
+  Plan { name: entry.name, steps }
+}
+
+// The decoder's path for "step 2" is steps[1], which would send the treasurer to the wrong one.
+fn decoding_fault(error: json.Error) -> InputError {
+  if error.path.strip_prefix("steps[") is some(rest)
+      and rest.cut(']') is (index, some(field))
+      and index.parse_digits(10) is some(digits)
+      and Size.of(digits) is some(at) {
+    place = if field.is_empty() { "it" } else { "\"{field.trim_prefix(".")}\":" }
+    return fault_in_step(at, "{place} {error.reason}")
+  }
+
+  invalid("{error}")
+}
+
+fn to_step(entry: StepEntry, chart: Chart) -> Step {
+  Step { remedy: to_remedy(entry.remedy, chart), extent: to_extent(entry) }
+}
+
+fn to_extent(entry: StepEntry) -> Extent {
+  if entry.amount is some(amount) {
+    if entry.measure is not none or entry.band is not none {
+      fail invalid("it has an amount, so it can't also have a measure or a band")
+    }
+
+    return :amount(amount)
+  }
+
+  band = entry.band else fail invalid("it needs an amount or a band")
+  :goal(Goal { measure: entry.measure, band })
+}
