@@ -12,7 +12,7 @@ import ./policy { Band, Policy }
 import ./ratios { whole }
 import ./remedies { Remedy }
 import ./search { enough_means_reached }
-import ./trials { Effect, Trial, effect_on, try_remedy }
+import ./trials { Effect, effect_on, try_remedy }
 
 pub fn grade_report(policy: Policy, books: Books) -> Text {
   claim result.contains(line("Overall band: {band_name(policy, grade(policy, books).overall)}"))
@@ -37,7 +37,7 @@ pub fn search_report(policy: Policy, books: Books, remedy: Remedy, aim: Aim) -> 
       and (aim.amount_needed(policy, books, remedy) else remedy.available(books)) is some(amount)
       and amount > 0
       and try_remedy(policy, books, remedy, amount) returns trial {
-    result.contains(moves(policy, trial))
+    result.contains(moves(policy, trial.before, trial.after))
   }
 
   // It announces the amount that it found, which brings the policy's own measure, or the overall
@@ -55,9 +55,13 @@ pub fn search_report(policy: Policy, books: Books, remedy: Remedy, aim: Aim) -> 
   // It never tries more than is available.
   claim succeeds
 
+  title(remedy) + finding(policy, books, remedy, aim)
+}
+
+fn finding(policy: Policy, books: Books, remedy: Remedy, aim: Aim) -> Text {
   (name, wanted) = (subject(aim), policy.bands[aim.band])
   goal = "{name} to {wanted}"
-  finding = match aim.amount_needed(policy, books, remedy) {
+  match aim.amount_needed(policy, books, remedy) {
     some(0) => line("Nothing is needed: {name} already reaches {wanted}.")
     some(amount) =>
       line("It takes {ugx(amount)} to bring {goal}.") + outcome(policy, books, remedy, amount)
@@ -69,8 +73,6 @@ pub fn search_report(policy: Policy, books: Books, remedy: Remedy, aim: Aim) -> 
         + outcome(policy, books, remedy, most)
     }
   }
-
-  title(remedy) + finding
 }
 
 // Shows what an amount that someone has proposed would do.
@@ -79,12 +81,14 @@ pub fn trial_report(policy: Policy, books: Books, remedy: Remedy, amount: Amount
 
   claim succeeds == remedy.allows(books, amount)
   claim if succeeds and try_remedy(policy, books, remedy, amount) returns trial {
-    result.contains(moves(policy, trial))
+    result.contains(moves(policy, trial.before, trial.after))
   }
 
-  title(remedy)
-    + line("This is what {ugx(amount)} would do.")
-    + outcome(policy, books, remedy, amount)
+  title(remedy) + proposal(policy, books, remedy, amount)
+}
+
+fn proposal(policy: Policy, books: Books, remedy: Remedy, amount: Amount) -> Text {
+  line("This is what {ugx(amount)} would do.") + outcome(policy, books, remedy, amount)
 }
 
 fn title(remedy: Remedy) -> Text { line("Remedy: {remedy.name}") }
@@ -96,24 +100,28 @@ fn outcome(policy: Policy, books: Books, remedy: Remedy, amount: Amount) -> Text
 
   claim succeeds == remedy.allows(books, amount)
   claim if succeeds and try_remedy(policy, books, remedy, amount) returns tried {
-    result.contains(moves(policy, tried))
+    result.contains(moves(policy, tried.before, tried.after))
   }
 
   trial = try_remedy(policy, books, remedy, amount)
-  "\n{entry_table(remedy.entry(amount))}\n" + moves(policy, trial) + reasons(policy, trial.after)
+  comparison(policy, remedy.entry(amount), trial.before, trial.after)
+}
+
+fn comparison(policy: Policy, entry: Books, before: Grade, after: Grade) -> Text {
+  "\n{entry_table(entry)}\n" + moves(policy, before, after) + reasons(policy, after)
 }
 
 const effect_alignments: List<unicode.Align> = [:left, :right, :right]
 
-// What the trial does to each measure's band, and to the overall band.
-fn moves(policy: Policy, trial: Trial) -> Text {
-  claim result.starts_with(unicode.format_table(effect_rows(policy, trial), effect_alignments))
-  claim result.ends_with(
-    line("Overall band: {band_change(policy, trial.before.overall, trial.after.overall)}")
+// What happens to each measure's band, and to the overall band.
+fn moves(policy: Policy, before: Grade, after: Grade) -> Text {
+  claim result.starts_with(
+    unicode.format_table(effect_rows(policy, before, after), effect_alignments)
   )
+  claim result.ends_with(line("Overall band: {band_change(policy, before.overall, after.overall)}"))
 
-  effects = unicode.format_table(effect_rows(policy, trial), effect_alignments)
-  overall = line("Overall band: {band_change(policy, trial.before.overall, trial.after.overall)}")
+  effects = unicode.format_table(effect_rows(policy, before, after), effect_alignments)
+  overall = line("Overall band: {band_change(policy, before.overall, after.overall)}")
   effects + "\n" + overall
 }
 
@@ -129,17 +137,19 @@ fn entry_table(entry: Books) -> Text {
   unicode.format_table(header + debits + credits, [:left, :right, :right])
 }
 
-fn effect_rows(policy: Policy, trial: Trial) -> List<List<Text>> {
-  claim if has_right_effects(trial) { tells_every_move(result, policy, trial.before, trial.after) }
+fn effect_rows(policy: Policy, before: Grade, after: Grade) -> List<List<Text>> {
+  claim if after.readings.size == before.readings.size {
+    tells_every_move(result, policy, before, after)
+  }
 
   var rows: List<List<Text>> = [["Measure", "Before", "After", "Band"]]
-  for at, before in trial.before.readings {
-    after = trial.after.readings[at]
+  for at, from in before.readings {
+    to = after.readings[at]
     rows.push([
-      before.measure.name,
-      percentage(before),
-      percentage(after),
-      band_change(policy, before.band, after.band) + remark(trial.effects[at]),
+      from.measure.name,
+      percentage(from),
+      percentage(to),
+      band_change(policy, from.band, to.band) + remark(effect_on(from.band, to.band)),
     ])
   }
 

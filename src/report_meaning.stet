@@ -4,7 +4,7 @@ part of report
 // Whatever the remedy, the table's rows tell how the books were graded before it and after it.
 pub proof fn every_move_has_a_row(policy: Policy, books: Books, remedy: Remedy, amount: Amount) {
   claim if try_remedy(policy, books, remedy, amount) returns trial
-      and effect_rows(policy, trial) returns rows {
+      and effect_rows(policy, trial.before, trial.after) returns rows {
     tells_every_move(rows, policy, grade(policy, books), grade(policy, remedy.apply(books, amount)))
   }
 }
@@ -65,12 +65,4 @@ spec fn change_in_words(policy: Policy, before: Band?, after: Band?) -> [u8] {
 
 spec fn band_in_words(policy: Policy, band: Band?) -> [u8] {
   if band is some(at) and at < policy.bands.size { policy.bands[at].bytes } else { "no band" }
-}
-
-spec fn has_right_effects(trial: Trial) -> Bool {
-  trial.effects.size == trial.before.readings.size
-    and trial.effects.size == trial.after.readings.size
-    and every at, effect in trial.effects {
-      effect == effect_on(trial.before.readings[at].band, trial.after.readings[at].band)
-    }
 }
