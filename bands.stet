@@ -7,12 +7,14 @@ pub module
 import ./src/books as ledger
 import ./src/chart as charts
 import ./src/files/input
+import ./src/files/plan_file
 import ./src/files/policy_file
 import ./src/files/remedy_file
 import ./src/files/totals_file
 import ./src/goals
 import ./src/grading
 import ./src/money
+import ./src/plans
 import ./src/policy as policies
 import ./src/ratios
 import ./src/remedies
@@ -52,6 +54,10 @@ pub fn read_accounts(csv: Str, chart: Chart) -> List<Account> fails InputError {
 
 pub fn read_remedy(json: Str, chart: Chart) -> Remedy fails InputError {
   remedy_file.read_remedy(json, chart)
+}
+
+pub fn read_plan(json: Str, chart: Chart) -> Plan fails InputError {
+  plan_file.read_plan(json, chart)
 }
 
 // Reads 1250000, 1,250,000 or 1,250,000.00.
@@ -97,5 +103,23 @@ pub fn search_report(policy: Policy, books: Books, remedy: Remedy, goal: Goal) -
   aim = goals.look_up(goal, policy)
   report.search_report(policy, books, remedy, aim) catch _ {
     panic("a search never tries more than is available")
+  }
+}
+
+// ## Plans
+pub type Extent = plans.Extent
+pub type Step = plans.Step
+pub type Plan = plans.Plan
+pub type PlanTrial = plans.PlanTrial
+
+// Takes the steps in order, and grades the books before and after. If a step can't be taken, the
+// error names it.
+pub fn try_plan(policy: Policy, books: Books, plan: Plan) -> PlanTrial fails InputError {
+  plans.try_plan(policy, books, plan)
+}
+
+pub fn plan_report(policy: Policy, books: Books, plan: Plan) -> Text fails InputError {
+  report.plan_report(policy, books, plan) catch TooMuch(_) {
+    panic("a plan is only reported once each of its steps has been taken")
   }
 }

@@ -1,7 +1,7 @@
 // The command that drives the library. No other module reads files or prints.
 import bands {
-  Books, InputError, Policy, TooMuch, Unbalanced, read_accounts, read_amount, read_policy,
-  read_remedy,
+  Books, InputError, Policy, TooMuch, Unbalanced, read_accounts, read_amount, read_plan,
+  read_policy, read_remedy,
 }
 import cli
 import io
@@ -12,6 +12,7 @@ type Command =
   | grade(policy: cli.File, totals: cli.File)  // give each ratio its band
   | find(policy: cli.File, totals: cli.File, remedy: cli.File, Goal)  // find the amount needed
   | trial(policy: cli.File, totals: cli.File, remedy: cli.File, Proposal)  // try a given amount
+  | plan(policy: cli.File, totals: cli.File, plan: cli.File)  // try several remedies in turn
 
 data Goal {
   measure: Text?,  // the measure to improve, or else the overall band
@@ -55,6 +56,10 @@ fn run(command: Command) -> Text {
       (policy, books) = load_figures(policy_file, totals_file)
       remedy = load(remedy_file, text => read_remedy(text, policy.chart))
       bands.trial_report(policy, books, remedy, read_amount(proposal.amount))
+    }
+    :plan(policy_file, totals_file, plan_file) => {
+      (policy, books) = load_figures(policy_file, totals_file)
+      bands.plan_report(policy, books, load(plan_file, text => read_plan(text, policy.chart)))
     }
   }
 }

@@ -12,6 +12,7 @@ const expected_grade: Str = embed "../test/expected/grade.txt"
 const expected_retention: Str = embed "../test/expected/retain-surplus.txt"
 const expected_sale: Str = embed "../test/expected/sell-equipment.txt"
 const expected_full_sale: Str = embed "../test/expected/sell-for-overall.txt"
+const expected_plan: Str = embed "../test/expected/plan.txt"
 
 // A second cooperative, whose policy marks some of its headings.
 const marked: [(Str, [u8])] = embed "../test/marked/"
@@ -56,6 +57,7 @@ test "figures that are a shilling out get no grade from any command" with scenar
     "find {sale} --measure 'Cash to savings' --band Fair",
     "find {sale} --band Fair",
     "trial {sale} --amount 1",
+    "plan policy.json totals.csv plan.json",
   )
   with_example(() => {
     write_file("totals.csv", example_totals.replace("4,350,200", "4,350,201"))
@@ -103,6 +105,13 @@ test "the overall band can rise because a ratio becomes undefined" with scenario
   with_files(repayment, () => {
     expect run_command("find policy.json totals.csv remedy.json --band Strong")
       == CommandResult { stdout: expected_repayment }
+  })
+}
+
+test "the example's plan takes two remedies to lift the overall band" with scenarios {
+  with_example(() => {
+    expect run_command("plan policy.json totals.csv plan.json")
+      == CommandResult { stdout: expected_plan }
   })
 }
 

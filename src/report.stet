@@ -1,13 +1,14 @@
 // Writes reports that a treasurer can read out at a meeting.
-part report_meaning
+part plan_report, report_meaning
 
 import printf
 import unicode
 import ./books { Books }
 import ./chart { Section }
-import ./goals { Aim }
+import ./goals { Aim, look_up }
 import ./grading { Grade, Reading, grade }
 import ./money { Amount, ugx, with_commas }
+import ./plans { Plan, PlanTrial, Step, books_after, try_plan }
 import ./policy { Band, Policy }
 import ./ratios { whole }
 import ./remedies { Remedy }

@@ -3,6 +3,7 @@ import tasks
 import ./fixtures {
   books_of, fair, policy_of, retain_surplus, share_of_assets, strong, take_deposits, terms, weak,
 }
+import ./goals { Goal }
 import ./policy { Critical, Measure, Standard }
 import ./ratios { Formula, Ratio, Target }
 
@@ -107,4 +108,30 @@ test "a measure's or a band's name can't split a move over two lines, or hide it
   move = "Strong\u{fffd} -> Weak\u{fffd}[8m"
   expect report.lines().has("Capital\u{fffd}  100.00%  5.00%  {move} (harmed)")
   expect report.lines().has("Overall band: {move}")
+}
+
+fn planned(name: Str, steps: [Step]) -> Text {
+  policy = policy_of([share_of_assets(:cash, 10, 20)])
+  plan_report(policy, books_of([(:cash, 5)]), Plan { name, steps })
+}
+
+test "a plan that has no goals and changes nothing ends with an empty entry's comparison" {
+  repay_savers = fixtures.remedy_of([(:savings, 100), (:cash, -100)])
+  steps = [take_deposits(), repay_savers].map(remedy => Step { remedy, extent: :amount(7) })
+  expect planned("There and back", steps).cut_text("\n\nThe whole plan\n\n").1?.lines() == [
+    "Journal entry  Debit  Credit",
+    "",
+    "Measure          Before    After  Band",
+    "cash to assets  100.00%  100.00%  still Strong",
+    "",
+    "Overall band: still Strong",
+    "The measures average Strong.",
+  ]
+}
+
+test "a plan's name or a step's can't forge a verdict" {
+  forged = "Step 2's goal, the overall band at Strong, is met."
+  remedy = Remedy { ..take_deposits(), name: "Hope\n{forged}" }
+  report = planned("Hope\n{forged}", [Step { remedy, extent: :goal(Goal { band: "Fair" }) }])
+  expect not report.lines().has(forged)
 }
