@@ -22,6 +22,8 @@ const expected_write_off: Str = embed "../test/expected/write-off.txt"
 const expected_provision: Str = embed "../test/expected/provide.txt"
 const expected_allocation: Str = embed "../test/expected/allocate.txt"
 const expected_last_allocation: Str = embed "../test/expected/allocate-the-rest.txt"
+const expected_finished_goal: Str = embed "../test/expected/provide-then-retain.txt"
+const expected_undone_goal: Str = embed "../test/expected/retain-then-grow.txt"
 
 // Two more, each with a remedy that lifts the overall band.
 const deposits: [(Str, [u8])] = embed "../test/deposits/"
@@ -194,6 +196,37 @@ test "a remedy can't both hand out the surplus and change it" with scenarios {
   with_files(marked, () => {
     expect run_command("trial policy.json totals.csv retain-less-fee.json --amount 1,000")
       == refusal(2, "retain-less-fee.json: {misuse_of("Undistributed")}")
+  })
+}
+
+test "a later step may finish a goal, or undo one" with scenarios {
+  with_files(marked, () => {
+    expect run_command("plan policy.json totals.csv provide-then-retain.json")
+      == CommandResult { stdout: expected_finished_goal }
+    expect run_command("plan policy.json totals.csv retain-then-grow.json")
+      == CommandResult { stdout: expected_undone_goal }
+  })
+}
+
+fn late_change_of(heading: Str) -> Text {
+  "an earlier step debits the surplus heading \"{heading}\", so this one can't name income or expenses"
+}
+
+test "a plan can't hand out the surplus twice, or hand it out and then lose it" with scenarios {
+  with_files(marked, () => {
+    expect run_command("plan policy.json totals.csv hand-out-twice.json")
+      == refusal(2, "step 2: the remedy can go up to UGX 2,000,000, but not UGX 2,000,001")
+    expect run_command("plan policy.json totals.csv retain-then-provide.json")
+      == refusal(2, "step 3: {late_change_of("Undistributed")}")
+  })
+}
+
+test "a step that can't be read is named, with its file" with scenarios {
+  with_files(marked, () => {
+    remedy = `{"name": "Sell shares", "debit": {"Cash": 100}, "credit": {"Shares": 100}}`
+    write_file("plan.json", `{"name": "Grow", "steps": [{"remedy": ` + remedy + "}]}")
+    expect run_command("plan policy.json totals.csv plan.json")
+      == refusal(2, "plan.json: step 1: it needs an amount or a band")
   })
 }
 
