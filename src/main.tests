@@ -3,7 +3,8 @@ import json
 import random
 import server/scenarios { CommandResult, run_command, write_file }
 import ./model {
-  Ledger, PolicyFile, RemedyFile, band_name, change, draw_ledger, draw_policy, draw_remedy,
+  Ledger, PlanFile, PolicyFile, RemedyFile, StepFile, band_name, change, draw_ledger, draw_policy,
+  draw_remedy,
 }
 
 const example: [(Str, [u8])] = embed "../example/"
@@ -366,22 +367,33 @@ fn checked_search(edit rng: random.Rng) -> Text {
   (policy, ledger) = write_cooperative(edit rng)
   remedy = write_remedy(edit rng, policy)
   rule = rng.choice(policy.measures) else return ""
-  wanted = 1 + rng.below(3)
-  (band, most) = (band_name(wanted), remedy.available(policy, ledger))
-  output =
-    printed_by("find policy.json totals.csv remedy.json --measure '{rule.name}' --band {band}")
-  (finding, goal) = (output.lines()[1], "{rule.name} to {band}")
-  if (rule.band(ledger) else 0) >= wanted {
-    expect finding == "Nothing is needed: {rule.name} already reaches {band}."
+  checked_finding(policy, ledger, remedy, rule.name, band_name(1 + rng.below(3)))
+}
+
+// Runs `find` on the files, which have to hold this policy, ledger and remedy.
+fn checked_finding(
+  policy: PolicyFile,
+  ledger: Ledger,
+  remedy: RemedyFile,
+  measure: Text?,
+  band: Str,
+) -> Text {
+  most = remedy.available(policy, ledger)
+  option = if measure is some(name) { "--measure '{name}' " } else { "" }
+  output = printed_by("find policy.json totals.csv remedy.json {option}--band {band}")
+  subject = measure else "the overall band"
+  (finding, goal) = (output.lines()[1], "{subject} to {band}")
+  if policy.reaches(measure, band, ledger) {
+    expect finding == "Nothing is needed: {subject} already reaches {band}."
   } else if most == 0 {
     expect finding == "Nothing is available for this remedy, so it cannot bring {goal}."
   } else if finding.trim_prefix("It takes UGX ").trim_suffix(" to bring {goal}.").to_int()
       is some(amount) {
-    expect amount <= most and (rule.band(posted(output, ledger)) else 0) >= wanted
+    expect amount <= most and policy.reaches(measure, band, posted(output, ledger))
     expect_moves(output, policy, ledger, remedy, amount)
   } else {
     expect finding == "No amount up to the UGX {most} available brings {goal}."
-    expect (rule.band(posted(output, ledger)) else 0) < wanted
+    expect not policy.reaches(measure, band, posted(output, ledger))
     expect_moves(output, policy, ledger, remedy, most)
   }
 
@@ -412,6 +424,123 @@ test "the generated remedies make every kind of move and finding" with scenarios
 
     for finding in ["It takes", "Nothing is needed", "Nothing is available", "No amount up to"] {
       expect searches.count(finding) >= 10
+    }
+  })
+}
+
+fn run_plan(steps: [StepFile]) -> CommandResult {
+  write_file("plan.json", json.encode(PlanFile { name: "A plan", steps }))
+  run_command("plan policy.json supplied.csv plan.json")
+}
+
+// Draws remedies until one may follow these steps, and expects the others to be refused.
+fn write_next_remedy(edit rng: random.Rng, policy: PolicyFile, earlier: [StepFile]) -> RemedyFile {
+  loop {
+    remedy = write_remedy(edit rng, policy)
+    steps = earlier + [StepFile { remedy, amount: 0 }]
+    heading = PlanFile { name: "A plan", steps }.misused_heading(policy) else return remedy
+    expect run_plan(steps) == refusal(2, "step {steps.size}: {late_change_of(heading)}")
+  }
+}
+
+// Draws a step to follow these, and returns it with what `trial` or `find` prints for the ledger.
+fn next_step(
+  edit rng: random.Rng,
+  policy: PolicyFile,
+  ledger: Ledger,
+  earlier: [StepFile],
+) -> (StepFile, Text) {
+  write_file("totals.csv", ledger.to_csv())
+  remedy = write_next_remedy(edit rng, policy, earlier)
+  most = remedy.available(policy, ledger)
+  too_much = "the remedy can go up to UGX {most}, but not UGX {most + 1}"
+  expect run_plan(earlier + [StepFile { remedy, amount: most + 1 }])
+    == refusal(2, "step {earlier.size + 1}: {too_much}")
+
+  if rng.below(3) == 0 {
+    amount = min(rng.below(100), most)
+    output = printed_by("trial policy.json totals.csv remedy.json --amount {amount}")
+    return (StepFile { remedy, amount }, output)
+  }
+
+  measure = if rng.below(2) == 0 { rng.choice(policy.measures)?.name } else { none }
+
+  // It's mostly the next band up, since a small remedy seldom reaches any further.
+  next = [1, 2].first_where(rank => not policy.reaches(measure, band_name(rank), ledger)) else 3
+  band = band_name(if rng.below(4) == 0 { 1 + rng.below(3) } else { next })
+  (StepFile { remedy, measure, band }, checked_finding(policy, ledger, remedy, measure, band))
+}
+
+// Works through a generated plan as the treasurer used to, by retyping her totals after each step,
+// and expects the plan's report to agree. Returns that report.
+fn checked_plan(edit rng: random.Rng) -> Text {
+  (policy, supplied) = write_cooperative(edit rng)
+  write_file("supplied.csv", supplied.to_csv())
+  var steps = List<StepFile>(), ledger = copy supplied, opening = "Plan: A plan\n"
+  for number in 1..=1 + rng.below(4) {
+    (step, output) = next_step(edit rng, policy, ledger, steps)
+    steps.push(step)
+    opening += "\nStep {number}:" + output.trim_prefix("Remedy:")
+    if output.contains("Journal entry") { ledger = posted(output, ledger) }
+  }
+
+  ran = run_plan(steps)
+  expect (ran.exit_code, ran.stderr) == (0, "")
+  (told, rest) = ran.stdout.cut_text("\nThe whole plan\n\n")
+  expect told == opening
+  expect_whole_plan(rest else panic("the whole plan is missing"), policy, steps, supplied, ledger)
+  ran.stdout
+}
+
+fn expect_whole_plan(
+  output: Str,
+  policy: PolicyFile,
+  steps: [StepFile],
+  before: Ledger,
+  after: Ledger,
+) {
+  expect posted(output, before) == after
+  expect rows_under("Journal entry", output).size
+    == after.balances.count((name, _) => after.amount(name) != before.amount(name))
+  expect rows_under("Measure", output) == policy.measures.map(rule => rule.tried_row(before, after))
+
+  var verdicts = List<Text>()
+  for at, step in steps {
+    band = step.band else continue
+    verdict = if policy.reaches(step.measure, band, after) { "is met" } else { "is not met" }
+    verdicts.push(
+      "Step {at + 1}'s goal, {step.measure else "the overall band"} at {band}, {verdict}."
+    )
+  }
+
+  overall = change(policy.overall(before), policy.overall(after))
+  gap: List<Text> = if verdicts.is_empty() { [] } else { [""] }
+  closing = ["Overall band: {overall}"] + policy.reasons(after) + gap + verdicts
+  expect output.ends_with("\n\n{closing.join("\n")}\n")
+}
+
+test "a plan's report agrees with taking its steps one by one" (seed: u32) with scenarios {
+  scenarios.run(main, autostart: false, () => {
+    var rng = random.new(seed)
+    _ = checked_plan(edit rng)
+  })
+}
+
+test "the generated plans have every kind of step and verdict" with scenarios {
+  scenarios.run(main, autostart: false, () => {
+    var rng = random.new(1)
+    plans = List.filled_by(300, _ => checked_plan(edit rng)).join("")
+    for words in [
+      "This is what UGX",
+      "to bring Ratio",
+      "to bring the overall band",
+      "Nothing is needed",
+      "Nothing is available",
+      "No amount up to",
+      "is met",
+      "is not met",
+    ] {
+      expect plans.count(words) >= 5
     }
   })
 }

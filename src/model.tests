@@ -42,7 +42,17 @@ pub data Rule {
   critical: Limit?,
 }
 
+pub data StepFile {
+  remedy: RemedyFile,
+  amount: Int? = none,
+  measure: Text? = none,
+  band: Text? = none,
+}
+
+pub data PlanFile { name: Text, steps: List<StepFile> }
+
 pub PolicyFile is Json
+pub PlanFile is Json
 pub RemedyFile is Json
 
 pub data Ledger { balances: Map<Text, Int> }  // Debits less credits, by heading.
@@ -129,6 +139,13 @@ pub fn PolicyFile.overall(self, ledger: Ledger) -> Int? {
   }
 
   overall
+}
+
+// Whether the named measure, or else the overall band, has this band or a better one.
+pub fn PolicyFile.reaches(self, measure: Text?, band: Str, ledger: Ledger) -> Bool {
+  rule = @measures.first_where(rule => rule.name == measure)
+  earned = if rule is some(named) { named.band(ledger) } else { @overall(ledger) }
+  (earned else -1) >= rank(band)
 }
 
 // The sentences that follow the overall band.
@@ -240,8 +257,21 @@ pub fn RemedyFile.available(self, policy: PolicyFile, ledger: Ledger) -> Int {
 // Returns the surplus heading, if the remedy debits that and also names income or an expense.
 pub fn RemedyFile.misused_heading(self, policy: PolicyFile) -> Text? {
   name = try policy.surplus_heading
+  if @debit.has(name) and @names_earnings() { name } else { none }
+}
+
+fn RemedyFile.names_earnings(self) -> Bool {
   names = @debit.keys() + @credit.keys()
-  if @debit.has(name) and (names.has("Fees") or names.has("Rent")) { name } else { none }
+  names.has("Fees") or names.has("Rent")
+}
+
+// Returns the surplus heading, if the last step names income or an expense after one that debits
+// it.
+pub fn PlanFile.misused_heading(self, policy: PolicyFile) -> Text? {
+  name = try policy.surplus_heading
+  last = try @steps.last()
+  is_debited = @steps[..@steps.size - 1].any(step => step.remedy.debit.has(name))
+  if is_debited and last.remedy.names_earnings() { name } else { none }
 }
 
 // Round figures, so that ratios are often undefined or just on a target.
