@@ -87,7 +87,39 @@ pub fn grade(policy: Policy, books: Books) -> Grade {
   grade_readings(policy.measures.map(measure => read_measure(measure, books)))
 }
 
+// A measure and its band, which are all that the overall band depends on.
+pub spec data Standing { measure: Measure, band: Int? }
+
+pub spec fn standings_of(readings: [Reading]) -> [Standing] {
+  readings.map(reading => Standing { measure: reading.measure, band: reading.band })
+}
+
+// The average is more than halfway up from the band below, and no ceiling is in the way.
+pub spec fn earn_overall(standings: [Standing], wanted: Int) -> Bool {
+  total_margin(standings, wanted) > 0 and every standing in standings { standing.permits(wanted) }
+}
+
+spec fn total_margin(standings: [Standing], wanted: Int) -> Int {
+  standings.sum(standing => standing.margin(wanted))
+}
+
+spec fn Standing.margin(self, wanted: Int) -> Int {
+  band = @band else return 0
+  (2 * (band - wanted) + 1) * @measure.weight
+}
+
+spec fn Standing.permits(self, wanted: Int) -> Bool {
+  critical = @measure.critical else return true
+  critical.ceiling >= wanted or (@band is some(band) and band >= critical.needs)
+}
+
 pub fn grade_readings(take readings: List<Reading>) -> Grade {
+  claim every wanted: Band {
+    result.reaches(wanted) == earn_overall(standings_of(result.readings), wanted)
+  } by {
+    margin_of_points(result.readings, wanted)
+  }
+
   average = average_band(readings)
   ceiling = readings.filter_map(reading => reading.ceiling()).min()
   Grade { readings, average, overall: average.map(band => min(band, ceiling else band)) }

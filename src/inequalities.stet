@@ -11,6 +11,10 @@ pub spec fn all_hold_at(inequalities: [Inequality], n: Int) -> Bool {
 
 // The one n at which it holds but didn't at n - 1, or the other way round.
 pub fn Inequality.turning_point(self) -> i128? {
+  claim every n: Int {
+    (@holds_at(n) != @holds_at(n - 1)) == (result is some(turn) and turn == n)
+  }
+
   if @slope > 0 { return -@start.floor_div(@slope) }
   if @slope < 0 { return @start.floor_div(-@slope) + 1 }
   none

@@ -34,11 +34,14 @@ pub data Policy {
 pub fn Measure.band_for(self, ratio: Ratio) -> Band? {
   claim (result is none) == (ratio.denominator == 0)
   claim if result is some(band) { @is_best_band(band, ratio) }
+  claim result == @exact_band(ratio.numerator, ratio.denominator)
 
   if ratio.is_undefined() { return none }
 
   var best = lowest_band
-  for standard in @standards {
+  for done, standard in @standards {
+    invariant best == best_met(@standards[..done], ratio.numerator, ratio.denominator)
+
     if ratio.meets(standard.target) { best = max(best, standard.band) }
   }
 
@@ -53,4 +56,15 @@ pub spec fn Measure.is_best_band(self, band: Int, ratio: Ratio) -> Bool {
 
 pub spec fn Standard.is_met_by(self, ratio: Ratio) -> Bool {
   is_within(ratio.numerator, ratio.denominator, @target)
+}
+
+// The band of a ratio that's never worked out, and so may be of any size.
+pub spec fn Measure.exact_band(self, numerator: Int, denominator: Int) -> Int? {
+  if denominator == 0 { none } else { best_met(@standards, numerator, denominator) }
+}
+
+pub spec fn best_met(standards: [Standard], numerator: Int, denominator: Int) -> Int {
+  last = standards.last() else return 0
+  earned = if is_within(numerator, denominator, last.target) { last.band } else { 0 }
+  max(best_met(standards[..standards.size - 1], numerator, denominator), earned)
 }

@@ -5,14 +5,13 @@ import printf
 import unicode
 import ./books { Books }
 import ./chart { Section }
-import ./goals { Aim, look_up }
+import ./goals { Aim, found_amount_reaches, look_up }
 import ./grading { Grade, Reading, grade }
 import ./money { Amount, ugx, with_commas }
 import ./plans { Plan, PlanTrial, Step, books_after, try_plan }
 import ./policy { Band, Policy }
 import ./ratios { whole }
 import ./remedies { Remedy }
-import ./search { enough_means_reached }
 import ./trials { Effect, effect_on, try_remedy }
 
 pub fn grade_report(policy: Policy, books: Books) -> Text {

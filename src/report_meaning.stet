@@ -17,25 +17,6 @@ spec fn announcement(amount: Amount, subject: Str, band: Str) -> Text {
   "It takes {ugx(amount)} to bring {subject} to {band}."
 }
 
-// A search and a trial agree, so long as the measure is one of the policy's.
-proof fn found_amount_reaches(policy: Policy, books: Books, remedy: Remedy, aim: Aim) {
-  require books.chart == policy.chart, books.chart == remedy.per_hundred.chart
-  require aim.belongs_to(policy)
-
-  claim if aim.amount_needed(policy, books, remedy) returns some(amount)
-      and try_remedy(policy, books, remedy, amount) returns trial {
-    aim.is_shown_by(trial.after)
-  }
-
-  if aim.amount_needed(policy, books, remedy) returns some(amount)
-      and try_remedy(policy, books, remedy, amount) returns trial
-      and aim.measure is some(measure)
-      and policy.measures.find(measure) is some(at) {
-    enough_means_reached(amount, books, remedy, measure, aim.band)
-    prove trial.after.readings[at].measure == measure
-  }
-}
-
 // Below the header, there's one row for each measure.
 spec fn tells_every_move(rows: [List<Text>], policy: Policy, before: Grade, after: Grade) -> Bool {
   rows.size == 1 + before.readings.size

@@ -4,13 +4,15 @@
 // rounding to whole shillings can undo at one amount what the one before achieved. But every
 // further 100 shillings adds exactly the same entry. So among amounts that end in the same two
 // digits, a target is a few linear inequalities, which are solved directly.
-part overall_search, proofs/search
+part overall_search, proofs/overall_search, proofs/search
 
 import ./books { Books, rounded_share }
-import ./grading { Reading, grade_readings, read_measure }
+import ./grading {
+  Reading, Standing, earn_overall, grade, grade_readings, standings_of, read_measure,
+}
 import ./inequalities { Inequality, all_hold_at, least_solution }
 import ./money { Amount }
-import ./policy { Band, Measure, Policy, lowest_band }
+import ./policy { Band, Measure, Policy, Standard, best_met, lowest_band }
 import ./ratios { Formula, Ratio, Target, Term, exact_total, is_within }
 import ./remedies { Remedy }
 
@@ -132,6 +134,12 @@ fn steps_to_meet(start: Ratio, step: Ratio, target: Target) -> Int? {
 
 // What has to hold of the number of steps, for the ratio to meet the target.
 fn conditions_to_meet(start: Ratio, step: Ratio, target: Target) -> List<Inequality> {
+  claim every n: Int {
+    if every rule in result { rule.holds_at(n) == rule.holds_at(n - 1) } {
+      meets_after_steps(n, start, step, target) == meets_after_steps(n - 1, start, step, target)
+    }
+  }
+
   var conditions: List<Inequality> = [
     Inequality { start: start.denominator - 1, slope: step.denominator },
   ]

@@ -33,3 +33,10 @@ proof fn same_total(terms: [Term], books: Books, other: Books) {
 
   if terms.size > 0 { same_total(terms[..terms.size - 1], books, other) }
 }
+
+proof fn margin_of_points(readings: [Reading], wanted: Int) {
+  claim total_margin(standings_of(readings), wanted)
+    == 2 * total_points(readings) - (2 * wanted - 1) * total_weight(readings)
+
+  if readings.size > 0 { margin_of_points(readings[..readings.size - 1], wanted) }
+}
