@@ -43,6 +43,12 @@ pub fn Aim.belongs_to(self, policy: Policy) -> Bool {
 }
 
 pub fn Aim.is_met(self, policy: Policy, books: Books) -> Bool {
+  require books.chart == policy.chart
+
+  claim if @belongs_to(policy) and grade(policy, books) returns graded {
+    result == @is_shown_by(graded)
+  }
+
   match @measure {
     some(measure) => read_measure(measure, books).reaches(@band)
     none => grade(policy, books).reaches(@band)

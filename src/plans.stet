@@ -1,4 +1,6 @@
 // Tries several remedies in turn, each on the figures that the earlier ones left.
+part plan_meaning
+
 import ./books { Books }
 import ./files/input { InputError, invalid }
 import ./goals { Goal, look_up }
@@ -6,7 +8,8 @@ import ./grading { Grade, grade }
 import ./money { Amount }
 import ./policy { Policy }
 import ./remedies { Remedy, debits_surplus_heading, names_income_or_expenses }
-import ./trials { Effect, Trial, effects_between, try_remedy }
+import ./totals { Total, other_moves_keep_surplus }
+import ./trials { Effect, Trial, effect_on, effects_between, try_remedy }
 
 // How much of its remedy a step takes.
 pub type Extent = amount(Amount) | goal(Goal)
@@ -29,6 +32,42 @@ pub fn try_plan(policy: Policy, books: Books, plan: Plan) -> PlanTrial {
   require books.chart == policy.chart
   require plan.steps.all(step => step.remedy.per_hundred.chart == policy.chart)
 
+  // Each step starts from the figures that the one before it left.
+  claim if succeeds {
+    result.steps.size == plan.steps.size and every at, step in plan.steps {
+      take_step(policy, books_before(at, result.steps, books), step) returns trial
+        and trial == result.steps[at]
+    }
+  }
+
+  // The whole plan is the difference between the supplied figures and the last step's.
+  claim if succeeds {
+    result.books == books_before(plan.steps.size, result.steps, books)
+      and result.before == grade(policy, books)
+      and result.after == grade(policy, result.books)
+      and every at, change in result.entry.balances {
+        change == result.books.balances[at] - books.balances[at]
+      }
+  }
+
+  // A goal is met exactly when the final figures reach it.
+  claim if succeeds {
+    result.goals_met.size == plan.steps.size and every at, step in plan.steps {
+      match step.extent {
+        :amount(_) => result.goals_met[at] is none
+        :goal(goal) => look_up(goal, policy) returns aim
+          and result.goals_met[at] == aim.is_shown_by(result.after)
+      }
+    }
+  }
+
+  // Nothing is used twice, however many steps draw on it.
+  claim if succeeds {
+    every trial in result.steps { overdraws_nothing(books, trial.books) }
+  }
+
+  claim if succeeds { is_surplus_covered(result.steps, books) }
+
   if plan.steps.is_empty() { fail invalid("a plan needs at least one step") }
   check_order(policy, plan.steps)
 
@@ -48,6 +87,8 @@ pub fn try_plan(policy: Policy, books: Books, plan: Plan) -> PlanTrial {
 
 // The figures that these steps leave, if they start from `supplied`.
 pub fn books_after(taken: [Trial], supplied: Books) -> Books {
+  claim result == books_before(taken.size, taken, supplied)
+
   if taken.last() is some(last) { last.books } else { supplied }
 }
 
@@ -57,9 +98,16 @@ pub fn fault_in_step(at: Size, reason: Str) -> InputError { invalid("step {at + 
 // A surplus that has been handed out mustn't be lost afterward. This goes by the remedies alone, so
 // that whether an order is allowed doesn't depend on the figures.
 fn check_order(policy: Policy, steps: [Step]) {
+  require steps.all(step => step.remedy.per_hundred.chart == policy.chart)
+
+  claim succeeds == is_in_order(steps)
+
   surplus_heading = policy.chart.surplus_heading else return
   var is_handed_out = false
   for at, step in steps {
+    invariant is_handed_out == any earlier in steps[..at] { earlier.hands_out_surplus() }
+    invariant is_in_order(steps[..at])
+
     if is_handed_out and names_income_or_expenses(step.remedy.per_hundred) {
       name = policy.chart.headings[surplus_heading].name
       cause = "an earlier step debits the surplus heading \"{name}\""
@@ -71,8 +119,34 @@ fn check_order(policy: Policy, steps: [Step]) {
 }
 
 fn take_steps(policy: Policy, books: Books, steps: [Step]) -> List<Trial> {
+  claim if succeeds {
+    result.size == steps.size and every at, step in steps {
+      take_step(policy, books_before(at, result, books), step) returns trial and trial == result[at]
+    }
+  }
+
+  claim if succeeds {
+    every trial in result { overdraws_nothing(books, trial.books) }
+  }
+
+  claim if succeeds and is_in_order(steps) { is_surplus_covered(result, books) }
+
   var taken = List<Trial>()
   for at, step in steps {
+    invariant taken.size == at
+    invariant every done in 0..at {
+      take_step(policy, books_before(done, taken, books), steps[done]) returns earlier
+        and earlier == taken[done]
+    }
+
+    invariant every earlier in taken { overdraws_nothing(books, earlier.books) }
+    invariant if is_in_order(steps) { is_surplus_covered(taken, books) }
+    invariant every done in 0..at {
+      if draws_on_surplus(books_before(done, taken, books), taken[done].books) {
+        steps[done].hands_out_surplus()
+      }
+    }
+
     trial = take_step(policy, books_after(taken, books), step) catch e {
       fail fault_in_step(at, "{e}")
     }
@@ -84,6 +158,37 @@ fn take_steps(policy: Policy, books: Books, steps: [Step]) -> List<Trial> {
 }
 
 fn take_step(policy: Policy, books: Books, step: Step) -> Trial {
+  require books.chart == policy.chart, books.chart == step.remedy.per_hundred.chart
+
+  claim if succeeds {
+    try_remedy(policy, books, step.remedy, result.amount) returns trial and trial == result
+  }
+
+  // A given amount is refused just when it's more than there is.
+  claim if step.extent is :amount(given) {
+    succeeds == step.remedy.allows(books, given) and (fails or result.amount == given)
+  }
+
+  // A goal that the policy knows is never refused.
+  claim if step.extent is :goal(goal) and look_up(goal, policy) returns aim {
+    succeeds
+      and result.amount
+        == (aim.amount_needed(policy, books, step.remedy) else step.remedy.available(books) else 0)
+  }
+
+  claim if succeeds { overdraws_nothing(books, result.books) }
+  claim if succeeds and draws_on_surplus(books, result.books) {
+    step.hands_out_surplus() and surplus_left(result.books) >= 0
+  } by {
+    other_moves_keep_surplus(books, step.remedy, result.amount)
+  }
+
+  claim if succeeds and not step.changes_surplus() and surplus_left(books) >= 0 {
+    surplus_left(result.books) >= 0
+  } by {
+    other_moves_keep_surplus(books, step.remedy, result.amount)
+  }
+
   remedy = step.remedy
   amount = match step.extent {
     :amount(given) => given

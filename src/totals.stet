@@ -161,3 +161,22 @@ pub proof fn handing_out_keeps_surplus(books: Books, remedy: Remedy, amount: Amo
     section_is_kept(books.balances.size, :expenses, books, changed)
   }
 }
+
+// Nor does any remedy that names no income or expenses.
+pub proof fn other_moves_keep_surplus(books: Books, remedy: Remedy, amount: Amount) {
+  require books.chart == remedy.per_hundred.chart
+
+  claim if remedy.apply(books, amount) returns changed
+      and every at, heading in books.chart.headings {
+        heading.section is not :income | :expenses or remedy.per_hundred.balances[at] == 0
+      } {
+    Total.surplus.amount(changed) == Total.surplus.amount(books)
+  }
+
+  if remedy.apply(books, amount) returns changed and every at, heading in books.chart.headings {
+    heading.section is not :income | :expenses or remedy.per_hundred.balances[at] == 0
+  } {
+    section_is_kept(books.balances.size, :income, books, changed)
+    section_is_kept(books.balances.size, :expenses, books, changed)
+  }
+}
