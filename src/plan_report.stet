@@ -2,6 +2,20 @@
 part of report
 
 pub fn plan_report(policy: Policy, books: Books, plan: Plan) -> Text {
+  // It shows every move that the plan makes as a whole.
+  claim if succeeds and try_plan(policy, books, plan) returns whole_plan {
+    result.contains(moves(policy, whole_plan.before, whole_plan.after))
+  }
+
+  // It says of each goal whether the final figures reach it.
+  claim if succeeds and try_plan(policy, books, plan) returns whole_plan {
+    every at, step in plan.steps {
+      if step.extent is :goal(goal) and look_up(goal, policy) returns aim {
+        result.contains(verdict(at + 1, subject(aim), goal.band, aim.is_shown_by(whole_plan.after)))
+      }
+    }
+  }
+
   tried = try_plan(policy, books, plan)
   var text = line("Plan: {plan.name}")
   for at, step in plan.steps {
@@ -10,7 +24,7 @@ pub fn plan_report(policy: Policy, books: Books, plan: Plan) -> Text {
 
   text += "\n" + line("The whole plan") + comparison(policy, tried.entry, tried.before, tried.after)
   verdicts = verdict_lines(policy, plan, tried)
-  if verdicts.is_empty() { text } else { text + "\n" + verdicts.join("") }
+  if verdicts.is_empty() { text } else { text + "\n" + verdicts }
 }
 
 // What a trial or a search would report, under the step's own title.
@@ -23,14 +37,24 @@ fn step_report(policy: Policy, books: Books, step: Step, number: Int) -> Text {
   line("Step {number}: {step.remedy.name}") + body
 }
 
-fn verdict_lines(policy: Policy, plan: Plan, tried: PlanTrial) -> List<Text> {
-  var lines = List<Text>()
+fn verdict_lines(policy: Policy, plan: Plan, tried: PlanTrial) -> Text {
+  var text = ""
   for at, step in plan.steps {
+    invariant every done in 0..at {
+      if plan.steps[done].extent is :goal(earlier) and look_up(earlier, policy) returns aim {
+        text.contains(verdict(done + 1, subject(aim), earlier.band, tried.goals_met[done] == true))
+      }
+    }
+
     :goal(goal) = step.extent else continue
-    name = subject(look_up(goal, policy))
-    verdict = if tried.goals_met[at] == true { "met" } else { "not met" }
-    lines.push(line("Step {at + 1}'s goal, {name} at {goal.band}, is {verdict}."))
+    text += verdict(at + 1, subject(look_up(goal, policy)), goal.band, tried.goals_met[at] == true)
   }
 
-  lines
+  text
+}
+
+fn verdict(number: Int, name: Str, band: Str, is_met: Bool) -> Text {
+  claim result == line(verdict_in_words(number, name, band, is_met))
+
+  line("Step {number}'s goal, {name} at {band}, is {if is_met { "met" } else { "not met" }}.")
 }

@@ -17,6 +17,12 @@ spec fn announcement(amount: Amount, subject: Str, band: Str) -> Text {
   "It takes {ugx(amount)} to bring {subject} to {band}."
 }
 
+spec fn verdict_in_words(number: Int, subject: Str, band: Str, is_met: Bool) -> Text {
+  if is_met { return "Step {number}'s goal, {subject} at {band}, is met." }
+
+  "Step {number}'s goal, {subject} at {band}, is not met."
+}
+
 // Below the header, there's one row for each measure.
 spec fn tells_every_move(rows: [List<Text>], policy: Policy, before: Grade, after: Grade) -> Bool {
   rows.size == 1 + before.readings.size
