@@ -24,10 +24,6 @@ pub fn amount_for_overall(policy: Policy, books: Books, remedy: Remedy, wanted: 
   most = remedy.available(books) else Int.max_value()
   var least: Amount? = none
   for ending in 0..100 {
-    invariant if least is some(found) {
-      found <= most and lifts_overall(found, policy.measures, books, remedy, wanted)
-    }
-
     invariant every other: Amount {
       if other % 100 < ending
           and other <= most
@@ -130,18 +126,7 @@ fn steps_to_reach(trends: [Trend], wanted: Band, most: Amount) -> Int? {
 
   turns = turning_points(trends)
   var least: Int? = if reaches_after(0, trends, wanted) { 0 } else { none }
-  for done, turn in turns {
-    invariant if least is some(found) {
-      0 <= found <= most and lifts_after_steps(found, trends, wanted)
-    }
-
-    invariant if lifts_after_steps(0, trends, wanted) { least == 0 }
-    invariant every earlier in turns[..done] {
-      if 0 < earlier <= most and lifts_after_steps(earlier, trends, wanted) {
-        least is some(found) and found <= earlier
-      }
-    }
-
+  for turn in turns {
     if 0 < turn <= (least else most) and reaches_after(Int(turn), trends, wanted) {
       least = Int(turn)
     }

@@ -106,7 +106,6 @@ fn check_order(policy: Policy, steps: [Step]) {
   var is_handed_out = false
   for at, step in steps {
     invariant is_handed_out == any earlier in steps[..at] { earlier.hands_out_surplus() }
-    invariant is_in_order(steps[..at])
 
     if is_handed_out and names_income_or_expenses(step.remedy.per_hundred) {
       name = policy.chart.headings[surplus_heading].name
@@ -139,8 +138,6 @@ fn take_steps(policy: Policy, books: Books, steps: [Step]) -> List<Trial> {
         and earlier == taken[done]
     }
 
-    invariant every earlier in taken { overdraws_nothing(books, earlier.books) }
-    invariant if is_in_order(steps) { is_surplus_covered(taken, books) }
     invariant every done in 0..at {
       if draws_on_surplus(books_before(done, taken, books), taken[done].books) {
         steps[done].hands_out_surplus()

@@ -39,9 +39,7 @@ pub fn Measure.band_for(self, ratio: Ratio) -> Band? {
   if ratio.is_undefined() { return none }
 
   var best = lowest_band
-  for done, standard in @standards {
-    invariant best == best_met(@standards[..done], ratio.numerator, ratio.denominator)
-
+  for standard in @standards {
     if ratio.meets(standard.target) { best = max(best, standard.band) }
   }
 

@@ -75,6 +75,7 @@ proof fn standings_by_hundreds(
     standings_after(amount, measures, books, remedy)[at]
       == standings_after_steps(amount / 100, trends)[at]
   } by {
+    // The numerator and the denominator are both linear in the hundreds.
     total_by_hundreds(measure.formula.numerator, amount, books, remedy)
     total_by_hundreds(measure.formula.denominator, amount, books, remedy)
   }
@@ -122,6 +123,8 @@ proof fn first_lift_is_a_turn(n: Int, end: Int, turns: [i128], trends: [Trend], 
 
   if 0 < n < end {
     first_lift_is_a_turn(n - 1, end, turns, trends, wanted)
+
+    // Unless this step is a turn, every measure has the band that it had a step earlier.
     prove (any turn in turns { turn == n })
       or standings_after_steps(n, trends) == standings_after_steps(n - 1, trends)
   }
