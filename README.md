@@ -2,8 +2,8 @@
 
 A Stet library, with a small command, for the treasurer of a savings cooperative. It checks that the
 year's closing totals balance, grades them against a board's or a federation's ratio targets, finds
-how much of a remedy would bring one measure to a better band, and shows every other band that would
-move.
+how much of a remedy would bring one measure, or the overall band, to a better band, and shows every
+other band that would move. A plan does the same for several remedies in turn.
 
 ## Running it
 
@@ -12,6 +12,8 @@ move.
     ../out/bands grade policy.json totals.csv
     ../out/bands trial policy.json totals.csv retain-surplus.json --amount 5,000,000
     ../out/bands find policy.json totals.csv sell-equipment.json --measure "Cash to savings" --band Fair
+    ../out/bands find policy.json totals.csv retain-surplus.json --band Fair
+    ../out/bands plan policy.json totals.csv plan.json
 
 `grade` prints the headings, ratios and bands. `trial` shows what a given amount would do. `find`
 works out the least amount that reaches the band, or a better one:
@@ -35,6 +37,19 @@ works out the least amount that reaches the band, or a better one:
     Overall band: still Weak
     The measures average Fair.
     Reserves to assets is critical and does not reach Fair, so the overall band is at most Weak.
+
+Without `--measure`, `find` aims at the overall band, with its usual weights and ceilings. That band
+may rise and then fall again, so a larger amount than the one that's found isn't always enough.
+
+`plan` takes [a plan's](#plans) steps in order. For each it prints what `trial` or `find` would, on the
+figures so far. Then it compares the supplied figures with the final ones, with a journal entry of
+each heading's net change, and ends with a line for each goal
+([the whole report](test/expected/plan.txt)):
+
+    Step 1's goal, Cash to savings at Fair, is met.
+    Step 2's goal, the overall band at Fair, is met.
+
+A later step may undo a goal or finish it, so the final figures decide those lines.
 
 The exit code is 0 for a report, even one that says that no amount is enough, 1 if the totals don't
 balance, 2 for any other mistake in the input, and 3 if the report couldn't be written.
@@ -84,13 +99,61 @@ so post a loss to an expense heading, and a gain to an income heading.
 
 [NOTES.md](NOTES.md) has the choices that were made where the spec is silent.
 
+## Plans
+
+A plan has a `name` and one or more `steps`. This is [example/plan.json](example/plan.json):
+
+```json
+{
+  "name": "Back to Fair",
+  "steps": [
+    {
+      "remedy": {
+        "name": "Sell spare equipment at 80% of its book value",
+        "debit": {"Cash": 80, "Losses": 20},
+        "credit": {"Equipment": 100},
+        "at_most": 20000000
+      },
+      "measure": "Cash to savings",
+      "band": "Fair"
+    },
+    {
+      "remedy": {
+        "name": "Retain surplus instead of paying it out as dividends",
+        "debit": {"Proposed dividends": 100},
+        "credit": {"Reserves": 100}
+      },
+      "band": "Fair"
+    }
+  ]
+}
+```
+
+A step has a `remedy`, and one of these:
+
+- An `amount`, which is a whole number of shillings, as in `"amount": 5000000`.
+- A goal, which is a `band` with a `measure`, or without one for the overall band. The step takes the
+  least amount that reaches it, which may be nothing. If no amount is enough, it takes all that's
+  available, or nothing if the remedy has no limit, and the plan goes on.
+
+Each step starts from the figures that the earlier ones left, so what a heading or the year's surplus
+holds is worked out afresh. An `at_most` limits its own step alone.
+
+A plan is refused, with a message that names the step, if:
+
+- a step's `amount` is more than is available at that step;
+- a step has both an amount and any part of a goal, or has neither an amount nor a band;
+- `trial` or `find` would refuse a step's remedy, measure or band;
+- a step names an income or an expense heading after an earlier step's remedy debits the surplus
+  heading, whatever their amounts. So put provisions and sales before you hand out the surplus.
+
 ## The library
 
 Another Stet program adds this folder with `stet add FOLDER coop/bands`. [bands.stet](bands.stet) has
 all that it can call, and the command uses nothing else. None of it opens a file or prints.
 
 ```stet
-import coop/bands { Books, Goal, Trial }
+import coop/bands { Books, Goal, PlanTrial, Trial }
 
 // The Trial has the grades before and after, and the effect on each measure.
 pub fn mend_reserves(policy_json: Str, totals_csv: Str, remedy_json: Str) -> Trial? {
@@ -102,11 +165,23 @@ pub fn mend_reserves(policy_json: Str, totals_csv: Str, remedy_json: Str) -> Tri
   amount = try bands.amount_needed(policy, books, remedy, goal)
   bands.try_remedy(policy, books, remedy, amount)
 }
+
+// The PlanTrial has a Trial for each step, the final figures, and which goals they meet.
+pub fn follow_plan(policy_json: Str, totals_csv: Str, plan_json: Str) -> PlanTrial {
+  policy = bands.read_policy(policy_json)
+  books = Books(policy.chart, bands.read_accounts(totals_csv, policy.chart))
+  bands.try_plan(policy, books, bands.read_plan(plan_json, policy.chart))
+}
 ```
 
-A caller can also build a Policy, Accounts and a Remedy directly. Accounts name their headings, so they
-suit any policy that has those. Books, a Remedy and a Formula each belong to one chart of headings.
-The marks are part of the chart, as a Heading's `is_deduction` and the Chart's `surplus_heading`.
+`Goal { band: "Fair" }`, with no measure, is a goal for the overall band. `read_plan` checks each
+step's form and remedy. `try_plan` and `plan_report` check the rest, even of a Plan that's built by
+hand, and fail with an InputError.
+
+A caller can also build a Policy, Accounts, a Remedy and a Plan directly. Accounts name their headings,
+so they suit any policy that has those. Books, a Remedy and a Formula each belong to one chart of
+headings. The marks are part of the chart, as a Heading's `is_deduction` and the Chart's
+`surplus_heading`.
 
 ## What's proved
 
@@ -139,9 +214,18 @@ These are proved of the functions in src/, for every call that returns:
   tie goes to the lower. It's never above the best of those bands, or below the worst.
 - The overall band is the average band, or the lowest ceiling of a failed critical measure if that's
   lower. There's none exactly when no ratio is defined.
-- The amount found is available and reaches the wanted band, and no smaller amount does. If none is
-  found, no available amount would do. A search's report begins with the amount that was found, and a
-  trial of that amount gives the policy's own measure that band or a better one.
+- The amount found, for a measure or for the overall band, is available. A trial of it shows the wanted
+  band or a better one, and no trial of a smaller amount does. If none is found, no available amount
+  would do. A search's report begins with the amount that was found.
+- If a plan is accepted, each step is a trial of its remedy on the figures that the step before left,
+  so they balance after every step. It takes its given amount, or else the amount found for its goal,
+  or else all that's available, or nothing if there's no limit.
+- However many steps draw on a heading, none leaves an unmarked one below zero, or further below it
+  than it was supplied, and likewise for a deduction on its own side. If any step takes something from
+  the surplus heading, that heading and `Net surplus` still come to zero or more at the end.
+- A plan calls a goal met exactly when its final figures reach that band or a better one, and its
+  report has a line that says so for each goal. The plan's entry is the final figures less the supplied
+  ones, and its report has the table and the overall band's line for those two, as a trial's does.
 - A trial marks a measure as unchanged exactly when its band stays the same, as helped exactly when
   it rises, and as harmed exactly when it falls.
 - A trial's report has a table with one row for each measure. The row names it, gives its band before
@@ -152,20 +236,25 @@ These are proved of the functions in src/, for every call that returns:
 
 Only tested:
 
-- Decoding JSON, reading the totals and a remedy, and which other policies are accepted or refused.
+- Decoding JSON, reading the totals, a remedy and a plan, and which other policies are accepted or
+  refused.
+- Which plans are refused, and which step the message names. Only the checks of a step's amount and of
+  the order around the surplus heading are proved.
+- That a plan's report prints each step as `trial` or `find` would.
 - That a policy file with marks prints the same grade report as it does without them.
 - How a table's rows are laid out as text, which is left to `unicode.format_table`, and how a name
   with control codes is shown.
 - The rest of a report: its other amounts, percentages, journal entry and explanations, a grade's
   tables, how an amount's digits are written, and that it says nothing more.
-- bands.stet, which looks up a goal's names and passes each call on to src/.
+- bands.stet, which passes each call on to src/.
 - The command, which passes the files to the library, prints the report and sets the exit code.
 - That the largest amounts don't overflow.
 
-Besides fixed examples, the tests run all three commands on generated cooperatives, and read back the
+Besides fixed examples, the tests run all four commands on generated cooperatives, and read back the
 printed tables, overall band and reasons. They compare those with a plain model, src/model.tests,
 that shares no code with the program. For a remedy, they post the printed journal entry to the model,
-and expect just the moves that were printed.
+and expect just the moves that were printed. For a plan, they do that a step at a time, retyping the
+totals after each, and expect the plan's report to agree.
 
 Overflow stops the program. So does giving one of bands.stet's functions a Policy, Books and a Remedy
 whose charts differ, or giving Books an account whose heading isn't in its chart. So does building by
