@@ -34,6 +34,19 @@ echo '{"name": "Sell", "debit": {"Cash": 1000000}, "credit": {"Equipment": 10000
 expect_text out 'No amount brings Liquidity to Strong.'
 "$PROGRAM" trial policy.json totals.csv remedy.json --amount 9223372036854775807 > out
 expect_text out '25.00%  35.00%  still Fair'
+"$PROGRAM" find policy.json totals.csv remedy.json --band Strong > out
+expect_text out 'No amount brings the overall band to Strong.'
+
+# Nor does a long plan of the largest amounts, whose net changes are far above any one amount.
+awk 'BEGIN {
+  remedy = "\"remedy\": {\"name\": \"Save\", \"debit\": {\"Cash\": 1000000}, \"credit\": {\"Savings\": 1000000}}"
+  printf "{\"name\": \"Grow\", \"steps\": ["
+  for (n = 0; n < 1000; n++) print "{" remedy ", \"amount\": 9223372036854775807},"
+  print "{" remedy ", \"band\": \"Strong\"}]}"
+}' > plan.json
+"$PROGRAM" plan policy.json totals.csv plan.json > out
+expect_text out '92,233,720,368,547,758,070,000,000'
+expect_text out "Step 1001's goal, the overall band at Strong, is not met."
 
 # Nor do the limits of a deduction or of the surplus, when they hold the sum of such amounts.
 sed 's/,Equipment,/,Drawings,/; s/,Savings,/,Interest,/' totals.csv > marked.csv
@@ -50,6 +63,8 @@ END
 echo '{"name": "Clear", "debit": {"Undistributed": 1000000}, "credit": {"Drawings": 1000000}}' > clear.json
 "$PROGRAM" find marked.json marked.csv clear.json --measure Drawn --band Strong > out
 expect_text out 'It takes UGX 4,611,686,018,427,387,904 to bring Drawn to Strong.'
+"$PROGRAM" find marked.json marked.csv clear.json --band Strong > out
+expect_text out 'It takes UGX 4,611,686,018,427,387,904 to bring the overall band to Strong.'
 
 # A report that's lost isn't passed off as written.
 if [ -w /dev/full ]; then
