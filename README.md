@@ -39,7 +39,8 @@ works out the least amount that reaches the band, or a better one:
     Reserves to assets is critical and does not reach Fair, so the overall band is at most Weak.
 
 Without `--measure`, `find` aims at the overall band, with its usual weights and ceilings. That band
-may rise and then fall again, so a larger amount than the one that's found isn't always enough.
+may rise and then fall again, so a larger amount than the one that's found isn't always enough. The
+search takes no longer for large amounts, but its time grows with the square of the number of measures.
 
 `plan` takes [a plan's](#plans) steps in order. For each it prints what `trial` or `find` would, on the
 figures so far. Then it compares the supplied figures with the final ones, with a journal entry of
