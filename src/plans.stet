@@ -9,7 +9,7 @@ import ./money { Amount }
 import ./policy { Policy }
 import ./remedies { Remedy, debits_surplus_heading, names_income_or_expenses }
 import ./totals { Total, other_moves_keep_surplus }
-import ./trials { Effect, Trial, effect_on, effects_between, try_remedy }
+import ./trials { Effect, Trial, effects_between, try_remedy }
 
 // How much of its remedy a step takes.
 pub type Extent = amount(Amount) | goal(Goal)
