@@ -1,7 +1,12 @@
 # Notes
 
 ## Open questions
-None.
+- What should happen when the next multiple of `round_to` is more than is available? The ticket
+  doesn't say, and rule 2 forbids taking it. For now `find` and a plan's step keep the exact amount,
+  and a line says why it isn't rounded. The same goes for `at_most`, and for the largest amount.
+- And when the next multiple would miss the goal, as it can by carrying a ratio out of the far side of
+  its target? By rule 5 the amount has to be enough, so for now that too keeps the exact amount and
+  says why. No later multiple is tried.
 
 ## Rules that must always hold
 1. Figures that don't balance to the shilling get no grade.
@@ -10,7 +15,7 @@ None.
 3. A ratio with a zero denominator is undefined, and no ratio earns a band by being rounded.
 4. The overall band is never above the ceiling of a failed critical measure.
 5. The amount found for a remedy is enough, and no smaller amount is. If none is found, none would do.
-   That goes for the overall band as well as a measure's.
+   That goes for the overall band as well as a measure's. A sum that it's rounded up to is enough too.
 6. Every band that a remedy moves is reported, for better or for worse.
 7. The overall band is never better than every measure's. Only a ceiling makes it worse than all.
 8. Total assets equal total liabilities plus total equity, before and after a remedy.
@@ -24,6 +29,10 @@ None.
 15. The figures balance after every step of a plan, and no step takes what an earlier one has used.
 16. No step names income or expenses after an earlier step's remedy debits the surplus heading,
     whatever their amounts.
+17. A sum that's called rounded up is the first multiple of `round_to` above the exact amount.
+18. A plan's step takes the very sum whose journal entry it prints.
+19. A remedy without `round_to`, or with a `round_to` of 1, is never rounded, and its report says
+    nothing of rounding. Nor is an amount that's given to `trial` or in a step ever rounded.
 
 ## Other rules
 - A critical measure whose ratio is undefined has failed, so its ceiling applies.
