@@ -64,6 +64,8 @@
 - The lowest band is refused as a goal, for a measure or for the overall band. Figures that have no
   band meet no goal.
 - A step's `amount` is a JSON number, as `at_most` is, and may be zero.
+- `round_to` is written as `at_most` is, with no point or exponent, and `null` is the same as leaving it
+  out. With commas, as in 100,000, the file isn't JSON, so the message gives a position and no field.
 - If several of a plan's steps are at fault, only one is named. A step that can't be read comes first,
   then one that's out of order with the surplus heading, and then the first that can't be taken.
 - If a plan changes nothing in the end, the whole plan's journal entry has only its header.

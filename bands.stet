@@ -73,6 +73,7 @@ pub fn grade(policy: Policy, books: Books) -> Grade { grading.grade(policy, book
 pub fn grade_report(policy: Policy, books: Books) -> Text { report.grade_report(policy, books) }
 
 // ## Remedies
+pub type RoundingUnit = money.RoundingUnit
 pub type Remedy = remedies.Remedy
 pub type TooMuch = remedies.TooMuch
 pub type Effect = trials.Effect

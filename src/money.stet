@@ -3,6 +3,9 @@
 // An amount that someone supplies.
 pub type Amount = Int where it >= 0
 
+// An amount whose multiples count as round sums.
+pub type RoundingUnit = Int where it >= 1
+
 // A sum of Amounts. It's wide enough to add up a ledger of the largest ones, and to multiply that
 // by a percentage.
 pub type Shillings = i128

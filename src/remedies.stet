@@ -1,6 +1,6 @@
 // A remedy is a journal entry whose amount is still to be chosen.
 import ./books { Books }
-import ./money { Amount, Shillings, ugx }
+import ./money { Amount, RoundingUnit, Shillings, ugx }
 import ./totals { Total, net_surplus }
 
 pub data Remedy {
@@ -9,6 +9,7 @@ pub data Remedy {
   // 100, and debits cash with 80 and losses with 20.
   per_hundred: Books,
   at_most: Amount? = none,
+  round_to: RoundingUnit = 1,  // An amount that's found for a goal goes up to a multiple of this.
 } where not spends_and_changes_surplus(per_hundred)
 
 // Such an entry would move the very surplus that limits it.

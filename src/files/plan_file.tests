@@ -42,6 +42,7 @@ test "a remedy's fault names its step" {
     (`"cash": 100`, `"cash": 99`, "the remedy doesn't balance: it debits 99% and credits 100%"),
     (`"cash": 100`, `"cash": 0`, `"remedy.debit.cash": must be 1 to 1000000`),
     (`"cash": 100`, `"cash": 50, "cash": 50`, `"remedy.debit.cash": appears twice`),
+    (`"debit"`, `"round_to": 0, "debit"`, `"remedy.round_to": must be at least 1`),
   )
   expect complaint(plan_with(deposits.replace(right, wrong) + `, "amount": 5`))
     == "step 2: {reason}"

@@ -2,7 +2,7 @@
 import json { Json }
 import ../books { Account, Books }
 import ../chart { Chart }
-import ../money { Amount }
+import ../money { Amount, RoundingUnit }
 import ../ratios { max_percent }
 import ../remedies { Remedy, spends_and_changes_surplus }
 import ./input { check_names, decode_json, invalid, known_heading }
@@ -14,6 +14,7 @@ pub data RemedyEntry is Json {
   debit: Map<Text, WholePercent>,
   credit: Map<Text, WholePercent>,
   at_most: Amount?,
+  round_to: RoundingUnit?,
 }
 
 pub fn read_remedy(text: Str, chart: Chart) -> Remedy {
@@ -41,5 +42,5 @@ pub fn to_remedy(entry: RemedyEntry, chart: Chart) -> Remedy {
     )
   }
 
-  Remedy { name: entry.name, per_hundred, at_most: entry.at_most }
+  Remedy { name: entry.name, per_hundred, at_most: entry.at_most, round_to: entry.round_to else 1 }
 }

@@ -31,3 +31,33 @@ test "wrong headings and numbers are refused" {
   expect complaint("80", each("0", "-80", "1000001")).ends_with("must be 1 to 1000000")
   expect complaint("500", "-1").contains("at_most")
 }
+
+fn sale_rounded_to(value: Str) -> Remedy {
+  read_remedy(sale.replace("500", "500, \"round_to\": {value}"), small_chart())
+}
+
+test "round_to goes from 1 up to the largest amount" {
+  unit = each(1, 100_000, Int.max_value())
+  expect sale_rounded_to("{unit}").round_to == unit
+}
+
+test "a round_to of 1 is the same as none" {
+  expect sale_rounded_to(each("1", "null")) == read_remedy(sale, small_chart())
+}
+
+test "any other round_to is refused by name" {
+  value = each(
+    "0",
+    "-1",
+    "0.5",
+    "100000.5",
+    "9223372036854775808",
+    "1e400",
+    `"100000"`,
+    `"100,000"`,
+    `""`,
+    "true",
+    "[100]",
+  )
+  expect complaint("500", "500, \"round_to\": {value}").contains("round_to")
+}
