@@ -39,3 +39,14 @@ test "a goal without a measure is for the overall band" {
   expect amount_needed(policy, books, remedy, Goal { band: "Fair" }) == 6_250_000
   expect amount_needed(policy, books, remedy, Goal { band: "Strong" }) is none
 }
+
+test "the amount needed stays exact, and a plan takes the rounded sum" {
+  policy = read_policy(example_policy)
+  books = Books(policy.chart, read_accounts(example_totals, policy.chart))
+  remedy = Remedy { ..read_remedy(example_remedy, policy.chart), round_to: 500_000 }
+  goal = Goal { band: "Fair" }
+  expect amount_needed(policy, books, remedy, goal) == 6_250_000
+
+  plan = Plan { name: "A plan", steps: [Step { remedy, extent: :goal(goal) }] }
+  expect try_plan(policy, books, plan).steps == [try_remedy(policy, books, remedy, 6_500_000)]
+}

@@ -1,7 +1,7 @@
 // These tests run the real main on a simulated machine.
 import json
 import random
-import server/scenarios { CommandResult, run_command, write_file }
+import server/scenarios { CommandResult, read_file, run_command, write_file }
 import ./model {
   Ledger, PlanFile, PolicyFile, RemedyFile, StepFile, band_name, change, draw_ledger, draw_policy,
   draw_remedy,
@@ -31,6 +31,15 @@ const deposits: [(Str, [u8])] = embed "../test/deposits/"
 const repayment: [(Str, [u8])] = embed "../test/repayment/"
 const expected_deposits: Str = embed "../test/expected/deposits.txt"
 const expected_repayment: Str = embed "../test/expected/repayment.txt"
+
+// The example's remedies and plans, in round sums.
+const plan_in_round_sums: Str = embed "../test/rounding/round-sums.json"
+const plan_with_nothing_to_round: Str = embed "../test/rounding/nothing-to-round.json"
+const expected_rounded_sale: Str = embed "../test/expected/rounded-sale.txt"
+const expected_rounded_retention: Str = embed "../test/expected/rounded-retention.txt"
+const expected_rounded_plan: Str = embed "../test/expected/rounded-plan.txt"
+const expected_unrounded_plan: Str = embed "../test/expected/nothing-to-round.txt"
+const expected_given_amount: Str = embed "../test/expected/given-amount.txt"
 
 const retention = "policy.json totals.csv retain-surplus.json"
 const sale = "policy.json totals.csv sell-equipment.json"
@@ -245,6 +254,104 @@ test "a critical rule that's no safeguard is refused, and its measure is named" 
     write_file("policy.json", marked_policy.replace(right, wrong))
     expect run_command("grade policy.json totals.csv")
       == refusal(2, "policy.json: measure \"Reserves to assets\": it's critical, so {reason}")
+  })
+}
+
+// With a little less cash, the example's goals no longer take round sums.
+fn uneven_totals() -> Text {
+  example_totals.replace("4,350,200", "4,163,457").replace("18,250,000", "18,436,743")
+}
+
+fn add_round_to(remedy_file: Str, unit: Int) {
+  remedy = read_file(remedy_file) else panic("there's no {remedy_file}")
+  write_file(remedy_file, remedy.replace(`"debit"`, "\"round_to\": {unit}, \"debit\""))
+}
+
+test "the amount for a measure is rounded up" with scenarios {
+  with_example(() => {
+    write_file("totals.csv", uneven_totals())
+    add_round_to("sell-equipment.json", 100_000)
+    expect run_command("find {sale} --measure 'Cash to savings' --band Fair")
+      == CommandResult { stdout: expected_rounded_sale }
+  })
+}
+
+test "a band that only the rounded sum would lose is reported" with scenarios {
+  with_example(() => {
+    totals = uneven_totals().replace("20,000,000", "19,200,000").replace("12,500,000", "13,300,000")
+    write_file("totals.csv", totals)
+    add_round_to("retain-surplus.json", 500_000)
+    expect run_command("find {retention} --band Fair")
+      == CommandResult { stdout: expected_rounded_retention }
+  })
+}
+
+test "there's no rounding of a multiple, of nothing, or of an amount that isn't enough"
+    with scenarios {
+  (unit, goal) = each(
+    (500_000, "--measure 'Cash to savings' --band Fair"),
+    (700_000, "--band Weak"),
+    (700_000, "--band Fair"),
+  )
+
+  with_example(() => {
+    unrounded = printed_by("find {sale} {goal}")
+    add_round_to("sell-equipment.json", unit)
+    expect printed_by("find {sale} {goal}") == unrounded
+  })
+}
+
+test "a plan goes on from the figures that a rounded sum leaves" with scenarios {
+  with_example(() => {
+    write_file("totals.csv", uneven_totals())
+    write_file("plan.json", plan_in_round_sums)
+    expect run_command("plan policy.json totals.csv plan.json")
+      == CommandResult { stdout: expected_rounded_plan }
+  })
+}
+
+test "an amount that's given, in a step or to a trial, isn't rounded" with scenarios {
+  with_example(() => {
+    write_file("totals.csv", uneven_totals())
+    write_file("plan.json", plan_with_nothing_to_round)
+    expect run_command("plan policy.json totals.csv plan.json")
+      == CommandResult { stdout: expected_unrounded_plan }
+
+    add_round_to("retain-surplus.json", 500_000)
+    expect run_command("trial {retention} --amount 1,234,567")
+      == CommandResult { stdout: expected_given_amount }
+  })
+}
+
+test "a round_to of zero is refused" with scenarios {
+  with_example(() => {
+    add_round_to("retain-surplus.json", 0)
+    expect run_command("find {retention} --band Fair")
+      == refusal(2, `retain-surplus.json: "round_to": must be at least 1`)
+  })
+}
+
+// Adds a line to the end of a report's first paragraph.
+fn with_remark(report: Str, remark: Str) -> Text {
+  report.replace("\n\nJournal entry", "\n{remark}\n\nJournal entry")
+}
+
+test "the exact amount stands if the next multiple isn't available" with scenarios {
+  with_files(marked, () => {
+    add_round_to("retain.json", 6_000_000)
+    remark = "That is not rounded, since UGX 6,000,000 is more than the UGX 5,000,000 available."
+    expect printed_by("find {allocation} --measure 'Reserves to assets' --band Fair")
+      == with_remark(expected_allocation, remark)
+  })
+}
+
+test "the exact amount stands if the next multiple would miss the goal" with scenarios {
+  with_files(deposits, () => {
+    add_round_to("remedy.json", 50_000_000_000)
+    remark =
+      "That is not rounded, since UGX 50,000,000,000 would not bring the overall band to Strong."
+    expect printed_by("find policy.json totals.csv remedy.json --band Strong")
+      == with_remark(expected_deposits, remark)
   })
 }
 

@@ -3,11 +3,12 @@ part plan_meaning
 
 import ./books { Books }
 import ./files/input { InputError, invalid }
-import ./goals { Goal, look_up }
+import ./goals { Aim, Goal, look_up }
 import ./grading { Grade, grade }
 import ./money { Amount }
 import ./policy { Policy }
 import ./remedies { Remedy, debits_surplus_heading, names_income_or_expenses }
+import ./rounding { round_up }
 import ./totals { Total, other_moves_keep_surplus }
 import ./trials { Effect, Trial, effects_between, try_remedy }
 
@@ -189,11 +190,16 @@ fn take_step(policy: Policy, books: Books, step: Step) -> Trial {
   remedy = step.remedy
   amount = match step.extent {
     :amount(given) => given
-    :goal(goal) =>
-      look_up(goal, policy).amount_needed(policy, books, remedy) else remedy.available(books) else 0
+    :goal(goal) => sum_for_goal(policy, books, remedy, look_up(goal, policy))
   }
 
   try_remedy(policy, books, remedy, amount)
+}
+
+// If no amount is enough, it's all that's available, or nothing if there's no limit.
+fn sum_for_goal(policy: Policy, books: Books, remedy: Remedy, aim: Aim) -> Amount {
+  exact = aim.amount_needed(policy, books, remedy) else return remedy.available(books) else 0
+  round_up(policy, books, remedy, aim, exact).sum_to_take(exact)
 }
 
 fn step_meets_goal(policy: Policy, books: Books, step: Step) -> Bool? {

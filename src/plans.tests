@@ -2,6 +2,7 @@ import ./fixtures {
   Line, books_of, closing_to_reserves, fair, policy_of, surplus_remedy, remedy_of, retain_surplus,
   sell_equipment, share_of_assets, take_deposits, weak,
 }
+import ./money { RoundingUnit }
 
 // Cash is 10% of assets and reserves are 8%, so both are Weak.
 fn sample() -> Books {
@@ -27,6 +28,22 @@ test "each step changes what the next one needs" {
   expect amounts([retain_until("Fair")]) == [20]
   expect amounts([taking(take_deposits(), 50), retain_until("Fair")]) == [50, 25]
   expect amounts([retain_until("Fair"), retain_until("Fair")]) == [20, 0]
+}
+
+fn retain_in(round_to: RoundingUnit, band: Str) -> Step {
+  aiming(Remedy { ..retain_surplus(), round_to }, "reserves to assets", band)
+}
+
+test "a goal's step takes the rounded sum, and leaves that much less for the next" {
+  expect amounts([retain_in(7, "Fair"), retain_in(7, "Strong")]) == [21, 9]
+  expect tried([retain_in(7, "Fair"), taking(retain_surplus(), 10)]) fails InputError {
+    message: "step 2: the remedy can go up to UGX 9, but not UGX 10",
+  }
+}
+
+test "a goal's step takes the exact amount if earlier steps left too little to round it" {
+  expect amounts([taking(retain_surplus(), 5), retain_in(25, "Fair")]) == [5, 25]
+  expect amounts([taking(retain_surplus(), 6), retain_in(25, "Fair")]) == [6, 14]
 }
 
 test "a step can't take what an earlier one used, but can take what it added" {

@@ -12,6 +12,7 @@ import ./plans { Plan, PlanTrial, Step, books_after, try_plan }
 import ./policy { Band, Policy }
 import ./ratios { whole }
 import ./remedies { Remedy }
+import ./rounding { Rounding, round_up }
 import ./trials { Effect, effect_on, try_remedy }
 
 pub fn grade_report(policy: Policy, books: Books) -> Text {
@@ -26,8 +27,8 @@ pub fn grade_report(policy: Policy, books: Books) -> Text {
   ].join("\n")
 }
 
-// Says how much of the remedy reaches the band that's aimed at, and what else that does. If no
-// amount is enough, it shows what all that's available would do.
+// Says how much of the remedy reaches the band that's aimed at, and what else that does once it's
+// rounded up. If no amount is enough, it shows what all that's available would do.
 pub fn search_report(policy: Policy, books: Books, remedy: Remedy, aim: Aim) -> Text {
   require books.chart == policy.chart, books.chart == remedy.per_hundred.chart
   require aim.belongs_to(policy)
@@ -63,8 +64,12 @@ fn finding(policy: Policy, books: Books, remedy: Remedy, aim: Aim) -> Text {
   goal = "{name} to {wanted}"
   match aim.amount_needed(policy, books, remedy) {
     some(0) => line("Nothing is needed: {name} already reaches {wanted}.")
-    some(amount) =>
-      line("It takes {ugx(amount)} to bring {goal}.") + outcome(policy, books, remedy, amount)
+    some(exact) => {
+      rounded = round_up(policy, books, remedy, aim, exact)
+      line("It takes {ugx(exact)} to bring {goal}.")
+        + rounding_line(rounded, goal)
+        + outcome(policy, books, remedy, rounded.sum_to_take(exact))
+    }
     none => match remedy.available(books) {
       none => line("No amount brings {goal}.")
       some(0) => line("Nothing is available for this remedy, so it cannot bring {goal}.")
@@ -72,6 +77,16 @@ fn finding(policy: Policy, books: Books, remedy: Remedy, aim: Aim) -> Text {
         + line("This is what all of it would do.")
         + outcome(policy, books, remedy, most)
     }
+  }
+}
+
+fn rounding_line(rounded: Rounding, goal: Str) -> Text {
+  match rounded {
+    :already_round => ""
+    :rounded_up(sum) => line("Rounded up, that is {ugx(sum)}.")
+    :unavailable(sum, most) =>
+      line("That is not rounded, since {ugx(sum)} is more than the {ugx(most)} available.")
+    :misses_goal(sum) => line("That is not rounded, since {ugx(sum)} would not bring {goal}.")
   }
 }
 
