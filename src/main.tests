@@ -485,17 +485,63 @@ fn checked_finding(
   measure: Text?,
   band: Str,
 ) -> Text {
-  most = remedy.available(policy, ledger)
+  output = printed_by_find("remedy.json", measure, band)
+  unrounded = checked_exact_finding(policy, ledger, remedy, measure, band)
+  goal = "{measure else "the overall band"} to {band}"
+  exact = announced_amount(unrounded, goal) else 0
+  (sum, most) = (remedy.first_multiple_from(exact), remedy.available(policy, ledger))
+  if sum == exact {
+    expect output == unrounded
+    return output
+  }
+
+  if sum > most {
+    remark = "That is not rounded, since UGX {sum} is more than the UGX {most} available."
+    expect output == with_remark(unrounded, remark)
+    return output
+  }
+
+  trial = printed_by("trial policy.json totals.csv remedy.json --amount {sum}")
+  if policy.reaches(measure, band, posted(trial, ledger)) {
+    expect output.lines()[..2] == unrounded.lines()[..2]
+    expect output.lines()[2] == "Rounded up, that is UGX {sum}."
+    expect output.lines()[3..] == trial.lines()[2..]
+    expect_moves(output, policy, ledger, remedy, sum)
+  } else {
+    remark = "That is not rounded, since UGX {sum} would not bring {goal}."
+    expect output == with_remark(unrounded, remark)
+  }
+
+  output
+}
+
+fn printed_by_find(remedy_file: Str, measure: Text?, band: Str) -> Text {
   option = if measure is some(name) { "--measure '{name}' " } else { "" }
-  output = printed_by("find policy.json totals.csv remedy.json {option}--band {band}")
+  printed_by("find policy.json totals.csv {remedy_file} {option}--band {band}")
+}
+
+fn announced_amount(output: Str, goal: Str) -> Int? {
+  output.lines()[1].trim_prefix("It takes UGX ").trim_suffix(" to bring {goal}.").to_int()
+}
+
+// Runs `find` on a copy of the remedy that has no round_to.
+fn checked_exact_finding(
+  policy: PolicyFile,
+  ledger: Ledger,
+  remedy: RemedyFile,
+  measure: Text?,
+  band: Str,
+) -> Text {
+  most = remedy.available(policy, ledger)
+  write_file("exact.json", json.encode(RemedyFile { ..remedy, round_to: none }))
+  output = printed_by_find("exact.json", measure, band)
   subject = measure else "the overall band"
   (finding, goal) = (output.lines()[1], "{subject} to {band}")
   if policy.reaches(measure, band, ledger) {
     expect finding == "Nothing is needed: {subject} already reaches {band}."
   } else if most == 0 {
     expect finding == "Nothing is available for this remedy, so it cannot bring {goal}."
-  } else if finding.trim_prefix("It takes UGX ").trim_suffix(" to bring {goal}.").to_int()
-      is some(amount) {
+  } else if announced_amount(output, goal) is some(amount) {
     expect amount <= most and policy.reaches(measure, band, posted(output, ledger))
     expect_moves(output, policy, ledger, remedy, amount)
   } else {
@@ -516,6 +562,8 @@ test "a remedy's report shows just the moves that its journal entry makes" (seed
   })
 }
 
+const rounding_remarks: List<Text> = ["Rounded up", "is more than the", "would not bring"]
+
 test "the generated remedies make every kind of move and finding" with scenarios {
   scenarios.run(main, autostart: false, () => {
     var rng = random.new(1)
@@ -532,6 +580,8 @@ test "the generated remedies make every kind of move and finding" with scenarios
     for finding in ["It takes", "Nothing is needed", "Nothing is available", "No amount up to"] {
       expect searches.count(finding) >= 10
     }
+
+    for remark in rounding_remarks { expect searches.contains(remark) }
   })
 }
 
@@ -649,5 +699,7 @@ test "the generated plans have every kind of step and verdict" with scenarios {
     ] {
       expect plans.count(words) >= 5
     }
+
+    for remark in rounding_remarks { expect plans.contains(remark) }
   })
 }

@@ -31,7 +31,14 @@ pub data PolicyFile {
 
 pub data Range { at_least: Int?, at_most: Int? }
 pub data Limit { needs: Text, ceiling: Text }
-pub data RemedyFile { name: Text, debit: Map<Text, Int>, credit: Map<Text, Int>, at_most: Int }
+
+pub data RemedyFile {
+  name: Text,
+  debit: Map<Text, Int>,
+  credit: Map<Text, Int>,
+  at_most: Int,
+  round_to: Int?,
+}
 
 pub data Rule {
   name: Text,
@@ -254,6 +261,13 @@ pub fn RemedyFile.available(self, policy: PolicyFile, ledger: Ledger) -> Int {
   amount
 }
 
+pub fn RemedyFile.first_multiple_from(self, amount: Int) -> Int {
+  unit = @round_to else return amount
+  var sum = 0
+  while sum < amount { sum += unit }
+  sum
+}
+
 // Returns the surplus heading, if the remedy debits that and also names income or an expense.
 pub fn RemedyFile.misused_heading(self, policy: PolicyFile) -> Text? {
   name = try policy.surplus_heading
@@ -344,7 +358,8 @@ pub fn draw_remedy(edit rng: Rng) -> RemedyFile {
   whole = Map.of_pairs([(names[0], 100)])
   split = Map.of_pairs([(names[1], share), (names[2], 100 - share)])
   (debit, credit) = if rng.below(2) == 0 { (whole, split) } else { (split, whole) }
-  RemedyFile { name: "A remedy", debit, credit, at_most: 1 + rng.below(100) }
+  round_to = if rng.below(4) == 0 { none } else { 1 + rng.below(40) }
+  RemedyFile { name: "A remedy", debit, credit, at_most: 1 + rng.below(100), round_to }
 }
 
 fn shuffled<T: Copy>(edit rng: Rng, items: [T]) -> List<T> {
