@@ -7,6 +7,14 @@ pub fn plan_report(policy: Policy, books: Books, plan: Plan) -> Text {
     result.contains(moves(policy, whole_plan.before, whole_plan.after))
   }
 
+  // Each step is reported on the figures that the one before it left.
+  claim if succeeds and try_plan(policy, books, plan) returns whole_plan {
+    every at, step in plan.steps {
+      step_report(policy, books_before(at, whole_plan.steps, books), step, at + 1) returns told
+        and result.contains(told)
+    }
+  }
+
   // It says of each goal whether the final figures reach it.
   claim if succeeds and try_plan(policy, books, plan) returns whole_plan {
     every at, step in plan.steps {
@@ -17,18 +25,44 @@ pub fn plan_report(policy: Policy, books: Books, plan: Plan) -> Text {
   }
 
   tried = try_plan(policy, books, plan)
-  var text = line("Plan: {plan.name}")
-  for at, step in plan.steps {
-    text += "\n" + step_report(policy, books_after(tried.steps[..at], books), step, at + 1)
-  }
-
+  var text = line("Plan: {plan.name}") + step_reports(policy, books, plan, tried)
   text += "\n" + line("The whole plan") + comparison(policy, tried.entry, tried.before, tried.after)
   verdicts = verdict_lines(policy, plan, tried)
   if verdicts.is_empty() { text } else { text + "\n" + verdicts }
 }
 
+fn step_reports(policy: Policy, books: Books, plan: Plan, tried: PlanTrial) -> Text {
+  claim if succeeds {
+    every at, step in plan.steps {
+      step_report(policy, books_before(at, tried.steps, books), step, at + 1) returns told
+        and result.contains(told)
+    }
+  }
+
+  var text = ""
+  for at, step in plan.steps {
+    invariant every done in 0..at {
+      step_report(
+        policy,
+        books_before(done, tried.steps, books),
+        plan.steps[done],
+        done + 1,
+      ) returns told and text.contains(told)
+    }
+
+    text += "\n" + step_report(policy, books_after(tried.steps[..at], books), step, at + 1)
+  }
+
+  text
+}
+
 // What a trial or a search would report, under the step's own title.
 fn step_report(policy: Policy, books: Books, step: Step, number: Int) -> Text {
+  // It ends with the journal entry of the very sum that the step takes, and that sum's moves.
+  claim if succeeds and take_step(policy, books, step) returns taken and taken.amount > 0 {
+    result.ends_with(comparison(policy, step.remedy.entry(taken.amount), taken.before, taken.after))
+  }
+
   body = match step.extent {
     :amount(amount) => proposal(policy, books, step.remedy, amount)
     :goal(goal) => finding(policy, books, step.remedy, look_up(goal, policy))
@@ -38,6 +72,14 @@ fn step_report(policy: Policy, books: Books, step: Step, number: Int) -> Text {
 }
 
 fn verdict_lines(policy: Policy, plan: Plan, tried: PlanTrial) -> Text {
+  claim if succeeds {
+    every at, step in plan.steps {
+      if step.extent is :goal(goal) and look_up(goal, policy) returns aim {
+        result.contains(verdict(at + 1, subject(aim), goal.band, tried.goals_met[at] == true))
+      }
+    }
+  }
+
   var text = ""
   for at, step in plan.steps {
     invariant every done in 0..at {

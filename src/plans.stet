@@ -155,7 +155,7 @@ fn take_steps(policy: Policy, books: Books, steps: [Step]) -> List<Trial> {
   taken
 }
 
-fn take_step(policy: Policy, books: Books, step: Step) -> Trial {
+pub fn take_step(policy: Policy, books: Books, step: Step) -> Trial {
   require books.chart == policy.chart, books.chart == step.remedy.per_hundred.chart
 
   claim if succeeds {
@@ -170,8 +170,10 @@ fn take_step(policy: Policy, books: Books, step: Step) -> Trial {
   // A goal that the policy knows is never refused.
   claim if step.extent is :goal(goal) and look_up(goal, policy) returns aim {
     succeeds
-      and result.amount
-        == (aim.amount_needed(policy, books, step.remedy) else step.remedy.available(books) else 0)
+      and result.amount == match aim.amount_needed(policy, books, step.remedy) {
+        some(exact) => round_up(policy, books, step.remedy, aim, exact).sum_to_take(exact)
+        none => step.remedy.available(books) else 0
+      }
   }
 
   claim if succeeds { overdraws_nothing(books, result.books) }

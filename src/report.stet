@@ -8,7 +8,7 @@ import ./chart { Section }
 import ./goals { Aim, found_amount_reaches, look_up }
 import ./grading { Grade, Reading, grade }
 import ./money { Amount, ugx, with_commas }
-import ./plans { Plan, PlanTrial, Step, books_after, try_plan }
+import ./plans { Plan, PlanTrial, Step, books_after, books_before, take_step, try_plan }
 import ./policy { Band, Policy }
 import ./ratios { whole }
 import ./remedies { Remedy }
@@ -33,9 +33,24 @@ pub fn search_report(policy: Policy, books: Books, remedy: Remedy, aim: Aim) -> 
   require books.chart == policy.chart, books.chart == remedy.per_hundred.chart
   require aim.belongs_to(policy)
 
-  // It shows every move for the amount that it found, or else for all that's available.
+  // It shows every move for the amount that it found, or for the sum that it says is rounded up.
   claim if succeeds
-      and (aim.amount_needed(policy, books, remedy) else remedy.available(books)) is some(amount)
+      and aim.amount_needed(policy, books, remedy) is some(exact)
+      and exact > 0
+      and round_up(policy, books, remedy, aim, exact) returns rounded
+      and try_remedy(policy, books, remedy, rounded.sum_to_take(exact)) returns trial {
+    result.contains(moves(policy, trial.before, trial.after))
+      and result
+        == title(remedy)
+          + line(announcement(exact, subject(aim), policy.bands[aim.band]))
+          + rounding_line(rounded, "{subject(aim)} to {policy.bands[aim.band]}")
+          + comparison(policy, remedy.entry(trial.amount), trial.before, trial.after)
+  }
+
+  // If it found none, it shows every move for all that's available.
+  claim if succeeds
+      and aim.amount_needed(policy, books, remedy) is none
+      and remedy.available(books) is some(amount)
       and amount > 0
       and try_remedy(policy, books, remedy, amount) returns trial {
     result.contains(moves(policy, trial.before, trial.after))
@@ -81,6 +96,9 @@ fn finding(policy: Policy, books: Books, remedy: Remedy, aim: Aim) -> Text {
 }
 
 fn rounding_line(rounded: Rounding, goal: Str) -> Text {
+  claim if rounded is :already_round { result == "" }
+  claim if rounded is :rounded_up(sum) { result == line("Rounded up, that is {ugx(sum)}.") }
+
   match rounded {
     :already_round => ""
     :rounded_up(sum) => line("Rounded up, that is {ugx(sum)}.")
@@ -116,6 +134,7 @@ fn outcome(policy: Policy, books: Books, remedy: Remedy, amount: Amount) -> Text
   claim succeeds == remedy.allows(books, amount)
   claim if succeeds and try_remedy(policy, books, remedy, amount) returns tried {
     result.contains(moves(policy, tried.before, tried.after))
+      and result == comparison(policy, remedy.entry(amount), tried.before, tried.after)
   }
 
   trial = try_remedy(policy, books, remedy, amount)
