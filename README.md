@@ -95,10 +95,43 @@ ratio writes `"-Allowance"` to get it as a positive figure.
 
 **A remedy** ([sell-equipment.json](example/sell-equipment.json)) is a journal entry whose amount is
 left open. It gives the headings to `debit` and to `credit`, each with a whole percentage of that
-amount, and may limit the amount with `at_most`. It can't take more from a heading than that holds,
-so post a loss to an expense heading, and a gain to an income heading.
+amount, and may limit the amount with `at_most`, or have it [rounded up](#round-sums) with `round_to`.
+It can't take more from a heading than that holds, so post a loss to an expense heading, and a gain to
+an income heading.
 
 [NOTES.md](NOTES.md) has the choices that were made where the spec is silent.
+
+## Round sums
+
+A remedy's optional `round_to` is a JSON number of whole shillings, from 1 up to the largest amount.
+This is [example/sell-in-millions.json](example/sell-in-millions.json):
+
+```json
+{
+  "name": "Sell spare equipment at 80% of its book value",
+  "debit": {"Cash": 80, "Losses": 20},
+  "credit": {"Equipment": 100},
+  "at_most": 20000000,
+  "round_to": 1000000
+}
+```
+
+`find` still gives the exact amount, for a measure or for the overall band, and then rounds it up to
+the next multiple:
+
+    It takes UGX 7,500,000 to bring Cash to savings to Fair.
+    Rounded up, that is UGX 8,000,000.
+
+The journal entry and all that follows are those of the rounded sum, and a plan's step takes that sum.
+Nothing is rounded if the amount is already a multiple, if nothing is needed, or if no amount is
+enough. Nor is an amount that you give yourself, to `trial` or in a step.
+
+The next multiple may be more than is available, or may go so far that it misses the goal. Then the
+report and the step keep the exact amount, and one of these lines says why. A smaller `round_to` may
+still fit.
+
+    That is not rounded, since UGX 8,000,000 is more than the UGX 7,900,000 available.
+    That is not rounded, since UGX 8,000,000 would not bring Loans to assets to Strong.
 
 ## Plans
 
@@ -134,8 +167,9 @@ A step has a `remedy`, and one of these:
 
 - An `amount`, which is a whole number of shillings, as in `"amount": 5000000`.
 - A goal, which is a `band` with a `measure`, or without one for the overall band. The step takes the
-  least amount that reaches it, which may be nothing. If no amount is enough, it takes all that's
-  available, or nothing if the remedy has no limit, and the plan goes on.
+  least amount that reaches it, which may be nothing, [rounded up](#round-sums) as `find` would. If no
+  amount is enough, it takes all that's available, or nothing if the remedy has no limit, and the plan
+  goes on.
 
 Each step starts from the figures that the earlier ones left, so what a heading or the year's surplus
 holds is worked out afresh. An `at_most` limits its own step alone.
@@ -179,6 +213,9 @@ pub fn follow_plan(policy_json: Str, totals_csv: Str, plan_json: Str) -> PlanTri
 step's form and remedy. `try_plan` and `plan_report` check the rest, even of a Plan that's built by
 hand, and fail with an InputError.
 
+`search_report`, `try_plan` and `plan_report` round by a Remedy's `round_to`, which is 1 by default.
+`amount_needed` always returns the exact amount.
+
 A caller can also build a Policy, Accounts, a Remedy and a Plan directly. Accounts name their headings,
 so they suit any policy that has those. Books, a Remedy and a Formula each belong to one chart of
 headings. The marks are part of the chart, as a Heading's `is_deduction` and the Chart's
@@ -218,9 +255,14 @@ These are proved of the functions in src/, for every call that returns:
 - The amount found, for a measure or for the overall band, is available. A trial of it shows the wanted
   band or a better one, and no trial of a smaller amount does. If none is found, no available amount
   would do. A search's report begins with the amount that was found.
+- That amount is rounded up exactly when it isn't a multiple of `round_to`, and the first multiple above
+  it is available and shows the wanted band or a better one. So a `round_to` of 1 rounds nothing. A
+  search's report calls that multiple rounded up, and goes on as a trial of it does.
 - If a plan is accepted, each step is a trial of its remedy on the figures that the step before left,
-  so they balance after every step. It takes its given amount, or else the amount found for its goal,
-  or else all that's available, or nothing if there's no limit.
+  so they balance after every step. It takes its given amount, or else the amount found for its goal
+  after any rounding, or else all that's available, or nothing if there's no limit.
+- For each step that takes something, a plan's report has the journal entry and the table that a trial
+  of that very sum would print.
 - However many steps draw on a heading, none leaves an unmarked one below zero, or further below it
   than it was supplied, and likewise for a deduction on its own side. If any step takes something from
   the surplus heading, that heading and `Net surplus` still come to zero or more at the end.
@@ -231,9 +273,9 @@ These are proved of the functions in src/, for every call that returns:
   it rises, and as harmed exactly when it falls.
 - A trial's report has a table with one row for each measure. The row names it, gives its band before
   and after, and says "helped" if that rose or "harmed" if it fell. The report also has a line with
-  the overall band before and after. A search's report has both for the amount that it found, or else
-  for all that's available, if that's a limited amount above zero. A grade's report has a line with
-  its overall band.
+  the overall band before and after. A search's report has both for the amount that it found, after
+  any rounding, or else for all that's available, if that's a limited amount above zero. A grade's
+  report has a line with its overall band.
 
 Only tested:
 
@@ -241,7 +283,9 @@ Only tested:
   refused.
 - Which plans are refused, and which step the message names. Only the checks of a step's amount and of
   the order around the surplus heading are proved.
-- That a plan's report prints each step as `trial` or `find` would.
+- That a plan's report prints the rest of each step as `trial` or `find` would, and in order.
+- That a remedy file without `round_to` is read as having 1, and the line that says why an amount
+  isn't rounded.
 - That a policy file with marks prints the same grade report as it does without them.
 - How a table's rows are laid out as text, which is left to `unicode.format_table`, and how a name
   with control codes is shown.

@@ -93,7 +93,8 @@ pub fn trial_report(policy: Policy, books: Books, remedy: Remedy, amount: Amount
 // A band that a measure should reach, or that the overall band should if there's no measure.
 pub type Goal = goals.Goal
 
-// Returns the least amount that reaches the goal, or none if no available amount does.
+// Returns the least amount that reaches the goal, or none if no available amount does. It's exact,
+// whatever the remedy's `round_to`.
 pub fn amount_needed(policy: Policy, books: Books, remedy: Remedy, goal: Goal) -> Amount?
     fails InputError {
   goals.look_up(goal, policy).amount_needed(policy, books, remedy)

@@ -276,6 +276,16 @@ test "the amount for a measure is rounded up" with scenarios {
   })
 }
 
+test "the example's sale in millions is rounded as README.md shows" with scenarios {
+  with_example(() => {
+    search = "find policy.json totals.csv sell-in-millions.json --measure 'Cash to savings'"
+    expect printed_by("{search} --band Fair").lines()[1..3] == [
+      "It takes UGX 7,500,000 to bring Cash to savings to Fair.",
+      "Rounded up, that is UGX 8,000,000.",
+    ]
+  })
+}
+
 test "a band that only the rounded sum would lose is reported" with scenarios {
   with_example(() => {
     totals = uneven_totals().replace("20,000,000", "19,200,000").replace("12,500,000", "13,300,000")

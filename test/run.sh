@@ -66,6 +66,15 @@ expect_text out 'It takes UGX 4,611,686,018,427,387,904 to bring Drawn to Strong
 "$PROGRAM" find marked.json marked.csv clear.json --band Strong > out
 expect_text out 'It takes UGX 4,611,686,018,427,387,904 to bring the overall band to Strong.'
 
+# That can be rounded up to the largest amount, but not to a multiple beyond it.
+sed 's/^{/{"round_to": 9223372036854775807, /' clear.json > rounded.json
+"$PROGRAM" find marked.json marked.csv rounded.json --band Strong > out
+expect_text out 'Rounded up, that is UGX 9,223,372,036,854,775,807.'
+sed 's/^{/{"round_to": 5000000000000000000, /' clear.json > rounded.json
+sed 's/"at_most": 70/"at_most": 66/' marked.json > stricter.json
+"$PROGRAM" find stricter.json marked.csv rounded.json --band Strong > out
+expect_text out 'That is not rounded, since UGX 10,000,000,000,000,000,000 is more than'
+
 # A report that's lost isn't passed off as written.
 if [ -w /dev/full ]; then
   code=0

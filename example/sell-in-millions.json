@@ -1,0 +1,7 @@
+{
+  "name": "Sell spare equipment at 80% of its book value",
+  "debit": {"Cash": 80, "Losses": 20},
+  "credit": {"Equipment": 100},
+  "at_most": 20000000,
+  "round_to": 1000000
+}
