@@ -223,74 +223,99 @@ headings. The marks are part of the chart, as a Heading's `is_deduction` and the
 
 ## What's proved
 
-These are proved of the functions in src/, for every call that returns:
+These rules are proved of the code in src/, whenever it gives an answer. What can stop it instead is
+listed at the end.
+
+**The figures**
 
 - Accounts are accepted exactly when their debits equal their credits, and each heading is the sum of
   the accounts that name it. Only figures that balance can be graded.
-- The figures balance after any amount of any remedy. It moves each heading by just its line of the
-  journal entry, which is less than a shilling from its exact percentage.
-- An amount of a remedy is refused exactly when it's above `at_most`, or its exact percentage would
-  take more from a heading than that holds. A remedy takes no unmarked heading below zero, or further
-  below it, and no deduction onto its section's usual side, or further onto it. It debits the surplus
-  heading with no more than that and `Net surplus` hold together.
-- A remedy that debits the surplus heading leaves `Net surplus` as it was. One that names only equity
-  headings leaves both `Net surplus` and `Total equity` as they were.
-- The same balances get the same grade from the same measures, however their headings are marked.
 - `Total assets`, `Total liabilities`, `Total income` and `Total expenses` each add up every heading
   of their section once, and no other. `Net surplus` is income less expenses, and `Total equity` is
   the equity headings plus that surplus.
 - `Total assets` equals `Total liabilities` plus `Total equity`, before and after any remedy.
-- If a policy is accepted, it means what its decoded JSON says. Each heading is in the section that
-  lists it, each ratio adds and subtracts just the headings and totals that it names, and each
-  measure has the weight, the targets and the ceiling that it was given. No numerator or denominator
-  counts a heading twice, whether by its name or through a total. The deductions are just the headings
-  that are listed as such, and the surplus heading is the one that's named, is in equity and isn't a
-  deduction. No critical measure needs the lowest band, or has the best as its ceiling.
-- A ratio has no band exactly when its denominator is zero. With a positive denominator it has the
-  best band whose target it meets, unrounded. Otherwise it has the lowest.
+
+**A policy file that's accepted**
+
+- It means what its decoded JSON says. Each heading has the section and the marks that it was given,
+  and each measure has its weight, targets and ceiling.
+- Each ratio adds and subtracts just the headings and totals that it names. No numerator or
+  denominator counts a heading twice, whether by its name or through a total.
+- The surplus heading is in equity, and isn't a deduction.
+- No critical measure needs the lowest band, or has the best as its ceiling.
+
+**Bands**
+
+- A ratio has no band exactly when its denominator is zero. It has the lowest if its denominator is
+  negative, or if it meets no target. Otherwise it has the best band whose target it meets, unrounded.
 - The average band is the one nearest to the weighted average of the defined ratios' bands, and a
   tie goes to the lower. It's never above the best of those bands, or below the worst.
 - The overall band is the average band, or the lowest ceiling of a failed critical measure if that's
   lower. There's none exactly when no ratio is defined.
-- The amount found, for a measure or for the overall band, is available. A trial of it shows the wanted
-  band or a better one, and no trial of a smaller amount does. If none is found, no available amount
-  would do. A search's report begins with the amount that was found.
-- That amount is rounded up exactly when it isn't a multiple of `round_to`, and the first multiple above
-  it is available and shows the wanted band or a better one. So a `round_to` of 1 rounds nothing. A
-  search's report calls that multiple rounded up, and goes on as a trial of it does.
-- If a plan is accepted, each step is a trial of its remedy on the figures that the step before left,
-  so they balance after every step. It takes its given amount, or else the amount found for its goal
-  after any rounding, or else all that's available, or nothing if there's no limit.
-- For each step that takes something, a plan's report has the journal entry and the table that a trial
-  of that very sum would print.
-- However many steps draw on a heading, none leaves an unmarked one below zero, or further below it
-  than it was supplied, and likewise for a deduction on its own side. If any step takes something from
-  the surplus heading, that heading and `Net surplus` still come to zero or more at the end.
-- A plan calls a goal met exactly when its final figures reach that band or a better one, and its
-  report has a line that says so for each goal. The plan's entry is the final figures less the supplied
-  ones, and its report has the table and the overall band's line for those two, as a trial's does.
+- Marking a heading as a deduction, or as the surplus heading, changes no grade.
+
+**Remedies**
+
+- The figures balance after any amount of any remedy. It moves each heading by just its line of the
+  journal entry, which is less than a shilling from its exact percentage. The lines aren't proved to
+  add up to the amount itself, and [they can miss it](REVIEWS.md) if both sides have several lines.
+- An amount is refused exactly when it's above `at_most`, or its exact percentage would take more from
+  a heading than that holds.
+- A remedy never overdraws a heading, or deepens an overdraft. For a deduction, that means using more
+  of it than there is. The surplus heading may go below zero, but only as far as `Net surplus` covers.
+- A remedy that debits the surplus heading leaves `Net surplus` as it was. One that names only equity
+  headings leaves both `Net surplus` and `Total equity` as they were.
 - A trial marks a measure as unchanged exactly when its band stays the same, as helped exactly when
   it rises, and as harmed exactly when it falls.
-- A trial's report has a table with one row for each measure. The row names it, gives its band before
-  and after, and says "helped" if that rose or "harmed" if it fell. The report also has a line with
-  the overall band before and after. A search's report has both for the amount that it found, after
-  any rounding, or else for all that's available, if that's a limited amount above zero. A grade's
-  report has a line with its overall band.
 
-Only tested:
+**The amount needed**
 
-- Decoding JSON, reading the totals, a remedy and a plan, and which other policies are accepted or
-  refused.
+- The amount found, for a measure or for the overall band, is available. It reaches the wanted band or
+  a better one, and no smaller amount does. If none is found, no available amount would do.
+- If it isn't a multiple of `round_to`, it's rounded up to the first multiple above it, unless that sum
+  isn't available or would miss the goal. Otherwise it stays exact, so a `round_to` of 1 rounds nothing.
+
+**A plan that's accepted**
+
+- Each step is a trial of its remedy on the figures that the step before left, so they balance after
+  every step. The whole plan's entry is the final figures less the supplied ones.
+- A step takes its given amount, or the amount found for its goal, after any rounding. If none is
+  found, it takes all that's available, or nothing if there's no limit.
+- The steps together overdraw no heading, and deepen no overdraft. If any step takes something from the
+  surplus heading, that heading and `Net surplus` still come to zero or more at the end.
+- A goal is called met exactly when the final figures reach that band or a better one.
+
+**Reports**
+
+- A grade's report has a line with its overall band.
+- A trial's report shows every move. Its table has a row for each measure, with its name, its band
+  before and after, and "helped" if that rose or "harmed" if it fell. A line gives the overall band
+  before and after.
+- `find` gives the exact amount under its title, and then the rounded sum if there is one. It shows
+  every move for the last of those, unless nothing is needed. If no amount is enough and the remedy has
+  a limit above zero, it shows every move for all that's available.
+- A plan's report shows every move of each step that takes something, and of the whole plan. It has a
+  line that says whether each goal is met.
+- `find`, and a plan's step, print the journal entry of the very sum that they take. What's proved is
+  that they start from that sum's entry. Writing it out as lines is only tested.
+
+## What's only tested
+
+- Decoding JSON, and reading the totals, a remedy and a plan. That includes reading a remedy without
+  `round_to` as having 1.
+- That a sound policy is accepted, and that the other faults in one are refused.
 - Which plans are refused, and which step the message names. Only the checks of a step's amount and of
   the order around the surplus heading are proved.
-- That a plan's report prints the rest of each step as `trial` or `find` would, and in order.
-- That a remedy file without `round_to` is read as having 1, and the line that says why an amount
-  isn't rounded.
+- Every printed journal entry: its headings, sides and amounts, and that the one under "The whole plan"
+  is the net change.
+- That the lines about a goal, such as "It takes ..." and "Step 1's goal ...", name the right measure.
+- The rest of a report: its other amounts, percentages and explanations, the line that says why an
+  amount isn't rounded, a grade's tables, and that it says nothing more.
+- That a plan's report has its steps in order, and prints each as `trial` or `find` would.
 - That a policy file with marks prints the same grade report as it does without them.
-- How a table's rows are laid out as text, which is left to `unicode.format_table`, and how a name
-  with control codes is shown.
-- The rest of a report: its other amounts, percentages, journal entry and explanations, a grade's
-  tables, how an amount's digits are written, and that it says nothing more.
+- How a table is laid out, how an amount's digits are written, and how a line is shown if a name in it
+  has control codes.
+- The `effects` of a whole plan, which `try_plan` gives to a calling program.
 - bands.stet, which passes each call on to src/.
 - The command, which passes the files to the library, prints the report and sets the exit code.
 - That the largest amounts don't overflow.
@@ -301,9 +326,15 @@ that shares no code with the program. For a remedy, they post the printed journa
 and expect just the moves that were printed. For a plan, they do that a step at a time, retyping the
 totals after each, and expect the plan's report to agree.
 
-Overflow stops the program. So does giving one of bands.stet's functions a Policy, Books and a Remedy
-whose charts differ, or giving Books an account whose heading isn't in its chart. So does building by
-hand a Chart whose surplus heading isn't in equity or is a deduction, or a Remedy that debits the
-surplus heading and names income or expenses. Those are checked at run time. A Formula and a Band are
-only positions, though. Nothing checks that `Formula.ratio` is given the right chart's books, or that a
-Policy built by hand makes sense, until a position is out of range.
+## What stops the program
+
+Overflow stops it. So do these mistakes by a calling program, which are checked at run time:
+
+- giving one of bands.stet's functions a Policy, Books and a Remedy whose charts differ;
+- giving Books an account whose heading isn't in its chart;
+- building a Chart whose surplus heading isn't in equity, or is a deduction;
+- building a Remedy that debits the surplus heading and names income or expenses.
+
+A Formula refers to headings by their positions, and a Band is a position too. Nothing checks that
+`Formula.ratio` is given the right chart's books, or that a Policy built by hand makes sense, until a
+position is out of range.
