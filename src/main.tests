@@ -25,6 +25,8 @@ const expected_allocation: Str = embed "../test/expected/allocate.txt"
 const expected_last_allocation: Str = embed "../test/expected/allocate-the-rest.txt"
 const expected_finished_goal: Str = embed "../test/expected/provide-then-retain.txt"
 const expected_undone_goal: Str = embed "../test/expected/retain-then-grow.txt"
+const expected_lost_equity: Str = embed "../test/expected/provide-all-equity.txt"
+const expected_insolvent_plan: Str = embed "../test/expected/provide-then-sell-shares.txt"
 
 // Two more, each with a remedy that lifts the overall band.
 const deposits: [(Str, [u8])] = embed "../test/deposits/"
@@ -362,6 +364,35 @@ test "the exact amount stands if the next multiple would miss the goal" with sce
       "That is not rounded, since UGX 50,000,000,000 would not bring the overall band to Strong."
     expect printed_by("find policy.json totals.csv remedy.json --band Strong")
       == with_remark(expected_deposits, remark)
+  })
+}
+
+test "an amount that's found comes with a warning if it wipes out the equity" with scenarios {
+  with_files(marked, () => {
+    expect printed_by("find policy.json totals.csv provide.json --band Fair")
+      == expected_lost_equity
+  })
+}
+
+test "a trial warns once the last shilling of equity is gone" with scenarios {
+  with_files(marked, () => {
+    provision = "trial policy.json totals.csv provide.json"
+    expect not printed_by("{provision} --amount 29,999,999").contains("Warning")
+    for (amount, left) in [
+      (30_000_000, "0"),
+      (30_100_000, "-100,000"),
+      (90_000_000, "-60,000,000"),
+    ] {
+      expect printed_by("{provision} --amount {amount}").lines().last()
+        == "Warning: Total equity falls from UGX 30,000,000 to UGX {left}, so the members would own nothing."
+    }
+  })
+}
+
+test "each step warns by its own figures, and so does the whole plan" with scenarios {
+  with_files(marked, () => {
+    expect printed_by("plan policy.json totals.csv provide-then-sell-shares.json")
+      == expected_insolvent_plan
   })
 }
 
