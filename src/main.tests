@@ -4,7 +4,7 @@ import random
 import server/scenarios { CommandResult, read_file, run_command, write_file }
 import ./model {
   Ledger, PlanFile, PolicyFile, RemedyFile, StepFile, band_name, change, draw_ledger, draw_policy,
-  draw_remedy,
+  draw_remedy, warnings,
 }
 
 const example: [(Str, [u8])] = embed "../example/"
@@ -493,7 +493,8 @@ fn expect_moves(output: Str, policy: PolicyFile, before: Ledger, remedy: RemedyF
 
   expect rows_under("Measure", output) == policy.measures.map(rule => rule.tried_row(before, after))
   overall = change(policy.overall(before), policy.overall(after))
-  expect last_paragraph(output) == ["Overall band: {overall}"] + policy.reasons(after)
+  expect last_paragraph(output)
+    == ["Overall band: {overall}"] + policy.reasons(after) + warnings(before, after)
 }
 
 // These two each check a command on a generated cooperative, and return what it printed.
@@ -604,6 +605,7 @@ test "a remedy's report shows just the moves that its journal entry makes" (seed
 }
 
 const rounding_remarks: List<Text> = ["Rounded up", "is more than the", "would not bring"]
+const equity_falls: List<Text> = ["to UGX 0, so", "to UGX -", "from UGX 0 to", "from UGX -"]
 
 test "the generated remedies make every kind of move and finding" with scenarios {
   scenarios.run(main, autostart: false, () => {
@@ -616,6 +618,7 @@ test "the generated remedies make every kind of move and finding" with scenarios
       }
 
       expect output.lines().any(line => line.starts_with("Overall band") and line.contains("->"))
+      expect output.count("Warning") >= 5
     }
 
     for finding in ["It takes", "Nothing is needed", "Nothing is available", "No amount up to"] {
@@ -713,7 +716,8 @@ fn expect_whole_plan(
 
   overall = change(policy.overall(before), policy.overall(after))
   gap: List<Text> = if verdicts.is_empty() { [] } else { [""] }
-  closing = ["Overall band: {overall}"] + policy.reasons(after) + gap + verdicts
+  closing =
+    ["Overall band: {overall}"] + policy.reasons(after) + warnings(before, after) + gap + verdicts
   expect output.ends_with("\n\n{closing.join("\n")}\n")
 }
 
@@ -742,5 +746,6 @@ test "the generated plans have every kind of step and verdict" with scenarios {
     }
 
     for remark in rounding_remarks { expect plans.contains(remark) }
+    for fall in equity_falls { expect plans.contains(fall) }
   })
 }

@@ -178,6 +178,13 @@ pub fn PolicyFile.reasons(self, ledger: Ledger) -> List<Text> {
   said
 }
 
+// The sentences that follow the reasons, in a report that compares two sets of figures.
+pub fn warnings(before: Ledger, after: Ledger) -> List<Text> {
+  (had, has) = (before.amount("Total equity"), after.amount("Total equity"))
+  fall = "Total equity falls from UGX {had.with_commas()} to UGX {has.with_commas()}"
+  if has < had and has <= 0 { ["Warning: {fall}, so the members would own nothing."] } else { [] }
+}
+
 pub fn Rule.percentage(self, ledger: Ledger) -> Text {
   (top, bottom) = (ledger.sum(@numerator), ledger.sum(@denominator))
   if bottom == 0 { return "undefined" }

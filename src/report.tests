@@ -135,3 +135,16 @@ test "a plan's name or a step's can't forge a verdict" {
   report = planned("Hope\n{forged}", [Step { remedy, extent: :goal(Goal { band: "Fair" }) }])
   expect not report.lines().has(forged)
 }
+
+test "of all small changes in equity, just a fall to zero or less is warned of" {
+  (had, has) = (each(-2..3), each(-2..3))
+  books = books_of([(:cash, 10 + had), (:savings, -10)])
+  remedy = fixtures.remedy_of(
+    if has < had { [(:costs, 100), (:cash, -100)] } else { [(:cash, 100), (:interest, -100)] }
+  )
+  plan = Plan { name: "A plan", steps: [Step { remedy, extent: :amount((has - had).abs()) }] }
+  due = if has < had and has <= 0 { 1 } else { 0 }
+  expect trial_report(policy_of([]), books, remedy, (has - had).abs()).count("Warning") == due
+  expect plan_report(policy_of([]), books, plan).count("Warning") == 2 * due
+  expect not grade_report(policy_of([]), books).contains("Warning")
+}
