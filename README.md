@@ -52,6 +52,14 @@ each heading's net change, and ends with a line for each goal
 
 A later step may undo a goal or finish it, so the final figures decide those lines.
 
+Bands can improve as the assets shrink. So where `Total equity` falls and ends at zero or less, even if
+it began there, a line follows the overall band's reasons:
+
+    Warning: Total equity falls from UGX 30,000,000 to UGX 0, so the members would own nothing.
+
+`trial`, `find`, a plan's step and the whole plan each go by the figures that their own table compares.
+The warning changes no amount, band or exit code.
+
 The exit code is 0 for a report, even one that says that no amount is enough, 1 if the totals don't
 balance, 2 for any other mistake in the input, and 3 if the report couldn't be written.
 
@@ -298,6 +306,9 @@ listed at the end.
   line that says whether each goal is met.
 - `find`, and a plan's step, print the journal entry of the very sum that they take. What's proved is
   that they start from that sum's entry. Writing it out as lines is only tested.
+- A warning follows the reasons of a trial, of `find` or of a step exactly when `Total equity` falls
+  and ends at zero or less. One follows the whole plan's reasons if the plan does that. So a
+  cooperative whose assets were more than its liabilities never loses that without a warning.
 
 ## What's only tested
 
@@ -309,6 +320,7 @@ listed at the end.
 - Every printed journal entry: its headings, sides and amounts, and that the one under "The whole plan"
   is the net change.
 - That the lines about a goal, such as "It takes ..." and "Step 1's goal ...", name the right measure.
+- The warning's words and sums, and that the whole plan has no warning unless one is due.
 - The rest of a report: its other amounts, percentages and explanations, the line that says why an
   amount isn't rounded, a grade's tables, and that it says nothing more.
 - That a plan's report has its steps in order, and prints each as `trial` or `find` would.

@@ -2,9 +2,12 @@
 part of report
 
 pub fn plan_report(policy: Policy, books: Books, plan: Plan) -> Text {
-  // It shows every move that the plan makes as a whole.
+  // It shows every move that the plan makes as a whole, and any warning that's due.
   claim if succeeds and try_plan(policy, books, plan) returns whole_plan {
     result.contains(moves(policy, whole_plan.before, whole_plan.after))
+      and result.contains(
+        reasons(policy, whole_plan.after) + equity_warning(books, whole_plan.books)
+      )
   }
 
   // Each step is reported on the figures that the one before it left.
@@ -27,6 +30,7 @@ pub fn plan_report(policy: Policy, books: Books, plan: Plan) -> Text {
   tried = try_plan(policy, books, plan)
   var text = line("Plan: {plan.name}") + step_reports(policy, books, plan, tried)
   text += "\n" + line("The whole plan") + comparison(policy, tried.entry, tried.before, tried.after)
+  text += equity_warning(books, tried.books)
   verdicts = verdict_lines(policy, plan, tried)
   if verdicts.is_empty() { text } else { text + "\n" + verdicts }
 }
@@ -58,9 +62,13 @@ fn step_reports(policy: Policy, books: Books, plan: Plan, tried: PlanTrial) -> T
 
 // What a trial or a search would report, under the step's own title.
 fn step_report(policy: Policy, books: Books, step: Step, number: Int) -> Text {
-  // It ends with the journal entry of the very sum that the step takes, and that sum's moves.
+  // It ends with the journal entry of the very sum that the step takes, and that sum's moves and
+  // warning.
   claim if succeeds and take_step(policy, books, step) returns taken and taken.amount > 0 {
-    result.ends_with(comparison(policy, step.remedy.entry(taken.amount), taken.before, taken.after))
+    result.ends_with(
+      comparison(policy, step.remedy.entry(taken.amount), taken.before, taken.after)
+        + equity_warning(books, taken.books)
+    )
   }
 
   body = match step.extent {

@@ -13,6 +13,7 @@ import ./policy { Band, Policy }
 import ./ratios { whole }
 import ./remedies { Remedy }
 import ./rounding { Rounding, round_up }
+import ./totals { Total, balance_sheet_balances, total_equity }
 import ./trials { Effect, effect_on, try_remedy }
 
 pub fn grade_report(policy: Policy, books: Books) -> Text {
@@ -45,6 +46,7 @@ pub fn search_report(policy: Policy, books: Books, remedy: Remedy, aim: Aim) -> 
           + line(announcement(exact, subject(aim), policy.bands[aim.band]))
           + rounding_line(rounded, "{subject(aim)} to {policy.bands[aim.band]}")
           + comparison(policy, remedy.entry(trial.amount), trial.before, trial.after)
+          + equity_warning(books, trial.books)
   }
 
   // If it found none, it shows every move for all that's available.
@@ -54,6 +56,7 @@ pub fn search_report(policy: Policy, books: Books, remedy: Remedy, aim: Aim) -> 
       and amount > 0
       and try_remedy(policy, books, remedy, amount) returns trial {
     result.contains(moves(policy, trial.before, trial.after))
+      and result.ends_with(reasons(policy, trial.after) + equity_warning(books, trial.books))
   }
 
   // It announces the amount that it found, which brings the policy's own measure, or the overall
@@ -115,6 +118,7 @@ pub fn trial_report(policy: Policy, books: Books, remedy: Remedy, amount: Amount
   claim succeeds == remedy.allows(books, amount)
   claim if succeeds and try_remedy(policy, books, remedy, amount) returns trial {
     result.contains(moves(policy, trial.before, trial.after))
+      and result.ends_with(reasons(policy, trial.after) + equity_warning(books, trial.books))
   }
 
   title(remedy) + proposal(policy, books, remedy, amount)
@@ -134,15 +138,37 @@ fn outcome(policy: Policy, books: Books, remedy: Remedy, amount: Amount) -> Text
   claim succeeds == remedy.allows(books, amount)
   claim if succeeds and try_remedy(policy, books, remedy, amount) returns tried {
     result.contains(moves(policy, tried.before, tried.after))
-      and result == comparison(policy, remedy.entry(amount), tried.before, tried.after)
+      and result
+        == comparison(policy, remedy.entry(amount), tried.before, tried.after)
+          + equity_warning(books, tried.books)
   }
 
   trial = try_remedy(policy, books, remedy, amount)
   comparison(policy, remedy.entry(amount), trial.before, trial.after)
+    + equity_warning(books, trial.books)
 }
 
 fn comparison(policy: Policy, entry: Books, before: Grade, after: Grade) -> Text {
   "\n{entry_table(entry)}\n" + moves(policy, before, after) + reasons(policy, after)
+}
+
+// The bands alone may not show this, since ratios can improve as the assets shrink.
+fn equity_warning(before: Books, after: Books) -> Text {
+  spec had = Total.equity.amount(before)
+  spec has = Total.equity.amount(after)
+  claim (result != "") == (has < had and has <= 0)
+
+  // A cooperative whose assets were more than its debts never loses that without a word.
+  claim if is_solvent(before) and not is_solvent(after) { result != "" } by {
+    balance_sheet_balances(before)
+    balance_sheet_balances(after)
+  }
+
+  (from, to) = (total_equity(before), total_equity(after))
+  if to >= from or to > 0 { return "" }
+
+  fall = "Total equity falls from {ugx(from)} to {ugx(to)}"
+  line("Warning: {fall}, so the members would own nothing.")
 }
 
 const effect_alignments: List<unicode.Align> = [:left, :right, :right]

@@ -23,6 +23,10 @@ spec fn verdict_in_words(number: Int, subject: Str, band: Str, is_met: Bool) -> 
   "Step {number}'s goal, {subject} at {band}, is not met."
 }
 
+spec fn is_solvent(books: Books) -> Bool {
+  Total.assets.amount(books) > Total.liabilities.amount(books)
+}
+
 // Below the header, there's one row for each measure.
 spec fn tells_every_move(rows: [List<Text>], policy: Policy, before: Grade, after: Grade) -> Bool {
   rows.size == 1 + before.readings.size

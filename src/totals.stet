@@ -77,6 +77,12 @@ pub fn net_surplus(books: Books) -> Shillings {
   ratios.total(Total.surplus.terms(books.chart), books)
 }
 
+pub fn total_equity(books: Books) -> Shillings {
+  claim result == Total.equity.amount(books)
+
+  ratios.total(Total.equity.terms(books.chart), books)
+}
+
 // What an accountant means by each total.
 pub spec fn Total.amount(self, books: Books) -> Int {
   income = -net_debits(books, :income)
