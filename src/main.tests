@@ -8,6 +8,7 @@ import ./model {
 }
 
 const example: [(Str, [u8])] = embed "../example/"
+const example_policy: Str = embed "../example/policy.json"
 const example_totals: Str = embed "../example/totals.csv"
 const expected_grade: Str = embed "../test/expected/grade.txt"
 const expected_retention: Str = embed "../test/expected/retain-surplus.txt"
@@ -393,6 +394,16 @@ test "each step warns by its own figures, and so does the whole plan" with scena
   with_files(marked, () => {
     expect printed_by("plan policy.json totals.csv provide-then-sell-shares.json")
       == expected_insolvent_plan
+  })
+}
+
+test "a critical measure that no figures could pass is refused, and named" with scenarios {
+  with_example(() => {
+    left_out = `"Strong": {"at_least": 12}, "Fair": {"at_least": 10}, `
+    write_file("policy.json", example_policy.replace(left_out, ""))
+    reason = "it's critical and needs Fair, but has no target for that band or a better one"
+    expect run_command("plan policy.json totals.csv plan.json")
+      == refusal(2, "policy.json: measure \"Reserves to assets\": {reason}")
   })
 }
 
