@@ -5,7 +5,7 @@ import json { Json }
 import ../books { Books }
 import ../chart { Chart, Heading, Section }
 import ../policy { Band, Critical, Measure, Policy, Standard, Weight, lowest_band }
-import ../ratios { Formula, Percent, Target, Term, exact_total }
+import ../ratios { Formula, Percent, Target, Term, exact_total, is_within }
 import ../totals { find_total, total_named }
 import ./input { InputError, check_names, decode_json, find_heading, invalid }
 

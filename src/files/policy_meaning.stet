@@ -42,7 +42,11 @@ spec fn is_measure_of(entry: MeasureEntry, measure: Measure, chart: Chart, bands
     and counts_nothing_twice(measure.formula.denominator, chart)
     and are_standards_of(entry.targets, measure.standards, bands)
     and is_critical_of(entry.critical, measure.critical, bands)
-    and (if measure.critical is some(rule) { is_safeguard(rule, bands) } else { true })
+    and (if measure.critical is some(rule) {
+      is_safeguard(rule, bands) and can_be_passed(rule, measure.standards)
+    } else {
+      true
+    })
 }
 
 // Each target earns the band that it's listed for, and nothing else earns one.
@@ -66,6 +70,17 @@ spec fn is_critical_of(entry: CriticalEntry?, critical: Critical?, bands: [Text]
 // Some band fails the rule, and failing it rules some band out.
 spec fn is_safeguard(rule: Critical, bands: [Text]) -> Bool {
   rule.needs > 0 and rule.ceiling + 1 < bands.size
+}
+
+// A target that some ratio meets earns the band that the rule needs, or a better one.
+spec fn can_be_passed(rule: Critical, standards: [Standard]) -> Bool {
+  any standard in standards { standard.band >= rule.needs and can_be_met(standard.target) }
+}
+
+// If any ratio meets a target, one that's just at an end of it does.
+spec fn can_be_met(target: Target) -> Bool {
+  end = target.at_least else target.at_most
+  is_within(end?.units else 0, 10_000, target)
 }
 
 // On any figures, the terms come to the sum of what the names stand for.
