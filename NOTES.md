@@ -34,6 +34,7 @@
 19. A remedy without `round_to`, or with a `round_to` of 1, is never rounded, and its report says
     nothing of rounding. Nor is an amount that's given to `trial` or in a step ever rounded.
 20. A report warns exactly where `Total equity` falls and ends at zero or less.
+21. In a policy file that's accepted, every critical measure has a target that would pass it.
 
 ## Other rules
 - A critical measure whose ratio is undefined has failed, so its ceiling applies.

@@ -79,7 +79,7 @@ Leave out any row of totals.
 | `numerator`, `denominator` | Headings to add up. A leading minus subtracts one. These may be used too: `Total assets`, `Total liabilities`, `Total income`, `Total expenses`, `Net surplus`, and `Total equity`, which includes the net surplus. No heading may be counted twice. |
 | `targets` | For each band, `at_least`, `at_most` or both, in percent with up to two places. A ratio gets the best band whose target it meets, or else the lowest. |
 | `weight` | How much it counts in the average that gives the overall band. The default is 1. |
-| `critical` | Optional. Unless the measure reaches the band that it `needs`, the overall band is at most `ceiling`. A rule that needs the lowest band, or whose ceiling is the best, is refused. |
+| `critical` | Optional. Unless the measure reaches the band that it `needs`, the overall band is at most `ceiling`. A rule that needs the lowest band, or whose ceiling is the best, is refused. So is one whose measure has no target for the band that it needs, nor for any better one. |
 
 A policy may also mark some of its headings, as [this one](test/marked/policy.json) does:
 
@@ -251,6 +251,8 @@ listed at the end.
   denominator counts a heading twice, whether by its name or through a total.
 - The surplus heading is in equity, and isn't a deduction.
 - No critical measure needs the lowest band, or has the best as its ceiling.
+- Every critical measure has a target for the band that it needs or a better one, and some percentage
+  meets that target. Whether real figures could give that percentage isn't checked.
 
 **Bands**
 

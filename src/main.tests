@@ -397,20 +397,38 @@ test "each step warns by its own figures, and so does the whole plan" with scena
   })
 }
 
+fn lack_of_target(measure: Str, band: Str) -> CommandResult {
+  reason = "it's critical and needs {band}, but has no target for that band or a better one"
+  refusal(2, "policy.json: measure \"{measure}\": {reason}")
+}
+
 test "a critical measure that no figures could pass is refused, and named" with scenarios {
   with_example(() => {
     left_out = `"Strong": {"at_least": 12}, "Fair": {"at_least": 10}, `
     write_file("policy.json", example_policy.replace(left_out, ""))
-    reason = "it's critical and needs Fair, but has no target for that band or a better one"
     expect run_command("plan policy.json totals.csv plan.json")
-      == refusal(2, "policy.json: measure \"Reserves to assets\": {reason}")
+      == lack_of_target("Reserves to assets", "Fair")
   })
 }
 
-fn write_cooperative(edit rng: random.Rng) -> (PolicyFile, Ledger) {
-  policy = draw_policy(edit rng)
-  ledger = draw_ledger(edit rng, policy.deductions)
+// Draws a policy, expects each critical rule that can't be passed to be refused, and takes it out.
+fn write_policy(edit rng: random.Rng) -> PolicyFile {
+  var policy = draw_policy(edit rng)
+  for at in 0..policy.measures.size {
+    band = policy.measures[at].need_without_target() else continue
+    write_file("policy.json", json.encode(policy))
+    expect run_command("grade policy.json totals.csv")
+      == lack_of_target(policy.measures[at].name, band)
+    policy.measures[at].critical = none
+  }
+
   write_file("policy.json", json.encode(policy))
+  policy
+}
+
+fn write_cooperative(edit rng: random.Rng) -> (PolicyFile, Ledger) {
+  policy = write_policy(edit rng)
+  ledger = draw_ledger(edit rng, policy.deductions)
   write_file("totals.csv", ledger.to_csv())
   (policy, ledger)
 }

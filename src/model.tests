@@ -134,6 +134,12 @@ fn PolicyFile.average(self, ledger: Ledger) -> Int? {
   average
 }
 
+// Returns the band that a critical measure needs, if none of its targets would do.
+pub fn Rule.need_without_target(self) -> Text? {
+  limit = try @critical
+  if @targets.all((band, _) => rank(band) < rank(limit.needs)) { limit.needs } else { none }
+}
+
 fn Rule.failed_limit(self, ledger: Ledger) -> Limit? {
   limit = try @critical
   if (@band(ledger) else -1) < rank(limit.needs) { limit } else { none }

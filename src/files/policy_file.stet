@@ -117,16 +117,14 @@ fn with_surplus_heading(chart: Chart, listed: Text?) -> Chart {
 fn to_measure(entry: MeasureEntry, policy: Policy) -> Measure {
   claim if succeeds { is_measure_of(entry, result, policy.chart, policy.bands) }
 
-  Measure {
-    name: entry.name,
-    formula: Formula {
-      numerator: to_terms(entry.numerator, policy.chart),
-      denominator: to_terms(entry.denominator, policy.chart),
-    },
-    standards: to_standards(entry.targets, policy),
-    weight: entry.weight,
-    critical: if entry.critical is some(critical) { to_critical(critical, policy) } else { none },
+  formula = Formula {
+    numerator: to_terms(entry.numerator, policy.chart),
+    denominator: to_terms(entry.denominator, policy.chart),
   }
+
+  standards = to_standards(entry.targets, policy)
+  critical = if entry.critical is some(rule) { to_critical(rule, standards, policy) } else { none }
+  Measure { name: entry.name, formula, standards, weight: entry.weight, critical }
 }
 
 fn to_terms(names: [Text], chart: Chart) -> List<Term> {
@@ -188,6 +186,9 @@ fn named_terms(signed_name: Str, chart: Chart) -> List<Term> {
 // of "at_most", would give a good band to a bad ratio.
 fn to_standards(targets: Map<Text, Target>, policy: Policy) -> List<Standard> {
   claim if succeeds { are_standards_of(targets, result, policy.bands) }
+  claim if succeeds {
+    every standard in result { can_be_met(standard.target) }
+  }
 
   if targets.is_empty() { fail invalid("it has no targets") }
 
@@ -211,7 +212,7 @@ fn to_standards(targets: Map<Text, Target>, policy: Policy) -> List<Standard> {
 
 fn to_standard(name: Str, target: Target, policy: Policy) -> Standard {
   claim if succeeds {
-    policy.bands.get(result.band) == name and result.target == target
+    policy.bands.get(result.band) == name and result.target == target and can_be_met(target)
   }
 
   band = find_band(policy, name)
@@ -230,7 +231,7 @@ fn to_standard(name: Str, target: Target, policy: Policy) -> Standard {
   Standard { band, target }
 }
 
-fn to_critical(entry: CriticalEntry, policy: Policy) -> Critical {
+fn to_critical(entry: CriticalEntry, standards: [Standard], policy: Policy) -> Critical {
   (needs, ceiling) = (find_band(policy, entry.needs), find_band(policy, entry.ceiling))
   if needs == lowest_band {
     fail invalid("it's critical, so it has to need a better band than {entry.needs}, the lowest")
@@ -238,6 +239,12 @@ fn to_critical(entry: CriticalEntry, policy: Policy) -> Critical {
 
   if ceiling == policy.bands.size - 1 {
     fail invalid("it's critical, so its ceiling has to be below {entry.ceiling}, the best band")
+  }
+
+  if not standards.any(standard => standard.band >= needs) {
+    fail invalid(
+      "it's critical and needs {entry.needs}, but has no target for that band or a better one"
+    )
   }
 
   Critical { needs, ceiling }

@@ -119,6 +119,16 @@ test "of all critical rules, just those that are no safeguard are refused" {
   }
 }
 
+test "a critical measure needs a target for its own band or for any better one" {
+  (needs, only) = (each("A", "B"), each("A", "B"))
+  rest =
+    "\"{only}\": \{\"at_least\": 5}}, \"critical\": \{\"needs\": \"{needs}\", \"ceiling\": \"C\"}"
+  expect complaint(`"A": {"at_least": 10}, "B": {"at_least": 5}}`, rest) == match (needs, only) {
+    ("A", "B") => "it's critical and needs A, but has no target for that band or a better one"
+    else => "accepted"
+  }
+}
+
 test "a policy with a part missing or misspelled is refused" {
   expect complaint(`, "B", "C"`, "") == "there must be at least two bands"
   expect complaint(`"A": {"at_least": 10}, "B": {"at_least": 5}`, "") == "it has no targets"

@@ -3,7 +3,7 @@ import json
 import random
 import ../books { Books }
 import ../fixtures { Line, account, small_chart }
-import ../model { draw_ledger, draw_policy }
+import ../model { PolicyFile, draw_ledger, draw_policy }
 import ./input { find_heading }
 import ./policy_file { read_policy }
 
@@ -25,11 +25,15 @@ test "totals that were read for one policy aren't misfiled under another" {
   expect books.amount(find_heading(federation, "Reserves")) == 43_750_000
 }
 
+fn draw_chart(edit rng: random.Rng) -> Chart {
+  read_policy(json.encode(PolicyFile { ..draw_policy(edit rng), measures: [] })).chart
+}
+
 test "a heading holds the accounts that name it, in whatever order the charts are" (seed: u32) {
   var rng = random.new(seed)
   ledger = draw_ledger(edit rng)
-  read_for = read_policy(json.encode(draw_policy(edit rng))).chart
-  graded_by = read_policy(json.encode(draw_policy(edit rng))).chart
+  read_for = draw_chart(edit rng)
+  graded_by = draw_chart(edit rng)
   books = Books(graded_by, read_accounts(ledger.to_csv(), read_for))
   for at, heading in graded_by.headings { expect books.amount(at) == ledger.amount(heading.name) }
 }
