@@ -14,6 +14,7 @@ const expected_grade: Str = embed "../test/expected/grade.txt"
 const expected_retention: Str = embed "../test/expected/retain-surplus.txt"
 const expected_sale: Str = embed "../test/expected/sell-equipment.txt"
 const expected_full_sale: Str = embed "../test/expected/sell-for-overall.txt"
+const expected_gain: Str = embed "../test/expected/sell-at-a-gain.txt"
 const expected_plan: Str = embed "../test/expected/plan.txt"
 
 // A second cooperative, whose policy marks some of its headings.
@@ -408,6 +409,42 @@ test "a critical measure that no figures could pass is refused, and named" with 
     write_file("policy.json", example_policy.replace(left_out, ""))
     expect run_command("plan policy.json totals.csv plan.json")
       == lack_of_target("Reserves to assets", "Fair")
+  })
+}
+
+const no_whole_share = "a remedy needs a line of 100%, or sides that come to 100% each"
+
+test "a remedy with 10 typed for each 100 is refused, alone or in a step" with scenarios {
+  with_example(() => {
+    for name in ["retain-surplus.json", "plan.json"] {
+      text = read_file(name) else panic("there's no {name}")
+      write_file(
+        name,
+        text
+          .replace(`dividends": 100`, `dividends": 10`)
+          .replace(`Reserves": 100`, `Reserves": 10`),
+      )
+    }
+
+    expect run_command("find {retention} --band Fair")
+      == refusal(2, "retain-surplus.json: {no_whole_share}")
+    expect run_command("plan policy.json totals.csv plan.json")
+      == refusal(2, "plan.json: step 2: {no_whole_share}")
+  })
+}
+
+const sale_at_a_gain = """
+  \{"name": "Sell equipment at a gain", "debit": \{"Cash": 120},
+   "credit": \{"Equipment": 100, "Other income": 20}}
+  """
+
+test "a sale at a gain is accepted, and so is a critical measure with only a better target"
+    with scenarios {
+  with_example(() => {
+    write_file("policy.json", example_policy.replace(`"Fair": {"at_least": 10}, `, ""))
+    write_file("remedy.json", sale_at_a_gain)
+    expect printed_by("trial policy.json totals.csv remedy.json --amount 1,000,003")
+      == expected_gain
   })
 }
 
