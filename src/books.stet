@@ -59,6 +59,15 @@ pub fn Books.amount(self, heading: Size) -> Shillings {
   @balances[heading] * @chart.headings[heading].section.sign
 }
 
+// What each side comes to, since the credits are the same.
+pub fn Books.debits(self) -> Shillings {
+  claim result == debits_in(@balances)
+
+  @balances.sum(balance => max(balance, 0))
+}
+
+pub spec fn debits_in(balances: [Shillings]) -> Int { balances.sum(balance => max(balance, 0)) }
+
 // Returns these books after a journal entry. An entry has to balance too, so it's also a Books.
 pub fn Books.plus(self, entry: Books) -> Books {
   require entry.chart == @chart

@@ -85,3 +85,9 @@ test "a remedy that hands out the surplus and changes it can't be built by hand 
     ..,
   }
 }
+
+test "nor can one that has no line or side of 100%" {
+  sim.allow_panics(1)
+  share = each(0, 10, 99, 101)
+  expect tasks.isolated(() => remedy_of([(:dividends, share)])) fails tasks.StopReport { .. }
+}
