@@ -35,6 +35,7 @@
     nothing of rounding. Nor is an amount that's given to `trial` or in a step ever rounded.
 20. A report warns exactly where `Total equity` falls and ends at zero or less.
 21. In a policy file that's accepted, every critical measure has a target that would pass it.
+22. Every remedy has a line of 100%, or sides that come to 100% each.
 
 ## Other rules
 - A critical measure whose ratio is undefined has failed, so its ceiling applies.

@@ -107,6 +107,9 @@ amount, and may limit the amount with `at_most`, or have it [rounded up](#round-
 It can't take more from a heading than that holds, so post a loss to an expense heading, and a gain to
 an income heading.
 
+The amount has to show in the entry, so a remedy is refused unless its sides come to 100% each, or one
+of its lines is 100%. A sale at a gain might debit Cash 120 against Equipment 100 and Other income 20.
+
 [NOTES.md](NOTES.md) has the choices that were made where the spec is silent.
 
 ## Round sums
@@ -347,6 +350,7 @@ Overflow stops it. So do these mistakes by a calling program, which are checked 
 - giving one of bands.stet's functions a Policy, Books and a Remedy whose charts differ;
 - giving Books an account whose heading isn't in its chart;
 - building a Chart whose surplus heading isn't in equity, or is a deduction;
+- building a Remedy that has neither a line nor sides of 100%;
 - building a Remedy that debits the surplus heading and names income or expenses.
 
 A Formula refers to headings by their positions, and a Band is a position too. Nothing checks that

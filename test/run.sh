@@ -12,7 +12,7 @@ awk 'BEGIN {
 
 cat > policy.json <<'END'
 {
-  "headings": {"assets": ["Cash", "Equipment"], "liabilities": ["Savings"]},
+  "headings": {"assets": ["Cash", "Equipment", "Land"], "liabilities": ["Savings", "Mortgage"]},
   "bands": ["Strong", "Fair", "Weak"],
   "measures": [{
     "name": "Liquidity", "numerator": ["Cash"], "denominator": ["Savings"], "weight": 4294967295,
@@ -28,8 +28,10 @@ expect_text() {
 "$PROGRAM" grade policy.json totals.csv > out
 expect_text out '922,337,203,685,477,580,700,000  25.00%  Fair'
 
-# The largest percentages, in a target and in a remedy, don't overflow.
-echo '{"name": "Sell", "debit": {"Cash": 1000000}, "credit": {"Equipment": 1000000}}' > remedy.json
+# The largest percentages, in a target and in a remedy, don't overflow. A remedy needs a line of
+# 100%, so those here also buy land on a mortgage, which no ratio counts.
+echo '{"name": "Sell", "debit": {"Cash": 1000000, "Land": 100},
+  "credit": {"Equipment": 1000000, "Mortgage": 100}}' > remedy.json
 "$PROGRAM" find policy.json totals.csv remedy.json --measure Liquidity --band Strong > out
 expect_text out 'No amount brings Liquidity to Strong.'
 "$PROGRAM" trial policy.json totals.csv remedy.json --amount 9223372036854775807 > out
@@ -39,7 +41,8 @@ expect_text out 'No amount brings the overall band to Strong.'
 
 # Nor does a long plan of the largest amounts, whose net changes are far above any one amount.
 awk 'BEGIN {
-  remedy = "\"remedy\": {\"name\": \"Save\", \"debit\": {\"Cash\": 1000000}, \"credit\": {\"Savings\": 1000000}}"
+  remedy = "\"remedy\": {\"name\": \"Save\", \"debit\": {\"Cash\": 1000000, \"Land\": 100}, "
+  remedy = remedy "\"credit\": {\"Savings\": 1000000, \"Mortgage\": 100}}"
   printf "{\"name\": \"Grow\", \"steps\": ["
   for (n = 0; n < 1000; n++) print "{" remedy ", \"amount\": 9223372036854775807},"
   print "{" remedy ", \"band\": \"Strong\"}]}"
@@ -52,7 +55,10 @@ expect_text out "Step 1001's goal, the overall band at Strong, is not met."
 sed 's/,Equipment,/,Drawings,/; s/,Savings,/,Interest,/' totals.csv > marked.csv
 cat > marked.json <<'END'
 {
-  "headings": {"assets": ["Cash"], "equity": ["Drawings", "Undistributed"], "income": ["Interest"]},
+  "headings": {
+    "assets": ["Cash", "Land"], "liabilities": ["Mortgage"],
+    "equity": ["Drawings", "Undistributed"], "income": ["Interest"]
+  },
   "deductions": ["Drawings"], "surplus_heading": "Undistributed", "bands": ["Strong", "Weak"],
   "measures": [{
     "name": "Drawn", "numerator": ["-Drawings"], "denominator": ["Net surplus"],
@@ -60,7 +66,8 @@ cat > marked.json <<'END'
   }]
 }
 END
-echo '{"name": "Clear", "debit": {"Undistributed": 1000000}, "credit": {"Drawings": 1000000}}' > clear.json
+echo '{"name": "Clear", "debit": {"Undistributed": 1000000, "Land": 100},
+  "credit": {"Drawings": 1000000, "Mortgage": 100}}' > clear.json
 "$PROGRAM" find marked.json marked.csv clear.json --measure Drawn --band Strong > out
 expect_text out 'It takes UGX 4,611,686,018,427,387,904 to bring Drawn to Strong.'
 "$PROGRAM" find marked.json marked.csv clear.json --band Strong > out

@@ -4,7 +4,7 @@ import ../books { Account, Books }
 import ../chart { Chart }
 import ../money { Amount, RoundingUnit }
 import ../ratios { max_percent }
-import ../remedies { Remedy, spends_and_changes_surplus }
+import ../remedies { Remedy, shows_sum, spends_and_changes_surplus }
 import ./input { check_names, decode_json, invalid, known_heading }
 
 type WholePercent = Int where 1 <= it <= max_percent
@@ -40,6 +40,10 @@ pub fn to_remedy(entry: RemedyEntry, chart: Chart) -> Remedy {
     fail invalid(
       "a remedy that debits the surplus heading \"{name}\" can't name income or expenses"
     )
+  }
+
+  if not shows_sum(per_hundred, 100) {
+    fail invalid("a remedy needs a line of 100%, or sides that come to 100% each")
   }
 
   Remedy { name: entry.name, per_hundred, at_most: entry.at_most, round_to: entry.round_to else 1 }

@@ -25,6 +25,26 @@ test "a remedy that would unbalance the books is refused" {
   expect complaint(`"equipment": 100`, "") == "a remedy needs a debit and a credit"
 }
 
+test "of remedies with two lines a side, just those with a line or sides of 100% are accepted" {
+  side = each(10, 99, 100, 101, 120, 200)
+  shares = [1, 20, 50, 99, 100, 101].filter(share => share < side)
+  for cash in shares {
+    for savings in shares {
+      (costs, interest) = (side - cash, side - savings)
+      text = """
+        \{"name": "Split", "debit": \{"cash": {cash}, "costs": {costs}},
+         "credit": \{"savings": {savings}, "interest": {interest}}}
+        """
+      expect complaint(sale, text)
+        == if [side, cash, costs, savings, interest].has(100) {
+          "accepted"
+        } else {
+          "a remedy needs a line of 100%, or sides that come to 100% each"
+        }
+    }
+  }
+}
+
 test "wrong headings and numbers are refused" {
   expect complaint("costs", "losses") == `the policy has no heading "losses"`
   expect complaint("costs", "equipment") == `the heading "equipment" is listed twice`
