@@ -15,6 +15,8 @@ const expected_retention: Str = embed "../test/expected/retain-surplus.txt"
 const expected_sale: Str = embed "../test/expected/sell-equipment.txt"
 const expected_full_sale: Str = embed "../test/expected/sell-for-overall.txt"
 const expected_gain: Str = embed "../test/expected/sell-at-a-gain.txt"
+const expected_recovery: Str = embed "../test/expected/recover-loans.txt"
+const expected_share_issue: Str = embed "../test/expected/repay-in-shares.txt"
 const expected_plan: Str = embed "../test/expected/plan.txt"
 
 // A second cooperative, whose policy marks some of its headings.
@@ -445,6 +447,31 @@ test "a sale at a gain is accepted, and so is a critical measure with only a bet
     write_file("remedy.json", sale_at_a_gain)
     expect printed_by("trial policy.json totals.csv remedy.json --amount 1,000,003")
       == expected_gain
+  })
+}
+
+const loan_recovery = """
+  \{"name": "Recover loans", "debit": \{"Cash": 70, "Savings": 30},
+   "credit": \{"Overdue loans": 95, "Loan income": 5}}
+  """
+
+test "an entry that's split on both sides isn't a shilling short of its amount" with scenarios {
+  with_example(() => {
+    write_file("remedy.json", loan_recovery)
+    expect printed_by_find("remedy.json", "Cash to savings", "Fair") == expected_recovery
+  })
+}
+
+const repayment_in_shares = """
+  \{"name": "Repay the federation, half in shares", "at_most": 1000001,
+   "debit": \{"Borrowing": 90, "Interest paid": 10}, "credit": \{"Cash": 50, "Shares": 50}}
+  """
+
+test "nor is it a shilling over its amount and its at_most" with scenarios {
+  with_example(() => {
+    write_file("remedy.json", repayment_in_shares)
+    expect printed_by("trial policy.json totals.csv remedy.json --amount 1,000,001")
+      == expected_share_issue
   })
 }
 
