@@ -4,7 +4,7 @@ import random
 import server/scenarios { CommandResult, read_file, run_command, write_file }
 import ./model {
   Ledger, PlanFile, PolicyFile, RemedyFile, StepFile, band_name, change, draw_ledger, draw_policy,
-  draw_remedy, warnings,
+  draw_remedy, draw_split_remedy, warnings,
 }
 
 const example: [(Str, [u8])] = embed "../example/"
@@ -578,6 +578,7 @@ fn posted(output: Str, ledger: Ledger) -> Ledger {
 // Expects the report to give the remedy's entry for this amount, and just what that entry does.
 fn expect_moves(output: Str, policy: PolicyFile, before: Ledger, remedy: RemedyFile, amount: Int) {
   after = posted(output, before)
+  expect after == remedy.applied(policy, before, amount)
   expect after.balances.values().sum() == 0
   for heading, _ in after.balances {
     moved = after.amount(heading) - before.amount(heading)
@@ -672,15 +673,20 @@ fn checked_exact_finding(
   output = printed_by_find("exact.json", measure, band)
   subject = measure else "the overall band"
   (finding, goal) = (output.lines()[1], "{subject} to {band}")
+  least = List
+    .filled_by(most + 1, amount => remedy.applied(policy, ledger, amount))
+    .find_where(after => policy.reaches(measure, band, after))
   if policy.reaches(measure, band, ledger) {
     expect finding == "Nothing is needed: {subject} already reaches {band}."
   } else if most == 0 {
     expect finding == "Nothing is available for this remedy, so it cannot bring {goal}."
   } else if announced_amount(output, goal) is some(amount) {
+    expect least == amount
     expect amount <= most and policy.reaches(measure, band, posted(output, ledger))
     expect_moves(output, policy, ledger, remedy, amount)
   } else {
     expect finding == "No amount up to the UGX {most} available brings {goal}."
+    expect least is none
     expect not policy.reaches(measure, band, posted(output, ledger))
     expect_moves(output, policy, ledger, remedy, most)
   }
@@ -695,6 +701,43 @@ test "a remedy's report shows just the moves that its journal entry makes" (seed
     _ = checked_trial(edit rng)
     _ = checked_search(edit rng)
   })
+}
+
+test "a remedy that's split on both sides posts its amount to the shilling" (seed: u32)
+    with scenarios {
+  scenarios.run(main, autostart: false, () => {
+    var rng = random.new(seed)
+    (policy, ledger) = write_cooperative(edit rng)
+
+    // With so many lines, most remedies draw on some heading that's empty.
+    remedies = List
+      .filled_by(100, _ => draw_split_remedy(edit rng))
+      .filter(
+        remedy => remedy.misused_heading(policy) is none and remedy.available(policy, ledger) > 0
+      )
+    for remedy in remedies.first_items(2) {
+      write_file("remedy.json", json.encode(remedy))
+      amount = 1 + rng.below(remedy.available(policy, ledger))
+      output = printed_by("trial policy.json totals.csv remedy.json --amount {amount}")
+      lines = posted(output, Ledger { balances: Map() }).balances.values()
+      expect lines.sum(line => max(line, 0)) == amount or lines.any(line => line.abs() == amount)
+      expect_moves(output, policy, ledger, remedy, amount)
+
+      measure = if rng.below(2) == 0 { rng.choice(policy.measures)?.name } else { none }
+      _ = checked_finding(
+        policy,
+        ledger,
+        remedy,
+        measure,
+        band_name(next_band(policy, ledger, measure)),
+      )
+    }
+  })
+}
+
+// The first band that the measure, or else the overall band, doesn't reach yet, or else the best.
+fn next_band(policy: PolicyFile, ledger: Ledger, measure: Text?) -> Int {
+  [1, 2].first_where(rank => not policy.reaches(measure, band_name(rank), ledger)) else 3
 }
 
 const rounding_remarks: List<Text> = ["Rounded up", "is more than the", "would not bring"]
@@ -760,7 +803,7 @@ fn next_step(
   measure = if rng.below(2) == 0 { rng.choice(policy.measures)?.name } else { none }
 
   // It's mostly the next band up, since a small remedy seldom reaches any further.
-  next = [1, 2].first_where(rank => not policy.reaches(measure, band_name(rank), ledger)) else 3
+  next = next_band(policy, ledger, measure)
   band = band_name(if rng.below(4) == 0 { 1 + rng.below(3) } else { next })
   (StepFile { remedy, measure, band }, checked_finding(policy, ledger, remedy, measure, band))
 }

@@ -261,6 +261,23 @@ pub fn RemedyFile.per_hundred(self) -> Ledger {
   }
 }
 
+// The ledger after this much of the remedy. After each line, the debits less the credits so far are
+// their exact share of the amount, rounded down.
+pub fn RemedyFile.applied(self, policy: PolicyFile, ledger: Ledger, amount: Int) -> Ledger {
+  names = policy.headings.values().flat_map(section => section)
+  debits = names.filter_map(name => (name, try @debit.get(name)))
+  credits = names.filter_map(name => (name, -(try @credit.get(name))))
+  var after = copy ledger, percent = 0, so_far = 0
+  for (name, share) in debits + credits {
+    percent += share
+    line = (percent * amount).floor_div(100) - so_far
+    after.balances.get_or_insert(name, 0) += line
+    so_far += line
+  }
+
+  after
+}
+
 pub fn RemedyFile.available(self, policy: PolicyFile, ledger: Ledger) -> Int {
   entry = @per_hundred()
   var amount = @at_most
@@ -373,6 +390,30 @@ pub fn draw_remedy(edit rng: Rng) -> RemedyFile {
   (debit, credit) = if rng.below(2) == 0 { (whole, split) } else { (split, whole) }
   round_to = if rng.below(4) == 0 { none } else { 1 + rng.below(40) }
   RemedyFile { name: "A remedy", debit, credit, at_most: 1 + rng.below(100), round_to }
+}
+
+// Several headings on each side. The sides come to 100%, or else to more with a line of 100%.
+pub fn draw_split_remedy(edit rng: Rng) -> RemedyFile {
+  names = shuffled(edit rng, headings).map(((name, _)) => name)
+  extra = if rng.below(3) == 0 { 3 + rng.below(60) } else { 0 }
+  one = draw_shares(edit rng, names[..2 + rng.below(2)], 100 + extra)
+  var other = draw_shares(edit rng, names[3..5 + rng.below(2)], if extra > 0 { extra } else { 100 })
+  if extra > 0 { other[names[6]] = 100 }
+
+  (debit, credit) = if rng.below(2) == 0 { (one, other) } else { (other, one) }
+  RemedyFile { ..draw_remedy(edit rng), debit, credit }
+}
+
+fn draw_shares(edit rng: Rng, names: [Text], total: Int) -> Map<Text, Int> {
+  var shares = Map<Text, Int>(), left = total
+  for at, name in names {
+    later = names.size - 1 - at
+    share = if later == 0 { left } else { 1 + rng.below(left - later) }
+    shares[name] = share
+    left -= share
+  }
+
+  shares
 }
 
 fn shuffled<T: Copy>(edit rng: Rng, items: [T]) -> List<T> {

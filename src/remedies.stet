@@ -1,5 +1,5 @@
 // A remedy is a journal entry whose amount is still to be chosen.
-import ./books { Books }
+import ./books { Books, debits_in }
 import ./money { Amount, RoundingUnit, Shillings, ugx }
 import ./totals { Total, net_surplus }
 
@@ -107,6 +107,11 @@ pub fn Remedy.entry(self, amount: Amount) -> Books {
   claim result.chart == @per_hundred.chart and every at, line in result.balances {
     -100 < 100 * line - amount * @per_hundred.balances[at] < 100
   }
+
+  // The treasurer posts the very sum that she reads out, as one line or as each side's total.
+  claim debits_in(result.balances) == amount
+    or any line in result.balances { line == amount or line == -amount }
+  claim if debits_in(@per_hundred.balances) == 100 { debits_in(result.balances) == amount }
 
   @per_hundred.scaled(amount)
 }
