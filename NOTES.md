@@ -36,6 +36,8 @@
 20. A report warns exactly where `Total equity` falls and ends at zero or less.
 21. In a policy file that's accepted, every critical measure has a target that would pass it.
 22. Every remedy has a line of 100%, or sides that come to 100% each.
+23. The sum that a remedy takes is in its journal entry to the shilling, as one line or as each side's
+    total. A side of 100% adds up to it exactly.
 
 ## Other rules
 - A critical measure whose ratio is undefined has failed, so its ceiling applies.
@@ -58,8 +60,8 @@
 - A ratio that misses a target but rounds onto it is shown as <10.00% or >10.00%.
 - If no available amount is enough, `find` says so. If the remedy has a limit above zero, it also
   shows what all of it would do.
-- If a remedy's shares don't come to whole shillings, the order of the policy's headings decides which
-  line gets the odd one.
+- A line of an entry that comes to no shillings isn't printed, but its share still counts in placing
+  the odd shillings.
 - A remedy changes only the headings that it names. Later effects, such as interest that would be
   saved, aren't estimated.
 - A remedy may debit income and credit equity, since that corrects a misposted grant. It's limited by

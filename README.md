@@ -110,6 +110,10 @@ an income heading.
 The amount has to show in the entry, so a remedy is refused unless its sides come to 100% each, or one
 of its lines is 100%. A sale at a gain might debit Cash 120 against Equipment 100 and Other income 20.
 
+Odd shillings are placed by taking the lines as they're printed, with debits before credits, and each
+in the policy's order of headings. After each line, the debits less the credits so far are their exact
+share of the amount, rounded down. So a line or a side of 100% is the amount exactly.
+
 [NOTES.md](NOTES.md) has the choices that were made where the spec is silent.
 
 ## Round sums
@@ -270,8 +274,9 @@ listed at the end.
 **Remedies**
 
 - The figures balance after any amount of any remedy. It moves each heading by just its line of the
-  journal entry, which is less than a shilling from its exact percentage. The lines aren't proved to
-  add up to the amount itself, and [they can miss it](REVIEWS.md) if both sides have several lines.
+  journal entry, which is less than a shilling from its exact percentage.
+- The amount is in the entry to the shilling, as one line or as each side's total. If the sides come to
+  100%, each adds up to the amount.
 - An amount is refused exactly when it's above `at_most`, or its exact percentage would take more from
   a heading than that holds.
 - A remedy never overdraws a heading, or deepens an overdraft. For a deduction, that means using more
@@ -324,6 +329,7 @@ listed at the end.
   the order around the surplus heading are proved.
 - Every printed journal entry: its headings, sides and amounts, and that the one under "The whole plan"
   is the net change.
+- Which lines of an entry get the odd shillings.
 - That the lines about a goal, such as "It takes ..." and "Step 1's goal ...", name the right measure.
 - The warning's words and sums, and that the whole plan has no warning unless one is due.
 - The rest of a report: its other amounts, percentages and explanations, the line that says why an
@@ -339,9 +345,9 @@ listed at the end.
 
 Besides fixed examples, the tests run all four commands on generated cooperatives, and read back the
 printed tables, overall band and reasons. They compare those with a plain model, src/model.tests,
-that shares no code with the program. For a remedy, they post the printed journal entry to the model,
-and expect just the moves that were printed. For a plan, they do that a step at a time, retyping the
-totals after each, and expect the plan's report to agree.
+that shares no code with the program. For a remedy, they expect the model's own journal entry, post it,
+and expect just the moves and the warning that were printed. For a plan, they do that a step at a time,
+retyping the totals after each, and expect the plan's report to agree.
 
 ## What stops the program
 

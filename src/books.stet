@@ -68,6 +68,8 @@ pub fn Books.debits(self) -> Shillings {
 
 pub spec fn debits_in(balances: [Shillings]) -> Int { balances.sum(balance => max(balance, 0)) }
 
+spec fn credits_in(balances: [Shillings]) -> Int { debits_in(balances) - balances.sum() }
+
 // Returns these books after a journal entry. An entry has to balance too, so it's also a Books.
 pub fn Books.plus(self, entry: Books) -> Books {
   require entry.chart == @chart
@@ -91,7 +93,8 @@ pub fn Books.minus(self, earlier: Books) -> Books {
 }
 
 // Multiplies every balance by `hundredths` / 100, in whole shillings. Rounding each balance by
-// itself could lose a shilling, so it's their running total that's rounded, which ends at zero.
+// itself could lose a shilling, so it's their running total that's rounded, which ends at zero. It
+// takes all the debits first, so that each side's total is rounded just once.
 pub fn Books.scaled(self, hundredths: Amount) -> Books {
   claim result.chart == @chart
   claim every at, balance in result.balances {
@@ -99,24 +102,36 @@ pub fn Books.scaled(self, hundredths: Amount) -> Books {
   }
 
   claim every at, balance in result.balances { balance == @scaled_balance(at, hundredths) }
+  claim debits_in(result.balances) == rounded_share(debits_in(@balances), hundredths)
 
-  var balances = List<Shillings>(), running: Shillings = 0, allotted: Shillings = 0
+  // The running total climbs from zero through the debits, and comes back down through the credits.
+  debits = @debits()
+  var balances = List<Shillings>(), climbing: Shillings = 0, falling = debits
   for done, balance in @balances {
-    invariant balances.size == done and running == @balances[..done].sum()
-    invariant allotted == balances.sum() and allotted == (running * hundredths).floor_div(100)
+    invariant balances.size == done and climbing == debits_in(@balances[..done])
+    invariant falling == debits - credits_in(@balances[..done])
+    invariant debits_in(balances) == rounded_share(climbing, hundredths)
+    invariant credits_in(balances)
+      == rounded_share(debits, hundredths) - rounded_share(falling, hundredths)
 
-    running += balance
-    due = (running * hundredths).floor_div(100)
-    balances.push(due - allotted)
-    allotted = due
+    before = if balance > 0 { climbing } else { falling }
+    after = before + balance
+    balances.push((after * hundredths).floor_div(100) - (before * hundredths).floor_div(100))
+    if balance > 0 { climbing = after } else { falling = after }
   }
 
   Books { chart: @chart, balances }
 }
 
 pub spec fn Books.scaled_balance(self, at: Int, hundredths: Int) -> Int {
-  before = @balances[..at].sum()
+  before = @posted_before(at)
   rounded_share(before + @balances[at], hundredths) - rounded_share(before, hundredths)
+}
+
+// The debits less the credits of the lines that are printed above this one.
+pub spec fn Books.posted_before(self, at: Int) -> Int {
+  earlier = @balances[..at]
+  if @balances[at] > 0 { debits_in(earlier) } else { debits_in(@balances) - credits_in(earlier) }
 }
 
 pub spec fn rounded_share(total: Int, hundredths: Int) -> Int {

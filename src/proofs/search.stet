@@ -61,8 +61,8 @@ proof fn balance_by_hundreds(heading: Int, amount: Int, books: Books, remedy: Re
 
   // A line of the entry is the difference between two rounded running totals.
   if 0 <= heading < shares.size {
-    share_by_hundreds(shares[..heading].sum(), amount)
-    share_by_hundreds(shares[..heading].sum() + shares[heading], amount)
+    share_by_hundreds(remedy.per_hundred.posted_before(heading), amount)
+    share_by_hundreds(remedy.per_hundred.posted_before(heading) + shares[heading], amount)
   }
 }
 
