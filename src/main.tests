@@ -161,6 +161,23 @@ test "a goal or an amount that makes no sense is refused" with scenarios {
   with_example(() => { expect run_command(command) == refusal(2, message) })
 }
 
+test "an option that's given twice is refused by name, even with the same value" with scenarios {
+  (command, option) = each(
+    ("find {sale} --measure 'Return on assets' --measure 'Cash to savings' --band Fair", "measure"),
+    ("find {sale} --measure 'Cash to savings' --band Fair --measure 'Cash to savings'", "measure"),
+    ("find {sale} --band Strong --band Fair", "band"),
+    ("find --band=Fair {sale} --band Fair", "band"),
+    ("trial {sale} --amount 1 --amount 2", "amount"),
+    ("trial {sale} --amount 1 --amount=1", "amount"),
+  )
+
+  with_example(() => {
+    ran = run_command(command)
+    expect (ran.exit_code, ran.stdout) == (2, "")
+    expect ran.stderr.contains("--{option} was given twice")
+  })
+}
+
 test "a write-off stops at what the allowance holds" with scenarios {
   with_files(marked, () => {
     write_off = "trial policy.json totals.csv write-off.json"
