@@ -61,7 +61,8 @@ it began there, a line follows the overall band's reasons:
 The warning changes no amount, band or exit code.
 
 The exit code is 0 for a report, even one that says that no amount is enough, 1 if the totals don't
-balance, 2 for any other mistake in the input, and 3 if the report couldn't be written.
+balance, 2 for any other mistake in the input, and 3 if the report couldn't be written. An option
+that's given twice is such a mistake, even with the same value. To aim at two measures, write a plan.
 
 ## The files
 

@@ -69,7 +69,7 @@ fn report_error(exit_code: u8, message: Str) -> u8 {
 }
 
 fn main() -> u8 {
-  command = cli.read<Command>("bands") catch e { return cli.report(e) }
+  command = cli.read<Command>("bands", reject_repeats: true) catch e { return cli.report(e) }
   output = run(command) catch failure {
     return match failure {
       Unbalanced(e) => report_error(1, "no grade: {e}")
