@@ -1,12 +1,9 @@
 # Notes
 
 ## Open questions
-- What should happen when the next multiple of `round_to` is more than is available? The ticket
-  doesn't say, and rule 2 forbids taking it. For now `find` and a plan's step keep the exact amount,
-  and a line says why it isn't rounded. The same goes for `at_most`, and for the largest amount.
-- And when the next multiple would miss the goal, as it can by carrying a ratio out of the far side of
-  its target? By rule 5 the amount has to be enough, so for now that too keeps the exact amount and
-  says why. No later multiple is tried.
+- Should a goal be refused if its measure has no target for that band, nor for any better one? Only a
+  critical rule is refused for that. For now such a goal is out of reach like any other, so `find` says
+  that no amount is enough, and a plan's step takes all that's available.
 
 ## Rules that must always hold
 1. Figures that don't balance to the shilling get no grade.

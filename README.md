@@ -143,8 +143,8 @@ Nothing is rounded if the amount is already a multiple, if nothing is needed, or
 enough. Nor is an amount that you give yourself, to `trial` or in a step.
 
 The next multiple may be more than is available, or may go so far that it misses the goal. Then the
-report and the step keep the exact amount, and one of these lines says why. A smaller `round_to` may
-still fit.
+report and the step keep the exact amount, and one of these lines says why. No later multiple is tried,
+but a smaller `round_to` may still fit.
 
     That is not rounded, since UGX 8,000,000 is more than the UGX 7,900,000 available.
     That is not rounded, since UGX 8,000,000 would not bring Loans to assets to Strong.
@@ -197,6 +197,12 @@ A plan is refused, with a message that names the step, if:
 - `trial` or `find` would refuse a step's remedy, measure or band;
 - a step names an income or an expense heading after an earlier step's remedy debits the surplus
   heading, whatever their amounts. So put provisions and sales before you hand out the surplus.
+
+## Limits
+
+- A deduction isn't tied to the asset that it's set against, so an allowance can exceed the loans.
+- Accounts whose names differ only in case count as different accounts. So a row that's typed again in
+  capitals is added in, where an exact repeat is refused.
 
 ## The library
 
