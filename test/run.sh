@@ -82,6 +82,23 @@ sed 's/"at_most": 70/"at_most": 66/' marked.json > stricter.json
 "$PROGRAM" find stricter.json marked.csv rounded.json --band Strong > out
 expect_text out 'That is not rounded, since UGX 10,000,000,000,000,000,000 is more than'
 
+# Each side of a split entry adds up to the largest amount.
+echo '{"name": "Split", "debit": {"Cash": 70, "Savings": 30},
+  "credit": {"Equipment": 95, "Mortgage": 5}}' > split.json
+"$PROGRAM" trial policy.json totals.csv split.json --amount 9223372036854775807 > out
+for line in 6,456,360,425,798,343,064 2,767,011,611,056,432,743 \
+  8,762,203,435,012,037,017 461,168,601,842,738,790; do
+  expect_text out " $line"
+done
+
+# A warning gives its sums in full, though they're far above any one amount.
+echo '{"name": "Draw", "debit": {"Drawings": 999900, "Land": 100},
+  "credit": {"Mortgage": 1000000}}' > draw.json
+step="{\"remedy\": $(cat draw.json), \"amount\": 9223372036854775807}"
+echo "{\"name\": \"Drain\", \"steps\": [$step, $step, $step]}" > drain.json
+"$PROGRAM" plan marked.json marked.csv drain.json > out
+expect_text out 'from UGX 230,584,300,921,369,395,175,000 to UGX -46,089,190,068,163,314,707,579, so'
+
 # A report that's lost isn't passed off as written.
 if [ -w /dev/full ]; then
   code=0
