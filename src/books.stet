@@ -114,6 +114,12 @@ pub fn Books.scaled(self, hundredths: Amount) -> Books {
     invariant credits_in(balances)
       == rounded_share(debits, hundredths) - rounded_share(falling, hundredths)
 
+    // Most headings have no line in an entry, and a search scales it a hundred times.
+    if balance == 0 {
+      balances.push(0)
+      continue
+    }
+
     before = if balance > 0 { climbing } else { falling }
     after = before + balance
     balances.push((after * hundredths).floor_div(100) - (before * hundredths).floor_div(100))
