@@ -323,14 +323,14 @@ listed at the end.
   line that says whether each goal is met.
 - `find`, and a plan's step, print the journal entry of the very sum that they take. What's proved is
   that they start from that sum's entry. Writing it out as lines is only tested.
-- A warning follows the reasons of a trial, of `find` or of a step exactly when `Total equity` falls
-  and ends at zero or less. One follows the whole plan's reasons if the plan does that. So a
-  cooperative whose assets were more than its liabilities never loses that without a warning.
+- Wherever those moves are shown, a warning follows the reasons exactly when `Total equity` falls and
+  ends at zero or less. So a cooperative whose assets were more than its liabilities never loses that
+  without a warning.
 
 ## What's only tested
 
 - Decoding JSON, and reading the totals, a remedy and a plan. That includes reading a remedy without
-  `round_to` as having 1.
+  `round_to` as having 1, and refusing one that has no line or sides of 100%.
 - That a sound policy is accepted, and that the other faults in one are refused.
 - Which plans are refused, and which step the message names. Only the checks of a step's amount and of
   the order around the surplus heading are proved.
@@ -338,7 +338,7 @@ listed at the end.
   is the net change.
 - Which lines of an entry get the odd shillings.
 - That the lines about a goal, such as "It takes ..." and "Step 1's goal ...", name the right measure.
-- The warning's words and sums, and that the whole plan has no warning unless one is due.
+- The warning's words and sums, and that a grade, or a step that takes nothing, has none.
 - The rest of a report: its other amounts, percentages and explanations, the line that says why an
   amount isn't rounded, a grade's tables, and that it says nothing more.
 - That a plan's report has its steps in order, and prints each as `trial` or `find` would.
@@ -347,7 +347,8 @@ listed at the end.
   has control codes.
 - The `effects` of a whole plan, which `try_plan` gives to a calling program.
 - bands.stet, which passes each call on to src/.
-- The command, which passes the files to the library, prints the report and sets the exit code.
+- The command, which reads its options, passes the files to the library, prints the report and sets the
+  exit code.
 - That the largest amounts don't overflow.
 
 Besides fixed examples, the tests run all four commands on generated cooperatives, and read back the

@@ -2,12 +2,20 @@
 part of report
 
 pub fn plan_report(policy: Policy, books: Books, plan: Plan) -> Text {
-  // It shows every move that the plan makes as a whole, and any warning that's due.
+  // It shows every move that the plan makes as a whole.
   claim if succeeds and try_plan(policy, books, plan) returns whole_plan {
     result.contains(moves(policy, whole_plan.before, whole_plan.after))
-      and result.contains(
-        reasons(policy, whole_plan.after) + equity_warning(books, whole_plan.books)
-      )
+  }
+
+  // Any warning that's due follows the whole plan's reasons, and then there are only the verdicts.
+  claim if succeeds
+      and try_plan(policy, books, plan) returns whole_plan
+      and verdict_lines(policy, plan, whole_plan) returns goal_lines {
+    result.ends_with(
+      reasons(policy, whole_plan.after)
+        + equity_warning(books, whole_plan.books)
+        + if goal_lines == "" { "" } else { "\n" + goal_lines }
+    )
   }
 
   // Each step is reported on the figures that the one before it left.

@@ -138,6 +138,7 @@ fn outcome(policy: Policy, books: Books, remedy: Remedy, amount: Amount) -> Text
   claim succeeds == remedy.allows(books, amount)
   claim if succeeds and try_remedy(policy, books, remedy, amount) returns tried {
     result.contains(moves(policy, tried.before, tried.after))
+      and result.ends_with(reasons(policy, tried.after) + equity_warning(books, tried.books))
       and result
         == comparison(policy, remedy.entry(amount), tried.before, tried.after)
           + equity_warning(books, tried.books)
