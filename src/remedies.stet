@@ -10,11 +10,11 @@ pub data Remedy {
   per_hundred: Books,
   at_most: Amount? = none,
   round_to: RoundingUnit = 1,  // An amount that's found for a goal goes up to a multiple of this.
-} where shows_sum(per_hundred, 100) and not spends_and_changes_surplus(per_hundred)
+} where shows_amount(per_hundred) and not spends_and_changes_surplus(per_hundred)
 
-// The sum is there to be read in the entry, as one line or as each side's total.
-pub fn shows_sum(entry: Books, sum: Amount) -> Bool {
-  entry.debits() == sum or entry.balances.any(line => line == sum or line == -sum)
+// A remedy's amount has to be there to read in its entry, as one line or as each side's total.
+pub fn shows_amount(per_hundred: Books) -> Bool {
+  per_hundred.debits() == 100 or per_hundred.balances.any(line => line == 100 or line == -100)
 }
 
 // Such an entry would move the very surplus that limits it.

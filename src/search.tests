@@ -6,7 +6,7 @@ import ./fixtures {
 import ./grading { grade, read_measure }
 import ./policy { Critical, Standard }
 import ./ratios { Hundredths, Percent, Term }
-import ./remedies { shows_sum }
+import ./remedies { shows_amount }
 
 fn sample() -> Books {
   books_of([(:cash, 100_000), (:equipment, 900_000), (:savings, -890_000), (:dividends, -30_000)])
@@ -80,7 +80,7 @@ fn draw_balances(edit rng: random.Rng) -> List<(Line, Int)> {
 fn draw_remedy(edit rng: random.Rng) -> Remedy {
   loop {
     legs = List.filled_by(1 + rng.below(3), _ => (Line.all[rng.below(7)], rng.below(301) - 150))
-    if shows_sum(books_of(legs), 100) { return Remedy { ..remedy_of(legs), at_most: 350 } }
+    if shows_amount(books_of(legs)) { return Remedy { ..remedy_of(legs), at_most: 350 } }
   }
 }
 

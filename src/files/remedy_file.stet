@@ -4,7 +4,7 @@ import ../books { Account, Books }
 import ../chart { Chart }
 import ../money { Amount, RoundingUnit }
 import ../ratios { max_percent }
-import ../remedies { Remedy, shows_sum, spends_and_changes_surplus }
+import ../remedies { Remedy, shows_amount, spends_and_changes_surplus }
 import ./input { check_names, decode_json, invalid, known_heading }
 
 type WholePercent = Int where 1 <= it <= max_percent
@@ -42,7 +42,7 @@ pub fn to_remedy(entry: RemedyEntry, chart: Chart) -> Remedy {
     )
   }
 
-  if not shows_sum(per_hundred, 100) {
+  if not shows_amount(per_hundred) {
     fail invalid("a remedy needs a line of 100%, or sides that come to 100% each")
   }
 
