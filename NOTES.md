@@ -1,40 +1,31 @@
 # Notes
 
-## Open questions
-- Should a goal be refused if its measure has no target for that band, nor for any better one? Only a
-  critical rule is refused for that. For now such a goal is out of reach like any other, so `find` says
-  that no amount is enough, and a plan's step takes all that's available.
-
 ## Rules that must always hold
 1. Figures that don't balance to the shilling get no grade.
-2. Every trial of a remedy leaves the figures balanced, and takes no more from a heading than it holds.
-   So none uses more of an allowance, or of any other deduction, than there is.
-3. A ratio with a zero denominator is undefined, and no ratio earns a band by being rounded.
-4. The overall band is never above the ceiling of a failed critical measure.
-5. The amount found for a remedy is enough, and no smaller amount is. If none is found, none would do.
-   That goes for the overall band as well as a measure's. A sum that it's rounded up to is enough too.
-6. Every band that a remedy moves is reported, for better or for worse.
-7. The overall band is never better than every measure's. Only a ceiling makes it worse than all.
-8. Total assets equal total liabilities plus total equity, before and after a remedy.
-9. No numerator or denominator in a policy file counts a heading twice. "Total assets", "-Equipment"
+2. Every remedy leaves the figures balanced, alone or as a step of a plan. Total assets equal total
+   liabilities plus total equity, before it and after it.
+3. No remedy takes more from a heading than it holds, or what an earlier step has used. That goes for
+   a deduction, such as an allowance, and for the surplus heading together with the year's surplus.
+4. Moving surplus to another equity heading leaves `Net surplus` and `Total equity` as they were.
+5. A ratio with a zero denominator is undefined, and no ratio earns a band by being rounded.
+6. The overall band is never above the ceiling of a failed critical measure, and never better than
+   every measure's band. Only a ceiling makes it worse than all of them.
+7. Neither `deductions` nor `surplus_heading` changes the grade of any figures.
+8. No numerator or denominator in a policy file counts a heading twice. "Total assets", "-Equipment"
    is accepted, but "Total equity", "Net surplus" is refused.
-10. No remedy hands out more from the surplus heading than it and the year's surplus hold together.
-11. Moving surplus to another equity heading leaves `Net surplus` and `Total equity` as they were.
-12. Neither `deductions` nor `surplus_heading` changes the grade of any figures.
-13. A policy file is refused if a critical measure needs the lowest band, or has the best as its ceiling.
-14. A plan calls a goal met exactly when its final figures reach that band or a better one.
-15. The figures balance after every step of a plan, and no step takes what an earlier one has used.
+9. A policy file is refused if a critical measure needs the lowest band, has the best as its ceiling,
+   or has no target that would pass it.
+10. The amount found for a goal, whether for a measure or for the overall band, is enough, and no
+    smaller amount is. If none is found, none would do.
+11. A sum that's called rounded up is the first multiple of `round_to` above the amount found, and is
+    enough too. An amount that's given, to `trial` or in a step, is never rounded.
+12. The sum that a remedy or a step takes is in its printed journal entry to the shilling. So every
+    remedy has a line of 100%, or sides that come to 100% each, and those are that sum exactly.
+13. Every band that a remedy moves is reported, for better or for worse.
+14. A report warns exactly where `Total equity` falls and ends at zero or less.
+15. A plan calls a goal met exactly when its final figures reach that band or a better one.
 16. No step names income or expenses after an earlier step's remedy debits the surplus heading,
     whatever their amounts.
-17. A sum that's called rounded up is the first multiple of `round_to` above the exact amount.
-18. A plan's step takes the very sum whose journal entry it prints.
-19. A remedy without `round_to`, or with a `round_to` of 1, is never rounded, and its report says
-    nothing of rounding. Nor is an amount that's given to `trial` or in a step ever rounded.
-20. A report warns exactly where `Total equity` falls and ends at zero or less.
-21. In a policy file that's accepted, every critical measure has a target that would pass it.
-22. Every remedy has a line of 100%, or sides that come to 100% each.
-23. The sum that a remedy takes is in its journal entry to the shilling, as one line or as each side's
-    total. A side of 100% adds up to it exactly.
 
 ## Other rules
 - A critical measure whose ratio is undefined has failed, so its ceiling applies.

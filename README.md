@@ -203,6 +203,9 @@ A plan is refused, with a message that names the step, if:
 - A deduction isn't tied to the asset that it's set against, so an allowance can exceed the loans.
 - Accounts whose names differ only in case count as different accounts. So a row that's typed again in
   capitals is added in, where an exact repeat is refused.
+- A goal whose measure has no target for that band, nor for any better one, isn't refused. It's out of
+  reach like any other, so `find` says that no amount is enough, and a plan's step takes all that's
+  available.
 
 ## The library
 
