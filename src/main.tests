@@ -10,42 +10,19 @@ import ./model {
 const example: [(Str, [u8])] = embed "../example/"
 const example_policy: Str = embed "../example/policy.json"
 const example_totals: Str = embed "../example/totals.csv"
-const expected_grade: Str = embed "../test/expected/grade.txt"
-const expected_retention: Str = embed "../test/expected/retain-surplus.txt"
-const expected_sale: Str = embed "../test/expected/sell-equipment.txt"
-const expected_full_sale: Str = embed "../test/expected/sell-for-overall.txt"
-const expected_gain: Str = embed "../test/expected/sell-at-a-gain.txt"
-const expected_recovery: Str = embed "../test/expected/recover-loans.txt"
-const expected_share_issue: Str = embed "../test/expected/repay-in-shares.txt"
-const expected_plan: Str = embed "../test/expected/plan.txt"
 
 // A second cooperative, whose policy marks some of its headings.
 const marked: [(Str, [u8])] = embed "../test/marked/"
 const marked_policy: Str = embed "../test/marked/policy.json"
 const marked_totals: Str = embed "../test/marked/totals.csv"
-const expected_write_off: Str = embed "../test/expected/write-off.txt"
-const expected_provision: Str = embed "../test/expected/provide.txt"
-const expected_allocation: Str = embed "../test/expected/allocate.txt"
-const expected_last_allocation: Str = embed "../test/expected/allocate-the-rest.txt"
-const expected_finished_goal: Str = embed "../test/expected/provide-then-retain.txt"
-const expected_undone_goal: Str = embed "../test/expected/retain-then-grow.txt"
-const expected_lost_equity: Str = embed "../test/expected/provide-all-equity.txt"
-const expected_insolvent_plan: Str = embed "../test/expected/provide-then-sell-shares.txt"
 
 // Two more, each with a remedy that lifts the overall band.
 const deposits: [(Str, [u8])] = embed "../test/deposits/"
 const repayment: [(Str, [u8])] = embed "../test/repayment/"
-const expected_deposits: Str = embed "../test/expected/deposits.txt"
-const expected_repayment: Str = embed "../test/expected/repayment.txt"
 
 // The example's remedies and plans, in round sums.
 const plan_in_round_sums: Str = embed "../test/rounding/round-sums.json"
 const plan_with_nothing_to_round: Str = embed "../test/rounding/nothing-to-round.json"
-const expected_rounded_sale: Str = embed "../test/expected/rounded-sale.txt"
-const expected_rounded_retention: Str = embed "../test/expected/rounded-retention.txt"
-const expected_rounded_plan: Str = embed "../test/expected/rounded-plan.txt"
-const expected_unrounded_plan: Str = embed "../test/expected/nothing-to-round.txt"
-const expected_given_amount: Str = embed "../test/expected/given-amount.txt"
 
 const retention = "policy.json totals.csv retain-surplus.json"
 const sale = "policy.json totals.csv sell-equipment.json"
@@ -59,13 +36,29 @@ fn with_files(files: [(Str, [u8])], scene: fn()) {
   })
 }
 
+// Runs a command that has to succeed, with nothing on standard error.
+fn printed_by(command: Str) -> Text {
+  ran = run_command(command)
+  expect (ran.exit_code, ran.stderr) == (0, "")
+  ran.stdout
+}
+
+const expected_reports: [(Str, [u8])] = embed "../test/expected/"
+
+// The report that's kept under this name in test/expected/.
+fn expected(file: Str) -> Text {
+  (_, report) = expected_reports.first_where(((name, _)) => name == file)
+    else panic("there's no expected report called {file}")
+  report.utf8() else panic("{file} isn't text")
+}
+
 fn refusal(exit_code: u8, message: Str) -> CommandResult {
   CommandResult { exit_code, stderr: "bands: {message}\n" }
 }
 
 test "the example is graded" with scenarios {
   with_example(() => {
-    expect run_command("grade policy.json totals.csv") == CommandResult { stdout: expected_grade }
+    expect printed_by("grade policy.json totals.csv") == expected("grade.txt")
   })
 }
 
@@ -97,45 +90,44 @@ test "a file that can't be used is named" with scenarios {
 
 test "each of the example's remedies helps one band and harms another" with scenarios {
   with_example(() => {
-    expect run_command("find {retention} --measure 'Reserves to assets' --band Fair")
-      == CommandResult { stdout: expected_retention }
-    expect run_command("find {sale} --measure 'Cash to savings' --band Fair")
-      == CommandResult { stdout: expected_sale }
+    expect printed_by("find {retention} --measure 'Reserves to assets' --band Fair")
+      == expected("retain-surplus.txt")
+    expect printed_by("find {sale} --measure 'Cash to savings' --band Fair")
+      == expected("sell-equipment.txt")
   })
 }
 
 test "without a measure, the goal is the overall band" with scenarios {
   with_example(() => {
-    expect run_command("find {sale} --band Fair") == CommandResult { stdout: expected_full_sale }
-    expect run_command("find {sale} --band Weak").stdout.lines()[1..]
+    expect printed_by("find {sale} --band Fair") == expected("sell-for-overall.txt")
+    expect printed_by("find {sale} --band Weak").lines()[1..]
       == ["Nothing is needed: the overall band already reaches Weak."]
   })
 }
 
 test "an overall band that later falls again is found among billions" with scenarios {
   with_files(deposits, () => {
-    expect run_command("find policy.json totals.csv remedy.json --band Strong")
-      == CommandResult { stdout: expected_deposits }
+    expect printed_by("find policy.json totals.csv remedy.json --band Strong")
+      == expected("deposits.txt")
   })
 }
 
 test "the overall band can rise because a ratio becomes undefined" with scenarios {
   with_files(repayment, () => {
-    expect run_command("find policy.json totals.csv remedy.json --band Strong")
-      == CommandResult { stdout: expected_repayment }
+    expect printed_by("find policy.json totals.csv remedy.json --band Strong")
+      == expected("repayment.txt")
   })
 }
 
 test "the example's plan takes two remedies to lift the overall band" with scenarios {
   with_example(() => {
-    expect run_command("plan policy.json totals.csv plan.json")
-      == CommandResult { stdout: expected_plan }
+    expect printed_by("plan policy.json totals.csv plan.json") == expected("plan.txt")
   })
 }
 
 test "a shilling less than the amount needed leaves the ceiling in place" with scenarios {
   with_example(() => {
-    output = run_command("trial {retention} --amount 6,249,999").stdout
+    output = printed_by("trial {retention} --amount 6,249,999")
     expect output.lines().has("Reserves to assets   8.75%  <10.00%  still Weak")
     expect output.lines().has("Overall band: still Weak")
   })
@@ -183,16 +175,15 @@ test "a write-off stops at what the allowance holds" with scenarios {
     write_off = "trial policy.json totals.csv write-off.json"
     expect run_command("{write_off} --amount 17,000,000")
       == refusal(2, "the remedy can go up to UGX 2,000,000, but not UGX 17,000,000")
-    expect run_command("{write_off} --amount 2,000,000")
-      == CommandResult { stdout: expected_write_off }
+    expect printed_by("{write_off} --amount 2,000,000") == expected("write-off.txt")
   })
 }
 
 test "an allowance doesn't limit a remedy that adds to it" with scenarios {
   with_files(marked, () => {
     provision = "policy.json totals.csv provide.json"
-    expect run_command("find {provision} --measure 'Loan cover' --band Strong")
-      == CommandResult { stdout: expected_provision }
+    expect printed_by("find {provision} --measure 'Loan cover' --band Strong")
+      == expected("provide.txt")
   })
 }
 
@@ -201,12 +192,11 @@ const allocation = "policy.json totals.csv retain.json"
 test "the year's surplus can be retained, less what's already allocated" with scenarios {
   with_files(marked, () => {
     search = "find {allocation} --measure 'Reserves to assets'"
-    expect run_command("{search} --band Fair") == CommandResult { stdout: expected_allocation }
+    expect printed_by("{search} --band Fair") == expected("allocate.txt")
 
     totals = marked_totals.replace("Cash,22000000", "Cash,21000000")
     write_file("totals.csv", totals + "Already allocated,Undistributed,1000000,\n")
-    expect run_command("{search} --band Strong")
-      == CommandResult { stdout: expected_last_allocation }
+    expect printed_by("{search} --band Strong") == expected("allocate-the-rest.txt")
   })
 }
 
@@ -234,10 +224,10 @@ test "a remedy can't both hand out the surplus and change it" with scenarios {
 
 test "a later step may finish a goal, or undo one" with scenarios {
   with_files(marked, () => {
-    expect run_command("plan policy.json totals.csv provide-then-retain.json")
-      == CommandResult { stdout: expected_finished_goal }
-    expect run_command("plan policy.json totals.csv retain-then-grow.json")
-      == CommandResult { stdout: expected_undone_goal }
+    expect printed_by("plan policy.json totals.csv provide-then-retain.json")
+      == expected("provide-then-retain.txt")
+    expect printed_by("plan policy.json totals.csv retain-then-grow.json")
+      == expected("retain-then-grow.txt")
   })
 }
 
@@ -294,8 +284,8 @@ test "the amount for a measure is rounded up" with scenarios {
   with_example(() => {
     write_file("totals.csv", uneven_totals())
     add_round_to("sell-equipment.json", 100_000)
-    expect run_command("find {sale} --measure 'Cash to savings' --band Fair")
-      == CommandResult { stdout: expected_rounded_sale }
+    expect printed_by("find {sale} --measure 'Cash to savings' --band Fair")
+      == expected("rounded-sale.txt")
   })
 }
 
@@ -314,8 +304,7 @@ test "a band that only the rounded sum would lose is reported" with scenarios {
     totals = uneven_totals().replace("20,000,000", "19,200,000").replace("12,500,000", "13,300,000")
     write_file("totals.csv", totals)
     add_round_to("retain-surplus.json", 500_000)
-    expect run_command("find {retention} --band Fair")
-      == CommandResult { stdout: expected_rounded_retention }
+    expect printed_by("find {retention} --band Fair") == expected("rounded-retention.txt")
   })
 }
 
@@ -338,8 +327,7 @@ test "a plan goes on from the figures that a rounded sum leaves" with scenarios 
   with_example(() => {
     write_file("totals.csv", uneven_totals())
     write_file("plan.json", plan_in_round_sums)
-    expect run_command("plan policy.json totals.csv plan.json")
-      == CommandResult { stdout: expected_rounded_plan }
+    expect printed_by("plan policy.json totals.csv plan.json") == expected("rounded-plan.txt")
   })
 }
 
@@ -347,12 +335,10 @@ test "an amount that's given, in a step or to a trial, isn't rounded" with scena
   with_example(() => {
     write_file("totals.csv", uneven_totals())
     write_file("plan.json", plan_with_nothing_to_round)
-    expect run_command("plan policy.json totals.csv plan.json")
-      == CommandResult { stdout: expected_unrounded_plan }
+    expect printed_by("plan policy.json totals.csv plan.json") == expected("nothing-to-round.txt")
 
     add_round_to("retain-surplus.json", 500_000)
-    expect run_command("trial {retention} --amount 1,234,567")
-      == CommandResult { stdout: expected_given_amount }
+    expect printed_by("trial {retention} --amount 1,234,567") == expected("given-amount.txt")
   })
 }
 
@@ -374,7 +360,7 @@ test "the exact amount stands if the next multiple isn't available" with scenari
     add_round_to("retain.json", 6_000_000)
     remark = "That is not rounded, since UGX 6,000,000 is more than the UGX 5,000,000 available."
     expect printed_by("find {allocation} --measure 'Reserves to assets' --band Fair")
-      == with_remark(expected_allocation, remark)
+      == with_remark(expected("allocate.txt"), remark)
   })
 }
 
@@ -384,14 +370,14 @@ test "the exact amount stands if the next multiple would miss the goal" with sce
     remark =
       "That is not rounded, since UGX 50,000,000,000 would not bring the overall band to Strong."
     expect printed_by("find policy.json totals.csv remedy.json --band Strong")
-      == with_remark(expected_deposits, remark)
+      == with_remark(expected("deposits.txt"), remark)
   })
 }
 
 test "an amount that's found comes with a warning if it wipes out the equity" with scenarios {
   with_files(marked, () => {
     expect printed_by("find policy.json totals.csv provide.json --band Fair")
-      == expected_lost_equity
+      == expected("provide-all-equity.txt")
   })
 }
 
@@ -413,7 +399,7 @@ test "a trial warns once the last shilling of equity is gone" with scenarios {
 test "each step warns by its own figures, and so does the whole plan" with scenarios {
   with_files(marked, () => {
     expect printed_by("plan policy.json totals.csv provide-then-sell-shares.json")
-      == expected_insolvent_plan
+      == expected("provide-then-sell-shares.txt")
   })
 }
 
@@ -463,7 +449,7 @@ test "a sale at a gain is accepted, and so is a critical measure with only a bet
     write_file("policy.json", example_policy.replace(`"Fair": {"at_least": 10}, `, ""))
     write_file("remedy.json", sale_at_a_gain)
     expect printed_by("trial policy.json totals.csv remedy.json --amount 1,000,003")
-      == expected_gain
+      == expected("sell-at-a-gain.txt")
   })
 }
 
@@ -475,7 +461,8 @@ const loan_recovery = """
 test "an entry that's split on both sides isn't a shilling short of its amount" with scenarios {
   with_example(() => {
     write_file("remedy.json", loan_recovery)
-    expect printed_by_find("remedy.json", "Cash to savings", "Fair") == expected_recovery
+    expect printed_by_find("remedy.json", "Cash to savings", "Fair")
+      == expected("recover-loans.txt")
   })
 }
 
@@ -488,7 +475,7 @@ test "nor is it a shilling over its amount and its at_most" with scenarios {
   with_example(() => {
     write_file("remedy.json", repayment_in_shares)
     expect printed_by("trial policy.json totals.csv remedy.json --amount 1,000,001")
-      == expected_share_issue
+      == expected("repay-in-shares.txt")
   })
 }
 
@@ -523,12 +510,6 @@ fn write_remedy(edit rng: random.Rng, policy: PolicyFile) -> RemedyFile {
     expect run_command("trial policy.json totals.csv remedy.json --amount 0")
       == refusal(2, "remedy.json: {misuse_of(heading)}")
   }
-}
-
-fn printed_by(command: Str) -> Text {
-  ran = run_command(command)
-  expect (ran.exit_code, ran.stderr) == (0, "")
-  ran.stdout
 }
 
 // The lines of the printed table whose first column has this title.
@@ -782,9 +763,11 @@ test "the generated remedies make every kind of move and finding" with scenarios
   })
 }
 
-fn run_plan(steps: [StepFile]) -> CommandResult {
+// The plan starts from supplied.csv, since totals.csv is retyped after each step.
+const plan_command = "plan policy.json supplied.csv plan.json"
+
+fn write_plan(steps: [StepFile]) {
   write_file("plan.json", json.encode(PlanFile { name: "A plan", steps }))
-  run_command("plan policy.json supplied.csv plan.json")
 }
 
 // Draws remedies until one may follow these steps, and expects the others to be refused.
@@ -793,7 +776,8 @@ fn write_next_remedy(edit rng: random.Rng, policy: PolicyFile, earlier: [StepFil
     remedy = write_remedy(edit rng, policy)
     steps = earlier + [StepFile { remedy, amount: 0 }]
     heading = PlanFile { name: "A plan", steps }.misused_heading(policy) else return remedy
-    expect run_plan(steps) == refusal(2, "step {steps.size}: {late_change_of(heading)}")
+    write_plan(steps)
+    expect run_command(plan_command) == refusal(2, "step {steps.size}: {late_change_of(heading)}")
   }
 }
 
@@ -808,8 +792,8 @@ fn next_step(
   remedy = write_next_remedy(edit rng, policy, earlier)
   most = remedy.available(policy, ledger)
   too_much = "the remedy can go up to UGX {most}, but not UGX {most + 1}"
-  expect run_plan(earlier + [StepFile { remedy, amount: most + 1 }])
-    == refusal(2, "step {earlier.size + 1}: {too_much}")
+  write_plan(earlier + [StepFile { remedy, amount: most + 1 }])
+  expect run_command(plan_command) == refusal(2, "step {earlier.size + 1}: {too_much}")
 
   if rng.below(3) == 0 {
     amount = min(rng.below(100), most)
@@ -838,12 +822,12 @@ fn checked_plan(edit rng: random.Rng) -> Text {
     if output.contains("Journal entry") { ledger = posted(output, ledger) }
   }
 
-  ran = run_plan(steps)
-  expect (ran.exit_code, ran.stderr) == (0, "")
-  (told, rest) = ran.stdout.cut_text("\nThe whole plan\n\n")
+  write_plan(steps)
+  report = printed_by(plan_command)
+  (told, rest) = report.cut_text("\nThe whole plan\n\n")
   expect told == opening
   expect_whole_plan(rest else panic("the whole plan is missing"), policy, steps, supplied, ledger)
-  ran.stdout
+  report
 }
 
 fn expect_whole_plan(
