@@ -1,13 +1,15 @@
 // These tests run the real main on a simulated machine.
 import json
 import random
-import server/scenarios { CommandResult, read_file, run_command, write_file }
+import server/scenarios { read_file, run_command, write_file }
+import ./command_tests/printed { announced_amount, last_paragraph, posted, rows_under, with_remark }
+import ./command_tests/refusals { lack_of_target, late_change_of, misuse_of, refusal }
+import ./command_tests/running { expected, printed_by, printed_by_find, with_example, with_files }
 import ./model {
   Ledger, PlanFile, PolicyFile, RemedyFile, StepFile, band_name, change, draw_ledger, draw_policy,
   draw_remedy, draw_split_remedy, warnings,
 }
 
-const example: [(Str, [u8])] = embed "../example/"
 const example_policy: Str = embed "../example/policy.json"
 const example_totals: Str = embed "../example/totals.csv"
 
@@ -26,35 +28,6 @@ const plan_with_nothing_to_round: Str = embed "../test/rounding/nothing-to-round
 
 const retention = "policy.json totals.csv retain-surplus.json"
 const sale = "policy.json totals.csv sell-equipment.json"
-
-fn with_example(scene: fn()) { with_files(example, scene) }
-
-fn with_files(files: [(Str, [u8])], scene: fn()) {
-  scenarios.run(main, autostart: false, () => {
-    for (name, contents) in files { write_file(name, contents) }
-    scene()
-  })
-}
-
-// Runs a command that has to succeed, with nothing on standard error.
-fn printed_by(command: Str) -> Text {
-  ran = run_command(command)
-  expect (ran.exit_code, ran.stderr) == (0, "")
-  ran.stdout
-}
-
-const expected_reports: [(Str, [u8])] = embed "../test/expected/"
-
-// The report that's kept under this name in test/expected/.
-fn expected(file: Str) -> Text {
-  (_, report) = expected_reports.first_where(((name, _)) => name == file)
-    else panic("there's no expected report called {file}")
-  report.utf8() else panic("{file} isn't text")
-}
-
-fn refusal(exit_code: u8, message: Str) -> CommandResult {
-  CommandResult { exit_code, stderr: "bands: {message}\n" }
-}
 
 test "the example is graded" with scenarios {
   with_example(() => {
@@ -211,10 +184,6 @@ test "a deficit reduces the surplus that was brought forward" with scenarios {
   })
 }
 
-fn misuse_of(heading: Str) -> Text {
-  "a remedy that debits the surplus heading \"{heading}\" can't name income or expenses"
-}
-
 test "a remedy can't both hand out the surplus and change it" with scenarios {
   with_files(marked, () => {
     expect run_command("trial policy.json totals.csv retain-less-fee.json --amount 1,000")
@@ -229,10 +198,6 @@ test "a later step may finish a goal, or undo one" with scenarios {
     expect printed_by("plan policy.json totals.csv retain-then-grow.json")
       == expected("retain-then-grow.txt")
   })
-}
-
-fn late_change_of(heading: Str) -> Text {
-  "an earlier step debits the surplus heading \"{heading}\", so this one can't name income or expenses"
 }
 
 test "a plan can't hand out the surplus twice, or hand it out and then lose it" with scenarios {
@@ -350,11 +315,6 @@ test "a round_to of zero is refused" with scenarios {
   })
 }
 
-// Adds a line to the end of a report's first paragraph.
-fn with_remark(report: Str, remark: Str) -> Text {
-  report.replace("\n\nJournal entry", "\n{remark}\n\nJournal entry")
-}
-
 test "the exact amount stands if the next multiple isn't available" with scenarios {
   with_files(marked, () => {
     add_round_to("retain.json", 6_000_000)
@@ -401,11 +361,6 @@ test "each step warns by its own figures, and so does the whole plan" with scena
     expect printed_by("plan policy.json totals.csv provide-then-sell-shares.json")
       == expected("provide-then-sell-shares.txt")
   })
-}
-
-fn lack_of_target(measure: Str, band: Str) -> CommandResult {
-  reason = "it's critical and needs {band}, but has no target for that band or a better one"
-  refusal(2, "policy.json: measure \"{measure}\": {reason}")
 }
 
 test "a critical measure that no figures could pass is refused, and named" with scenarios {
@@ -512,28 +467,8 @@ fn write_remedy(edit rng: random.Rng, policy: PolicyFile) -> RemedyFile {
   }
 }
 
-// The lines of the printed table whose first column has this title.
-fn table_under(title: Str, output: Str) -> List<Str> {
-  paragraph = output.split_text("\n\n").first_where(part => part.starts_with("{title}  "))
-    else panic("there's no {title} table in: {output}")
-  paragraph.lines()
-}
-
-fn cells(row: Str) -> List<Text> {
-  row.split_text("  ").filter(cell => not cell.is_blank()).map(cell => "{cell.trim()}")
-}
-
-fn rows_under(title: Str, output: Str) -> List<List<Text>> {
-  table_under(title, output)[1..].map(cells)
-}
-
-fn last_paragraph(output: Str) -> List<Text> {
-  paragraph = output.split_text("\n\n").last() else panic("a split has at least one part")
-  paragraph.lines().map(line => "{line}")
-}
-
 test "a printed grade agrees with a plain model" (seed: u32) with scenarios {
-  scenarios.run(main, autostart: false, () => {
+  with_files([], () => {
     var rng = random.new(seed)
     (policy, ledger) = write_cooperative(edit rng)
     output = printed_by("grade policy.json totals.csv")
@@ -545,7 +480,7 @@ test "a printed grade agrees with a plain model" (seed: u32) with scenarios {
 }
 
 test "deductions and a surplus heading change nothing in a grade" (seed: u32) with scenarios {
-  scenarios.run(main, autostart: false, () => {
+  with_files([], () => {
     var rng = random.new(seed)
     (policy, _) = write_cooperative(edit rng)
     write_file("unmarked.json", json.encode(PolicyFile {
@@ -557,20 +492,6 @@ test "deductions and a surplus heading change nothing in a grade" (seed: u32) wi
     expect printed_by("grade policy.json totals.csv")
       == printed_by("grade unmarked.json totals.csv")
   })
-}
-
-// Posts the printed journal entry, as the treasurer would.
-fn posted(output: Str, ledger: Ledger) -> Ledger {
-  var after = copy ledger
-  entry = table_under("Journal entry", output)
-  for row in entry[1..] {
-    [heading, amount] = cells(row) else panic("this isn't a line of an entry: {row}")
-    shillings = amount.to_int() else panic("this isn't an amount: {amount}")
-    is_credit = row.size == entry[0].size  // Only a credit reaches the last column.
-    after.balances.get_or_insert(heading, 0) += if is_credit { -shillings } else { shillings }
-  }
-
-  after
 }
 
 // Expects the report to give the remedy's entry for this amount, and just what that entry does.
@@ -649,15 +570,6 @@ fn checked_finding(
   output
 }
 
-fn printed_by_find(remedy_file: Str, measure: Text?, band: Str) -> Text {
-  option = if measure is some(name) { "--measure '{name}' " } else { "" }
-  printed_by("find policy.json totals.csv {remedy_file} {option}--band {band}")
-}
-
-fn announced_amount(output: Str, goal: Str) -> Int? {
-  output.lines()[1].trim_prefix("It takes UGX ").trim_suffix(" to bring {goal}.").to_int()
-}
-
 // Runs `find` on a copy of the remedy that has no round_to.
 fn checked_exact_finding(
   policy: PolicyFile,
@@ -694,7 +606,7 @@ fn checked_exact_finding(
 
 test "a remedy's report shows just the moves that its journal entry makes" (seed: u32)
     with scenarios {
-  scenarios.run(main, autostart: false, () => {
+  with_files([], () => {
     var rng = random.new(seed)
     _ = checked_trial(edit rng)
     _ = checked_search(edit rng)
@@ -703,7 +615,7 @@ test "a remedy's report shows just the moves that its journal entry makes" (seed
 
 test "a remedy that's split on both sides posts its amount to the shilling" (seed: u32)
     with scenarios {
-  scenarios.run(main, autostart: false, () => {
+  with_files([], () => {
     var rng = random.new(seed)
     (policy, ledger) = write_cooperative(edit rng)
 
@@ -742,7 +654,7 @@ const rounding_remarks: List<Text> = ["Rounded up", "is more than the", "would n
 const equity_falls: List<Text> = ["to UGX 0, so", "to UGX -", "from UGX 0 to", "from UGX -"]
 
 test "the generated remedies make every kind of move and finding" with scenarios {
-  scenarios.run(main, autostart: false, () => {
+  with_files([], () => {
     var rng = random.new(1)
     trials = List.filled_by(100, _ => checked_trial(edit rng)).join("")
     searches = List.filled_by(400, _ => checked_search(edit rng)).join("")
@@ -859,14 +771,14 @@ fn expect_whole_plan(
 }
 
 test "a plan's report agrees with taking its steps one by one" (seed: u32) with scenarios {
-  scenarios.run(main, autostart: false, () => {
+  with_files([], () => {
     var rng = random.new(seed)
     _ = checked_plan(edit rng)
   })
 }
 
 test "the generated plans have every kind of step and verdict" with scenarios {
-  scenarios.run(main, autostart: false, () => {
+  with_files([], () => {
     var rng = random.new(1)
     plans = List.filled_by(300, _ => checked_plan(edit rng)).join("")
     for words in [
