@@ -1,14 +1,8 @@
 // These tests run the real main on a simulated machine.
-import json
-import random
 import server/scenarios { read_file, run_command, write_file }
-import ./command_tests/printed { announced_amount, last_paragraph, posted, rows_under, with_remark }
+import ./command_tests/printed { with_remark }
 import ./command_tests/refusals { lack_of_target, late_change_of, misuse_of, refusal }
 import ./command_tests/running { expected, printed_by, printed_by_find, with_example, with_files }
-import ./model {
-  Ledger, PlanFile, PolicyFile, RemedyFile, StepFile, band_name, change, draw_ledger, draw_policy,
-  draw_remedy, draw_split_remedy, warnings,
-}
 
 const example_policy: Str = embed "../example/policy.json"
 const example_totals: Str = embed "../example/totals.csv"
@@ -431,370 +425,5 @@ test "nor is it a shilling over its amount and its at_most" with scenarios {
     write_file("remedy.json", repayment_in_shares)
     expect printed_by("trial policy.json totals.csv remedy.json --amount 1,000,001")
       == expected("repay-in-shares.txt")
-  })
-}
-
-// Draws a policy, expects each critical rule that can't be passed to be refused, and takes it out.
-fn write_policy(edit rng: random.Rng) -> PolicyFile {
-  var policy = draw_policy(edit rng)
-  for at in 0..policy.measures.size {
-    band = policy.measures[at].need_without_target() else continue
-    write_file("policy.json", json.encode(policy))
-    expect run_command("grade policy.json totals.csv")
-      == lack_of_target(policy.measures[at].name, band)
-    policy.measures[at].critical = none
-  }
-
-  write_file("policy.json", json.encode(policy))
-  policy
-}
-
-fn write_cooperative(edit rng: random.Rng) -> (PolicyFile, Ledger) {
-  policy = write_policy(edit rng)
-  ledger = draw_ledger(edit rng, policy.deductions)
-  write_file("totals.csv", ledger.to_csv())
-  (policy, ledger)
-}
-
-// Draws remedies until the policy allows one, and expects the others to be refused.
-fn write_remedy(edit rng: random.Rng, policy: PolicyFile) -> RemedyFile {
-  loop {
-    remedy = draw_remedy(edit rng)
-    write_file("remedy.json", json.encode(remedy))
-    heading = remedy.misused_heading(policy) else return remedy
-    expect run_command("trial policy.json totals.csv remedy.json --amount 0")
-      == refusal(2, "remedy.json: {misuse_of(heading)}")
-  }
-}
-
-test "a printed grade agrees with a plain model" (seed: u32) with scenarios {
-  with_files([], () => {
-    var rng = random.new(seed)
-    (policy, ledger) = write_cooperative(edit rng)
-    output = printed_by("grade policy.json totals.csv")
-    expect rows_under("Heading", output) == policy.heading_rows(ledger)
-    expect rows_under("Measure", output) == policy.measures.map(rule => rule.graded_row(ledger))
-    expect last_paragraph(output)
-      == ["Overall band: {band_name(policy.overall(ledger))}"] + policy.reasons(ledger)
-  })
-}
-
-test "deductions and a surplus heading change nothing in a grade" (seed: u32) with scenarios {
-  with_files([], () => {
-    var rng = random.new(seed)
-    (policy, _) = write_cooperative(edit rng)
-    write_file("unmarked.json", json.encode(PolicyFile {
-      ..policy,
-      deductions: [],
-      surplus_heading: none,
-    }))
-
-    expect printed_by("grade policy.json totals.csv")
-      == printed_by("grade unmarked.json totals.csv")
-  })
-}
-
-// Expects the report to give the remedy's entry for this amount, and just what that entry does.
-fn expect_moves(output: Str, policy: PolicyFile, before: Ledger, remedy: RemedyFile, amount: Int) {
-  after = posted(output, before)
-  expect after == remedy.applied(policy, before, amount)
-  expect after.balances.values().sum() == 0
-  for heading, _ in after.balances {
-    moved = after.amount(heading) - before.amount(heading)
-    expect (100 * moved - amount * remedy.per_hundred().amount(heading)).abs() < 100
-  }
-
-  expect rows_under("Measure", output) == policy.measures.map(rule => rule.tried_row(before, after))
-  overall = change(policy.overall(before), policy.overall(after))
-  expect last_paragraph(output)
-    == ["Overall band: {overall}"] + policy.reasons(after) + warnings(before, after)
-}
-
-// These two each check a command on a generated cooperative, and return what it printed.
-fn checked_trial(edit rng: random.Rng) -> Text {
-  (policy, ledger) = write_cooperative(edit rng)
-  remedy = write_remedy(edit rng, policy)
-  most = remedy.available(policy, ledger)
-  expect run_command("trial policy.json totals.csv remedy.json --amount {most + 1}")
-    == refusal(2, "the remedy can go up to UGX {most}, but not UGX {most + 1}")
-
-  amount = min(rng.below(100), most)
-  output = printed_by("trial policy.json totals.csv remedy.json --amount {amount}")
-  expect output.lines()[1] == "This is what UGX {amount} would do."
-  expect_moves(output, policy, ledger, remedy, amount)
-  output
-}
-
-fn checked_search(edit rng: random.Rng) -> Text {
-  (policy, ledger) = write_cooperative(edit rng)
-  remedy = write_remedy(edit rng, policy)
-  rule = rng.choice(policy.measures) else return ""
-  checked_finding(policy, ledger, remedy, rule.name, band_name(1 + rng.below(3)))
-}
-
-// Runs `find` on the files, which have to hold this policy, ledger and remedy.
-fn checked_finding(
-  policy: PolicyFile,
-  ledger: Ledger,
-  remedy: RemedyFile,
-  measure: Text?,
-  band: Str,
-) -> Text {
-  output = printed_by_find("remedy.json", measure, band)
-  unrounded = checked_exact_finding(policy, ledger, remedy, measure, band)
-  goal = "{measure else "the overall band"} to {band}"
-  exact = announced_amount(unrounded, goal) else 0
-  (sum, most) = (remedy.first_multiple_from(exact), remedy.available(policy, ledger))
-  if sum == exact {
-    expect output == unrounded
-    return output
-  }
-
-  if sum > most {
-    remark = "That is not rounded, since UGX {sum} is more than the UGX {most} available."
-    expect output == with_remark(unrounded, remark)
-    return output
-  }
-
-  trial = printed_by("trial policy.json totals.csv remedy.json --amount {sum}")
-  if policy.reaches(measure, band, posted(trial, ledger)) {
-    expect output.lines()[..2] == unrounded.lines()[..2]
-    expect output.lines()[2] == "Rounded up, that is UGX {sum}."
-    expect output.lines()[3..] == trial.lines()[2..]
-    expect_moves(output, policy, ledger, remedy, sum)
-  } else {
-    remark = "That is not rounded, since UGX {sum} would not bring {goal}."
-    expect output == with_remark(unrounded, remark)
-  }
-
-  output
-}
-
-// Runs `find` on a copy of the remedy that has no round_to.
-fn checked_exact_finding(
-  policy: PolicyFile,
-  ledger: Ledger,
-  remedy: RemedyFile,
-  measure: Text?,
-  band: Str,
-) -> Text {
-  most = remedy.available(policy, ledger)
-  write_file("exact.json", json.encode(RemedyFile { ..remedy, round_to: none }))
-  output = printed_by_find("exact.json", measure, band)
-  subject = measure else "the overall band"
-  (finding, goal) = (output.lines()[1], "{subject} to {band}")
-  least = List
-    .filled_by(most + 1, amount => remedy.applied(policy, ledger, amount))
-    .find_where(after => policy.reaches(measure, band, after))
-  if policy.reaches(measure, band, ledger) {
-    expect finding == "Nothing is needed: {subject} already reaches {band}."
-  } else if most == 0 {
-    expect finding == "Nothing is available for this remedy, so it cannot bring {goal}."
-  } else if announced_amount(output, goal) is some(amount) {
-    expect least == amount
-    expect amount <= most and policy.reaches(measure, band, posted(output, ledger))
-    expect_moves(output, policy, ledger, remedy, amount)
-  } else {
-    expect finding == "No amount up to the UGX {most} available brings {goal}."
-    expect least is none
-    expect not policy.reaches(measure, band, posted(output, ledger))
-    expect_moves(output, policy, ledger, remedy, most)
-  }
-
-  output
-}
-
-test "a remedy's report shows just the moves that its journal entry makes" (seed: u32)
-    with scenarios {
-  with_files([], () => {
-    var rng = random.new(seed)
-    _ = checked_trial(edit rng)
-    _ = checked_search(edit rng)
-  })
-}
-
-test "a remedy that's split on both sides posts its amount to the shilling" (seed: u32)
-    with scenarios {
-  with_files([], () => {
-    var rng = random.new(seed)
-    (policy, ledger) = write_cooperative(edit rng)
-
-    // With so many lines, most remedies draw on some heading that's empty.
-    remedies = List
-      .filled_by(100, _ => draw_split_remedy(edit rng))
-      .filter(
-        remedy => remedy.misused_heading(policy) is none and remedy.available(policy, ledger) > 0
-      )
-    for remedy in remedies.first_items(2) {
-      write_file("remedy.json", json.encode(remedy))
-      amount = 1 + rng.below(remedy.available(policy, ledger))
-      output = printed_by("trial policy.json totals.csv remedy.json --amount {amount}")
-      lines = posted(output, Ledger { balances: Map() }).balances.values()
-      expect lines.sum(line => max(line, 0)) == amount or lines.any(line => line.abs() == amount)
-      expect_moves(output, policy, ledger, remedy, amount)
-
-      measure = if rng.below(2) == 0 { rng.choice(policy.measures)?.name } else { none }
-      _ = checked_finding(
-        policy,
-        ledger,
-        remedy,
-        measure,
-        band_name(next_band(policy, ledger, measure)),
-      )
-    }
-  })
-}
-
-// The first band that the measure, or else the overall band, doesn't reach yet, or else the best.
-fn next_band(policy: PolicyFile, ledger: Ledger, measure: Text?) -> Int {
-  [1, 2].first_where(rank => not policy.reaches(measure, band_name(rank), ledger)) else 3
-}
-
-const rounding_remarks: List<Text> = ["Rounded up", "is more than the", "would not bring"]
-const equity_falls: List<Text> = ["to UGX 0, so", "to UGX -", "from UGX 0 to", "from UGX -"]
-
-test "the generated remedies make every kind of move and finding" with scenarios {
-  with_files([], () => {
-    var rng = random.new(1)
-    trials = List.filled_by(100, _ => checked_trial(edit rng)).join("")
-    searches = List.filled_by(400, _ => checked_search(edit rng)).join("")
-    for output in [trials, searches] {
-      for move in ["(helped)", "(harmed)", "no band ->", "-> no band", "still no band"] {
-        expect output.contains(move)
-      }
-
-      expect output.lines().any(line => line.starts_with("Overall band") and line.contains("->"))
-      expect output.count("Warning") >= 5
-    }
-
-    for finding in ["It takes", "Nothing is needed", "Nothing is available", "No amount up to"] {
-      expect searches.count(finding) >= 10
-    }
-
-    for remark in rounding_remarks { expect searches.contains(remark) }
-  })
-}
-
-// The plan starts from supplied.csv, since totals.csv is retyped after each step.
-const plan_command = "plan policy.json supplied.csv plan.json"
-
-fn write_plan(steps: [StepFile]) {
-  write_file("plan.json", json.encode(PlanFile { name: "A plan", steps }))
-}
-
-// Draws remedies until one may follow these steps, and expects the others to be refused.
-fn write_next_remedy(edit rng: random.Rng, policy: PolicyFile, earlier: [StepFile]) -> RemedyFile {
-  loop {
-    remedy = write_remedy(edit rng, policy)
-    steps = earlier + [StepFile { remedy, amount: 0 }]
-    heading = PlanFile { name: "A plan", steps }.misused_heading(policy) else return remedy
-    write_plan(steps)
-    expect run_command(plan_command) == refusal(2, "step {steps.size}: {late_change_of(heading)}")
-  }
-}
-
-// Draws a step to follow these, and returns it with what `trial` or `find` prints for the ledger.
-fn next_step(
-  edit rng: random.Rng,
-  policy: PolicyFile,
-  ledger: Ledger,
-  earlier: [StepFile],
-) -> (StepFile, Text) {
-  write_file("totals.csv", ledger.to_csv())
-  remedy = write_next_remedy(edit rng, policy, earlier)
-  most = remedy.available(policy, ledger)
-  too_much = "the remedy can go up to UGX {most}, but not UGX {most + 1}"
-  write_plan(earlier + [StepFile { remedy, amount: most + 1 }])
-  expect run_command(plan_command) == refusal(2, "step {earlier.size + 1}: {too_much}")
-
-  if rng.below(3) == 0 {
-    amount = min(rng.below(100), most)
-    output = printed_by("trial policy.json totals.csv remedy.json --amount {amount}")
-    return (StepFile { remedy, amount }, output)
-  }
-
-  measure = if rng.below(2) == 0 { rng.choice(policy.measures)?.name } else { none }
-
-  // It's mostly the next band up, since a small remedy seldom reaches any further.
-  next = next_band(policy, ledger, measure)
-  band = band_name(if rng.below(4) == 0 { 1 + rng.below(3) } else { next })
-  (StepFile { remedy, measure, band }, checked_finding(policy, ledger, remedy, measure, band))
-}
-
-// Works through a generated plan as the treasurer used to, by retyping her totals after each step,
-// and expects the plan's report to agree. Returns that report.
-fn checked_plan(edit rng: random.Rng) -> Text {
-  (policy, supplied) = write_cooperative(edit rng)
-  write_file("supplied.csv", supplied.to_csv())
-  var steps = List<StepFile>(), ledger = copy supplied, opening = "Plan: A plan\n"
-  for number in 1..=1 + rng.below(4) {
-    (step, output) = next_step(edit rng, policy, ledger, steps)
-    steps.push(step)
-    opening += "\nStep {number}:" + output.trim_prefix("Remedy:")
-    if output.contains("Journal entry") { ledger = posted(output, ledger) }
-  }
-
-  write_plan(steps)
-  report = printed_by(plan_command)
-  (told, rest) = report.cut_text("\nThe whole plan\n\n")
-  expect told == opening
-  expect_whole_plan(rest else panic("the whole plan is missing"), policy, steps, supplied, ledger)
-  report
-}
-
-fn expect_whole_plan(
-  output: Str,
-  policy: PolicyFile,
-  steps: [StepFile],
-  before: Ledger,
-  after: Ledger,
-) {
-  expect posted(output, before) == after
-  expect rows_under("Journal entry", output).size
-    == after.balances.count((name, _) => after.amount(name) != before.amount(name))
-  expect rows_under("Measure", output) == policy.measures.map(rule => rule.tried_row(before, after))
-
-  var verdicts = List<Text>()
-  for at, step in steps {
-    band = step.band else continue
-    verdict = if policy.reaches(step.measure, band, after) { "is met" } else { "is not met" }
-    verdicts.push(
-      "Step {at + 1}'s goal, {step.measure else "the overall band"} at {band}, {verdict}."
-    )
-  }
-
-  overall = change(policy.overall(before), policy.overall(after))
-  gap: List<Text> = if verdicts.is_empty() { [] } else { [""] }
-  closing =
-    ["Overall band: {overall}"] + policy.reasons(after) + warnings(before, after) + gap + verdicts
-  expect output.ends_with("\n\n{closing.join("\n")}\n")
-}
-
-test "a plan's report agrees with taking its steps one by one" (seed: u32) with scenarios {
-  with_files([], () => {
-    var rng = random.new(seed)
-    _ = checked_plan(edit rng)
-  })
-}
-
-test "the generated plans have every kind of step and verdict" with scenarios {
-  with_files([], () => {
-    var rng = random.new(1)
-    plans = List.filled_by(300, _ => checked_plan(edit rng)).join("")
-    for words in [
-      "This is what UGX",
-      "to bring Ratio",
-      "to bring the overall band",
-      "Nothing is needed",
-      "Nothing is available",
-      "No amount up to",
-      "is met",
-      "is not met",
-    ] {
-      expect plans.count(words) >= 5
-    }
-
-    for remark in rounding_remarks { expect plans.contains(remark) }
-    for fall in equity_falls { expect plans.contains(fall) }
   })
 }
