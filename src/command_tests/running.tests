@@ -2,7 +2,6 @@
 import server/scenarios { run_command, write_file }
 import ../main
 
-const example: [(Str, [u8])] = embed "../../example/"
 const expected_reports: [(Str, [u8])] = embed "../../test/expected/"
 
 pub fn with_files(files: [(Str, [u8])], scene: fn()) {
@@ -11,8 +10,6 @@ pub fn with_files(files: [(Str, [u8])], scene: fn()) {
     scene()
   })
 }
-
-pub fn with_example(scene: fn()) { with_files(example, scene) }
 
 // Runs a command that has to succeed, with nothing on standard error.
 pub fn printed_by(command: Str) -> Text {
