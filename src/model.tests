@@ -291,6 +291,11 @@ pub fn RemedyFile.available(self, policy: PolicyFile, ledger: Ledger) -> Int {
   amount
 }
 
+// The ledger after each amount that's available, from zero up.
+pub fn RemedyFile.outcomes(self, policy: PolicyFile, ledger: Ledger) -> List<Ledger> {
+  List.filled_by(@available(policy, ledger) + 1, amount => @applied(policy, ledger, amount))
+}
+
 pub fn RemedyFile.first_multiple_from(self, amount: Int) -> Int {
   unit = @round_to else return amount
   var sum = 0

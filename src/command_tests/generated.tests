@@ -42,3 +42,32 @@ pub fn write_remedy(edit rng: random.Rng, policy: PolicyFile) -> RemedyFile {
 pub fn next_band(policy: PolicyFile, ledger: Ledger, measure: Text?) -> Int {
   [1, 2].first_where(rank => not policy.reaches(measure, band_name(rank), ledger)) else 3
 }
+
+// The remedy reaches the goal, but its `round_to` is a larger amount that misses it again.
+pub data Overshoot {
+  policy: PolicyFile,
+  ledger: Ledger,
+  remedy: RemedyFile,
+  measure: Text,
+  band: Text,
+}
+
+// Chance gives only about one of these in 600 searches, so this has the model look for one.
+pub fn write_overshoot(edit rng: random.Rng) -> Overshoot {
+  loop {
+    (policy, ledger) = write_cooperative(edit rng)
+    drawn = write_remedy(edit rng, policy)
+    outcomes = drawn.outcomes(policy, ledger)
+    for rule in policy.measures {
+      band = band_name(next_band(policy, ledger, rule.name))
+      reached = outcomes.map(after => policy.reaches(rule.name, band, after))
+      least = reached.find(true) else continue
+      further = reached[least..].find(false) else continue
+      if least == 0 { continue }
+
+      remedy = RemedyFile { ..drawn, round_to: least + further }
+      write_file("remedy.json", json.encode(remedy))
+      return Overshoot { policy, ledger, remedy, measure: rule.name, band }
+    }
+  }
+}

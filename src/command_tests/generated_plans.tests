@@ -3,8 +3,8 @@ import json
 import random
 import server/scenarios { run_command, write_file }
 import ../model { Ledger, PlanFile, PolicyFile, RemedyFile, StepFile, band_name, change, warnings }
-import ./generated { next_band, write_cooperative, write_remedy }
-import ./generated_remedies { checked_finding, rounding_remarks }
+import ./generated { Overshoot, next_band, write_cooperative, write_overshoot, write_remedy }
+import ./generated_remedies { checked_finding }
 import ./printed { posted, rows_under }
 import ./refusals { late_change_of, refusal }
 import ./running { printed_by, with_files }
@@ -83,14 +83,17 @@ fn expect_whole_plan(
   expect output.ends_with("\n\n{closing.join("\n")}\n")
 }
 
-// Works through a generated plan as the treasurer used to, by retyping her totals after each step,
-// and expects the plan's report to agree. Returns that report.
-fn checked_plan(edit rng: random.Rng) -> Text {
-  (policy, supplied) = write_cooperative(edit rng)
-  write_file("supplied.csv", supplied.to_csv())
+// Works through a plan as the treasurer used to, by retyping her totals after each step, and
+// expects the plan's report to agree. Up to three drawn steps follow `first`. Returns that report.
+fn checked_plan_from(
+  edit rng: random.Rng,
+  policy: PolicyFile,
+  supplied: Ledger,
+  first: (StepFile, Text),
+) -> Text {
   var steps = List<StepFile>(), ledger = copy supplied, opening = "Plan: A plan\n"
   for number in 1..=1 + rng.below(4) {
-    (step, output) = next_step(edit rng, policy, ledger, steps)
+    (step, output) = if number == 1 { first } else { next_step(edit rng, policy, ledger, steps) }
     steps.push(step)
     opening += "\nStep {number}:" + output.trim_prefix("Remedy:")
     if output.contains("Journal entry") { ledger = posted(output, ledger) }
@@ -104,10 +107,28 @@ fn checked_plan(edit rng: random.Rng) -> Text {
   report
 }
 
+fn checked_plan(edit rng: random.Rng) -> Text {
+  (policy, supplied) = write_cooperative(edit rng)
+  write_file("supplied.csv", supplied.to_csv())
+  first = next_step(edit rng, policy, supplied, [])
+  checked_plan_from(edit rng, policy, supplied, first)
+}
+
 test "a plan's report agrees with taking its steps one by one" (seed: u32) with scenarios {
   with_files([], () => {
     var rng = random.new(seed)
     _ = checked_plan(edit rng)
+  })
+}
+
+test "a plan goes on from the exact amount if rounding would overshoot" (seed: u32) with scenarios {
+  with_files([], () => {
+    var rng = random.new(seed)
+    Overshoot { policy, ledger, remedy, measure, band } = write_overshoot(edit rng)
+    write_file("supplied.csv", ledger.to_csv())
+    output = checked_finding(policy, ledger, remedy, measure, band)
+    first = (StepFile { remedy, measure, band }, output)
+    expect checked_plan_from(edit rng, policy, ledger, first).contains("would not bring")
   })
 }
 
@@ -130,7 +151,7 @@ test "the generated plans have every kind of step and verdict" with scenarios {
       expect plans.count(words) >= 5
     }
 
-    for remark in rounding_remarks { expect plans.contains(remark) }
+    for remark in ["Rounded up", "is more than the"] { expect plans.contains(remark) }
     for fall in equity_falls { expect plans.contains(fall) }
   })
 }

@@ -3,7 +3,7 @@ import json
 import random
 import server/scenarios { run_command, write_file }
 import ../model { Ledger, PolicyFile, RemedyFile, band_name, change, draw_split_remedy, warnings }
-import ./generated { next_band, write_cooperative, write_remedy }
+import ./generated { Overshoot, next_band, write_cooperative, write_overshoot, write_remedy }
 import ./printed { announced_amount, last_paragraph, posted, rows_under, with_remark }
 import ./refusals { refusal }
 import ./running { printed_by, printed_by_find, with_files }
@@ -52,9 +52,7 @@ fn checked_exact_finding(
   output = printed_by_find("exact.json", measure, band)
   subject = measure else "the overall band"
   (finding, goal) = (output.lines()[1], "{subject} to {band}")
-  least = List
-    .filled_by(most + 1, amount => remedy.applied(policy, ledger, amount))
-    .find_where(after => policy.reaches(measure, band, after))
+  least = remedy.outcomes(policy, ledger).find_where(after => policy.reaches(measure, band, after))
   if policy.reaches(measure, band, ledger) {
     expect finding == "Nothing is needed: {subject} already reaches {band}."
   } else if most == 0 {
@@ -159,7 +157,13 @@ test "a remedy that's split on both sides posts its amount to the shilling" (see
   })
 }
 
-pub const rounding_remarks: List<Text> = ["Rounded up", "is more than the", "would not bring"]
+test "a search keeps the exact amount if rounding would overshoot" (seed: u32) with scenarios {
+  with_files([], () => {
+    var rng = random.new(seed)
+    Overshoot { policy, ledger, remedy, measure, band } = write_overshoot(edit rng)
+    expect checked_finding(policy, ledger, remedy, measure, band).contains("would not bring")
+  })
+}
 
 test "the generated remedies make every kind of move and finding" with scenarios {
   with_files([], () => {
@@ -179,6 +183,6 @@ test "the generated remedies make every kind of move and finding" with scenarios
       expect searches.count(finding) >= 10
     }
 
-    for remark in rounding_remarks { expect searches.contains(remark) }
+    for remark in ["Rounded up", "is more than the"] { expect searches.contains(remark) }
   })
 }
