@@ -1,4 +1,4 @@
-// Writes the files of a generated cooperative, for the tests that hold the command to the model.
+// Draws cooperatives and writes their files, for the tests that hold the command to the model.
 import json
 import random
 import server/scenarios { run_command, write_file }
@@ -70,4 +70,17 @@ pub fn write_overshoot(edit rng: random.Rng) -> Overshoot {
       return Overshoot { policy, ledger, remedy, measure: rule.name, band }
     }
   }
+}
+
+// Draws a batch of reports, and expects them to have each of the words so many times. Some words
+// are rare, so a batch that falls short by bad luck is followed by a few more. Returns them all.
+pub fn reports_with(wanted: [(Text, Int)], batch_size: Size, draw_report: fn() -> Text) -> Text {
+  var reports = ""
+  for _ in 0..4 {
+    for _ in 0..batch_size { reports += draw_report() }
+    if wanted.all(((words, times)) => reports.count(words) >= times) { break }
+  }
+
+  expect wanted.filter(((words, times)) => reports.count(words) < times) == []
+  reports
 }

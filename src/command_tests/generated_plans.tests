@@ -3,7 +3,9 @@ import json
 import random
 import server/scenarios { run_command, write_file }
 import ../model { Ledger, PlanFile, PolicyFile, RemedyFile, StepFile, band_name, change, warnings }
-import ./generated { Overshoot, next_band, write_cooperative, write_overshoot, write_remedy }
+import ./generated {
+  Overshoot, next_band, reports_with, write_cooperative, write_overshoot, write_remedy,
+}
 import ./generated_remedies { checked_finding }
 import ./printed { posted, rows_under }
 import ./refusals { late_change_of, refusal }
@@ -132,26 +134,29 @@ test "a plan goes on from the exact amount if rounding would overshoot" (seed: u
   })
 }
 
-const equity_falls: List<Text> = ["to UGX 0, so", "to UGX -", "from UGX 0 to", "from UGX -"]
+const kinds_of_step: List<(Text, Int)> = [
+  ("This is what UGX", 5),
+  ("to bring Ratio", 5),
+  ("to bring the overall band", 5),
+  ("Nothing is needed", 5),
+  ("Nothing is available", 5),
+  ("No amount up to", 5),
+  ("is met", 5),
+  ("is not met", 5),
+  ("Rounded up", 1),
+  ("is more than the", 1),
+]
+
+const equity_falls: List<(Text, Int)> = [
+  ("to UGX 0, so", 1),
+  ("to UGX -", 1),
+  ("from UGX 0 to", 1),
+  ("from UGX -", 1),
+]
 
 test "the generated plans have every kind of step and verdict" with scenarios {
   with_files([], () => {
     var rng = random.new(1)
-    plans = List.filled_by(300, _ => checked_plan(edit rng)).join("")
-    for words in [
-      "This is what UGX",
-      "to bring Ratio",
-      "to bring the overall band",
-      "Nothing is needed",
-      "Nothing is available",
-      "No amount up to",
-      "is met",
-      "is not met",
-    ] {
-      expect plans.count(words) >= 5
-    }
-
-    for remark in ["Rounded up", "is more than the"] { expect plans.contains(remark) }
-    for fall in equity_falls { expect plans.contains(fall) }
+    _ = reports_with(kinds_of_step + equity_falls, 300, () => checked_plan(edit rng))
   })
 }

@@ -3,7 +3,9 @@ import json
 import random
 import server/scenarios { run_command, write_file }
 import ../model { Ledger, PolicyFile, RemedyFile, band_name, change, draw_split_remedy, warnings }
-import ./generated { Overshoot, next_band, write_cooperative, write_overshoot, write_remedy }
+import ./generated {
+  Overshoot, next_band, reports_with, write_cooperative, write_overshoot, write_remedy,
+}
 import ./printed { announced_amount, last_paragraph, posted, rows_under, with_remark }
 import ./refusals { refusal }
 import ./running { printed_by, printed_by_find, with_files }
@@ -165,24 +167,31 @@ test "a search keeps the exact amount if rounding would overshoot" (seed: u32) w
   })
 }
 
+const kinds_of_move: List<(Text, Int)> = [
+  ("(helped)", 1),
+  ("(harmed)", 1),
+  ("no band ->", 1),
+  ("-> no band", 1),
+  ("still no band", 1),
+  ("Warning", 5),
+]
+
+const kinds_of_finding: List<(Text, Int)> = [
+  ("It takes", 10),
+  ("Nothing is needed", 10),
+  ("Nothing is available", 10),
+  ("No amount up to", 10),
+  ("Rounded up", 1),
+  ("is more than the", 1),
+]
+
 test "the generated remedies make every kind of move and finding" with scenarios {
   with_files([], () => {
     var rng = random.new(1)
-    trials = List.filled_by(100, _ => checked_trial(edit rng)).join("")
-    searches = List.filled_by(400, _ => checked_search(edit rng)).join("")
+    trials = reports_with(kinds_of_move, 100, () => checked_trial(edit rng))
+    searches = reports_with(kinds_of_move + kinds_of_finding, 400, () => checked_search(edit rng))
     for output in [trials, searches] {
-      for move in ["(helped)", "(harmed)", "no band ->", "-> no band", "still no band"] {
-        expect output.contains(move)
-      }
-
       expect output.lines().any(line => line.starts_with("Overall band") and line.contains("->"))
-      expect output.count("Warning") >= 5
     }
-
-    for finding in ["It takes", "Nothing is needed", "Nothing is available", "No amount up to"] {
-      expect searches.count(finding) >= 10
-    }
-
-    for remark in ["Rounded up", "is more than the"] { expect searches.contains(remark) }
   })
 }
