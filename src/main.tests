@@ -21,6 +21,16 @@ test "figures that are a shilling out get no grade from any command" with scenar
   })
 }
 
+test "nor do figures whose credits are the larger" with scenarios {
+  with_example(() => {
+    write_file("totals.csv", example_totals.replace("268,500,000", "268,500,001"))
+    expect run_command("grade policy.json totals.csv") == refusal(
+      1,
+      "no grade: debits of UGX 599,750,000 and credits of UGX 599,750,001 differ by UGX 1",
+    )
+  })
+}
+
 test "a file that can't be used is named" with scenarios {
   with_example(() => {
     expect run_command("grade policy.json x.csv") == refusal(2, "x.csv: no such file or folder")

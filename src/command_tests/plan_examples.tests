@@ -1,8 +1,11 @@
 // Fixed examples of `plan`.
 import server/scenarios { run_command, write_file }
-import ./cooperatives { marked, with_example }
+import ./cooperatives { example_policy, marked, with_example }
 import ./refusals { late_change_of, refusal }
 import ./running { expected, printed_by, with_files }
+
+const nothing_helps: Str = embed "../../test/plans/nothing-helps.json"
+const more_cash: Str = embed "../../test/plans/more-cash.json"
 
 test "the example's plan takes two remedies to lift the overall band" with scenarios {
   with_example(() => {
@@ -16,6 +19,22 @@ test "a later step may finish a goal, or undo one" with scenarios {
       == expected("provide-then-retain.txt")
     expect printed_by("plan policy.json totals.csv retain-then-grow.json")
       == expected("retain-then-grow.txt")
+  })
+}
+
+test "a goal that's out of reach takes nothing if there's no limit, or nothing available"
+    with scenarios {
+  with_example(() => {
+    write_file("plan.json", nothing_helps)
+    expect printed_by("plan policy.json totals.csv plan.json") == expected("nothing-helps.txt")
+  })
+}
+
+test "a goal whose measure has no target for it is out of reach like any other" with scenarios {
+  with_example(() => {
+    write_file("policy.json", example_policy.replace(`"Strong": {"at_least": 20}, `, ""))
+    write_file("plan.json", more_cash)
+    expect printed_by("plan policy.json totals.csv plan.json") == expected("more-cash.txt")
   })
 }
 

@@ -5,10 +5,11 @@ import ./cooperatives {
 }
 import ./printed { with_remark }
 import ./refusals { refusal }
-import ./running { expected, printed_by, with_files }
+import ./running { expected, printed_by, printed_by_find, with_files }
 
-const round_sums: Str = embed "../../test/rounding/round-sums.json"
-const nothing_to_round: Str = embed "../../test/rounding/nothing-to-round.json"
+const round_sums: Str = embed "../../test/plans/round-sums.json"
+const nothing_to_round: Str = embed "../../test/plans/nothing-to-round.json"
+const borrow_and_lend: Str = embed "../../test/plans/borrow-and-lend.json"
 
 // With a little less cash, the example's goals no longer take round sums.
 fn uneven_totals() -> Text {
@@ -72,6 +73,19 @@ test "the exact amount stands if the next multiple isn't available" with scenari
   })
 }
 
+const limited_sale = """
+  \{"name": "Sell spare equipment", "debit": \{"Cash": 80, "Losses": 20},
+   "credit": \{"Equipment": 100}, "at_most": 7900000, "round_to": 1000000}
+  """
+
+test "the exact amount stands if the next multiple is above at_most" with scenarios {
+  with_example(() => {
+    write_file("remedy.json", limited_sale)
+    expect printed_by_find("remedy.json", "Cash to savings", "Fair")
+      == expected("unrounded-sale.txt")
+  })
+}
+
 test "the exact amount stands if the next multiple would miss the goal" with scenarios {
   with_files(deposits, () => {
     add_round_to("remedy.json", 50_000_000_000)
@@ -87,6 +101,13 @@ test "a plan goes on from the figures that a rounded sum leaves" with scenarios 
     write_file("totals.csv", uneven_totals())
     write_file("plan.json", round_sums)
     expect printed_by("plan policy.json totals.csv plan.json") == expected("rounded-plan.txt")
+  })
+}
+
+test "a step keeps the exact amount if the next multiple would overshoot a range" with scenarios {
+  with_example(() => {
+    write_file("plan.json", borrow_and_lend)
+    expect printed_by("plan policy.json totals.csv plan.json") == expected("borrow-and-lend.txt")
   })
 }
 
