@@ -92,17 +92,15 @@ pub fn Books.minus(self, earlier: Books) -> Books {
   Books { chart: @chart, balances }
 }
 
-// Multiplies every balance by `hundredths` / 100, in whole shillings. Rounding each balance by
+// Takes every balance as a percentage of `amount`, in whole shillings. Rounding each balance by
 // itself could lose a shilling, so it's their running total that's rounded, which ends at zero. It
 // takes all the debits first, so that each side's total is rounded just once.
-pub fn Books.scaled(self, hundredths: Amount) -> Books {
+pub fn Books.scaled(self, amount: Amount) -> Books {
   claim result.chart == @chart
-  claim every at, balance in result.balances {
-    -100 < 100 * balance - hundredths * @balances[at] < 100
-  }
+  claim every at, balance in result.balances { -100 < 100 * balance - amount * @balances[at] < 100 }
 
-  claim every at, balance in result.balances { balance == @scaled_balance(at, hundredths) }
-  claim debits_in(result.balances) == rounded_share(debits_in(@balances), hundredths)
+  claim every at, balance in result.balances { balance == @scaled_balance(at, amount) }
+  claim debits_in(result.balances) == rounded_share(debits_in(@balances), amount)
 
   // The running total climbs from zero through the debits, and comes back down through the credits.
   debits = @debits()
@@ -110,9 +108,8 @@ pub fn Books.scaled(self, hundredths: Amount) -> Books {
   for done, balance in @balances {
     invariant balances.size == done and climbing == debits_in(@balances[..done])
     invariant falling == debits - credits_in(@balances[..done])
-    invariant debits_in(balances) == rounded_share(climbing, hundredths)
-    invariant credits_in(balances)
-      == rounded_share(debits, hundredths) - rounded_share(falling, hundredths)
+    invariant debits_in(balances) == rounded_share(climbing, amount)
+    invariant credits_in(balances) == rounded_share(debits, amount) - rounded_share(falling, amount)
 
     // Most headings have no line in an entry, and a search scales it a hundred times.
     if balance == 0 {
@@ -122,16 +119,16 @@ pub fn Books.scaled(self, hundredths: Amount) -> Books {
 
     before = if balance > 0 { climbing } else { falling }
     after = before + balance
-    balances.push((after * hundredths).floor_div(100) - (before * hundredths).floor_div(100))
+    balances.push((after * amount).floor_div(100) - (before * amount).floor_div(100))
     if balance > 0 { climbing = after } else { falling = after }
   }
 
   Books { chart: @chart, balances }
 }
 
-pub spec fn Books.scaled_balance(self, at: Int, hundredths: Int) -> Int {
+pub spec fn Books.scaled_balance(self, at: Int, amount: Int) -> Int {
   before = @posted_before(at)
-  rounded_share(before + @balances[at], hundredths) - rounded_share(before, hundredths)
+  rounded_share(before + @balances[at], amount) - rounded_share(before, amount)
 }
 
 // The debits less the credits of the lines that are printed above this one.
@@ -140,6 +137,4 @@ pub spec fn Books.posted_before(self, at: Int) -> Int {
   if @balances[at] > 0 { debits_in(earlier) } else { debits_in(@balances) - credits_in(earlier) }
 }
 
-pub spec fn rounded_share(total: Int, hundredths: Int) -> Int {
-  (total * hundredths).floor_div(100)
-}
+pub spec fn rounded_share(percent: Int, amount: Int) -> Int { (percent * amount).floor_div(100) }

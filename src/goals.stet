@@ -70,7 +70,7 @@ pub fn Aim.amount_needed(self, policy: Policy, books: Books, remedy: Remedy) -> 
   claim if result is some(found) { remedy.allows(books, found) }
 
   match @measure {
-    some(measure) => search.amount_needed(books, remedy, measure, @band)
+    some(measure) => search.amount_for_measure(books, remedy, measure, @band)
     none => search.amount_for_overall(policy, books, remedy, @band)
   }
 }

@@ -86,18 +86,19 @@ fn overall_ending_in(
   trends = trends_from(ending, measures, books, remedy)
   prove every other: Amount {
     if other % 100 == ending {
-      standings_after(other, measures, books, remedy) == standings_after_steps(other / 100, trends)
+      standings_after(other, measures, books, remedy)
+        == standings_after_hundreds(other / 100, trends)
     }
   } by {
     standings_by_hundreds(other, trends, measures, books, remedy)
   }
 
-  hundreds = try steps_to_reach(trends, wanted, (most - ending) / 100)
+  hundreds = try hundreds_to_reach(trends, wanted, (most - ending) / 100)
   ending + 100 * hundreds
 }
 
 // A measure's ratio, and what each further 100 shillings adds to its numerator and denominator.
-data Trend { measure: Measure, start: Ratio, step: Ratio }
+data Trend { measure: Measure, start: Ratio, per_hundred: Ratio }
 
 fn trends_from(ending: Amount, measures: [Measure], books: Books, remedy: Remedy) -> List<Trend> {
   require books.chart == remedy.per_hundred.chart
@@ -108,18 +109,18 @@ fn trends_from(ending: Amount, measures: [Measure], books: Books, remedy: Remedy
   measures.map(measure => Trend {
     measure,
     start: measure.formula.ratio(changed),
-    step: measure.formula.ratio(remedy.per_hundred),
+    per_hundred: measure.formula.ratio(remedy.per_hundred),
   })
 }
 
-// The fewest steps, up to `most`, after which the overall band is the wanted one or a better one.
-fn steps_to_reach(trends: [Trend], wanted: Band, most: Amount) -> Int? {
+// The fewest hundreds, up to `most`, that bring the overall band to the wanted one or a better one.
+fn hundreds_to_reach(trends: [Trend], wanted: Band, most: Amount) -> Int? {
   claim if result is some(found) {
-    0 <= found <= most and lifts_after_steps(found, trends, wanted)
+    0 <= found <= most and lifts_after_hundreds(found, trends, wanted)
   }
 
   claim every n: Int {
-    if 0 <= n <= most and lifts_after_steps(n, trends, wanted) {
+    if 0 <= n <= most and lifts_after_hundreds(n, trends, wanted) {
       result is some(found) and found <= n
     }
   }
@@ -133,7 +134,7 @@ fn steps_to_reach(trends: [Trend], wanted: Band, most: Amount) -> Int? {
   }
 
   prove every n: Int {
-    if 0 <= n < (least else most + 1) { not lifts_after_steps(n, trends, wanted) }
+    if 0 <= n < (least else most + 1) { not lifts_after_hundreds(n, trends, wanted) }
   } by {
     first_lift_is_a_turn(n, least else most + 1, turns, trends, wanted)
   }
@@ -141,25 +142,25 @@ fn steps_to_reach(trends: [Trend], wanted: Band, most: Amount) -> Int? {
   least
 }
 
-// The only numbers of steps at which a measure's band can change.
+// The only numbers of hundreds at which a measure's band can change.
 fn turning_points(trends: [Trend]) -> List<i128> {
   claim are_all_turns(result, trends)
 
   trends.flat_map(trend => trend.conditions()).filter_map(rule => rule.turning_point())
 }
 
-fn reaches_after(steps: Int, trends: [Trend], wanted: Band) -> Bool {
-  claim result == lifts_after_steps(steps, trends, wanted)
+fn reaches_after(hundreds: Int, trends: [Trend], wanted: Band) -> Bool {
+  claim result == lifts_after_hundreds(hundreds, trends, wanted)
 
-  readings = trends.map(trend => trend.reading_after(steps))
-  prove standings_of(readings) == standings_after_steps(steps, trends)
+  readings = trends.map(trend => trend.reading_after(hundreds))
+  prove standings_of(readings) == standings_after_hundreds(hundreds, trends)
   grade_readings(readings).reaches(wanted)
 }
 
-fn Trend.reading_after(self, steps: Int) -> Reading {
+fn Trend.reading_after(self, hundreds: Int) -> Reading {
   ratio = Ratio {
-    numerator: @start.numerator + steps * @step.numerator,
-    denominator: @start.denominator + steps * @step.denominator,
+    numerator: @start.numerator + hundreds * @per_hundred.numerator,
+    denominator: @start.denominator + hundreds * @per_hundred.denominator,
   }
 
   Reading { measure: @measure, ratio, band: @measure.band_for(ratio) }
@@ -172,14 +173,15 @@ fn Trend.conditions(self) -> List<Inequality> {
       @band_after(n) == @band_after(n - 1)
     }
   } by {
-    same_best(n, @measure.standards, @start, @step)
+    same_best(n, @measure.standards, @start, @per_hundred)
   }
 
   // These two hold together just when the ratio is undefined.
   signs: List<Inequality> = [
-    Inequality { start: @start.denominator, slope: @step.denominator },
-    Inequality { start: -@start.denominator, slope: -@step.denominator },
+    Inequality { start: @start.denominator, slope: @per_hundred.denominator },
+    Inequality { start: -@start.denominator, slope: -@per_hundred.denominator },
   ]
-  signs
-    + @measure.standards.flat_map(standard => conditions_to_meet(@start, @step, standard.target))
+  signs + @measure.standards.flat_map(
+    standard => conditions_to_meet(@start, @per_hundred, standard.target)
+  )
 }

@@ -18,7 +18,7 @@ import ./remedies { Remedy }
 
 // Returns the least amount that brings the measure to the wanted band or a better one, or none if
 // no available amount does.
-pub fn amount_needed(books: Books, remedy: Remedy, measure: Measure, wanted: Band) -> Amount? {
+pub fn amount_for_measure(books: Books, remedy: Remedy, measure: Measure, wanted: Band) -> Amount? {
   require books.chart == remedy.per_hundred.chart, wanted > lowest_band
 
   claim if result is some(found) { is_enough(found, books, remedy, measure, wanted) }
@@ -106,11 +106,11 @@ fn amount_ending_in(
 
   changed = books.plus(remedy.entry(ending))
   start = formula.ratio(changed)
-  step = formula.ratio(remedy.per_hundred)
+  per_hundred = formula.ratio(remedy.per_hundred)
   prove every other: Amount {
     if other % 100 == ending {
       meets_after(other, books, remedy, formula, target)
-        == meets_after_steps(other / 100, start, step, target)
+        == meets_after_hundreds(other / 100, start, per_hundred, target)
     }
   } by {
     // The numerator and the denominator are both linear in the hundreds.
@@ -118,37 +118,50 @@ fn amount_ending_in(
     total_by_hundreds(formula.denominator, other, books, remedy)
   }
 
-  hundreds = try steps_to_meet(start, step, target)
+  hundreds = try hundreds_to_meet(start, per_hundred, target)
   Amount.of(ending + 100 * i128(hundreds))
 }
 
-// How many times `step`'s numerator and denominator have to be added to those of `start`.
-fn steps_to_meet(start: Ratio, step: Ratio, target: Target) -> Int? {
-  claim if result is some(found) { found >= 0 and meets_after_steps(found, start, step, target) }
-  claim every n: Int {
-    if n >= 0 and meets_after_steps(n, start, step, target) { result is some(found) and found <= n }
+// The fewest hundreds of shillings that bring `start` to the target, if each adds the numerator and
+// the denominator of `per_hundred` to it.
+fn hundreds_to_meet(start: Ratio, per_hundred: Ratio, target: Target) -> Int? {
+  claim if result is some(found) {
+    found >= 0 and meets_after_hundreds(found, start, per_hundred, target)
   }
 
-  least_solution(conditions_to_meet(start, step, target))
+  claim every n: Int {
+    if n >= 0 and meets_after_hundreds(n, start, per_hundred, target) {
+      result is some(found) and found <= n
+    }
+  }
+
+  least_solution(conditions_to_meet(start, per_hundred, target))
 }
 
-// What has to hold of the number of steps, for the ratio to meet the target.
-fn conditions_to_meet(start: Ratio, step: Ratio, target: Target) -> List<Inequality> {
+// What has to hold of the number of hundreds, for the ratio to meet the target.
+fn conditions_to_meet(start: Ratio, per_hundred: Ratio, target: Target) -> List<Inequality> {
   claim every n: Int {
     if every rule in result { rule.holds_at(n) == rule.holds_at(n - 1) } {
-      meets_after_steps(n, start, step, target) == meets_after_steps(n - 1, start, step, target)
+      meets_after_hundreds(n, start, per_hundred, target)
+        == meets_after_hundreds(n - 1, start, per_hundred, target)
     }
   }
 
   var conditions: List<Inequality> = [
-    Inequality { start: start.denominator - 1, slope: step.denominator },
+    Inequality { start: start.denominator - 1, slope: per_hundred.denominator },
   ]
   if target.at_least is some(low) {
-    conditions.push(Inequality { start: start.excess_over(low), slope: step.excess_over(low) })
+    conditions.push(Inequality {
+      start: start.excess_over(low),
+      slope: per_hundred.excess_over(low),
+    })
   }
 
   if target.at_most is some(high) {
-    conditions.push(Inequality { start: -start.excess_over(high), slope: -step.excess_over(high) })
+    conditions.push(Inequality {
+      start: -start.excess_over(high),
+      slope: -per_hundred.excess_over(high),
+    })
   }
 
   conditions

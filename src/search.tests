@@ -18,16 +18,20 @@ fn aiming_at(target: Target, numerator: [Line], denominator: [Line]) -> Measure 
 }
 
 test "surplus can be retained up to the last shilling of the dividends" {
-  expect amount_needed(sample(), retain_surplus(), share_of_assets(:reserves, 10, 11), fair)
+  expect amount_for_measure(sample(), retain_surplus(), share_of_assets(:reserves, 10, 11), fair)
     == 20_000
-  expect amount_needed(sample(), retain_surplus(), share_of_assets(:reserves, 10, 11), strong)
+  expect amount_for_measure(sample(), retain_surplus(), share_of_assets(:reserves, 10, 11), strong)
     == 30_000
-  expect amount_needed(sample(), retain_surplus(), share_of_assets(:reserves, 10, 11.01), strong)
-    is none
+  expect amount_for_measure(
+    sample(),
+    retain_surplus(),
+    share_of_assets(:reserves, 10, 11.01),
+    strong,
+  ) is none
 }
 
 test "nothing is needed for a band that's already reached" {
-  expect amount_needed(
+  expect amount_for_measure(
     sample(),
     retain_surplus(),
     share_of_assets(:reserves, 5, 8),
@@ -37,33 +41,33 @@ test "nothing is needed for a band that's already reached" {
 
 test "a remedy that doesn't help is never enough" {
   remedy = each(take_deposits(), sell_equipment(100))
-  expect amount_needed(sample(), remedy, share_of_assets(:reserves, 10, 11), fair) is none
+  expect amount_for_measure(sample(), remedy, share_of_assets(:reserves, 10, 11), fair) is none
 }
 
 test "a sale's loss or gain changes the denominator too" {
   // 100,000 + 83,333 is just under 20% of 1,000,000 - 83,333, and still is after a loss of 83,334.
-  expect amount_needed(sample(), sell_equipment(50), share_of_assets(:cash, 15, 20), strong)
+  expect amount_for_measure(sample(), sell_equipment(50), share_of_assets(:cash, 15, 20), strong)
     == 166_668
 
   at_a_gain = remedy_of([(:cash, 200), (:equipment, -100), (:interest, -100)])
-  expect amount_needed(sample(), at_a_gain, share_of_assets(:cash, 15, 20), strong) == 55_556
+  expect amount_for_measure(sample(), at_a_gain, share_of_assets(:cash, 15, 20), strong) == 55_556
 }
 
 test "a ratio may approach a target for ever, and not reach it" {
   measure = share_of_assets(:cash, 99.99, 100)
-  expect amount_needed(sample(), take_deposits(), measure, fair) == 8_999_000_000
-  expect amount_needed(sample(), take_deposits(), measure, strong) is none
+  expect amount_for_measure(sample(), take_deposits(), measure, fair) == 8_999_000_000
+  expect amount_for_measure(sample(), take_deposits(), measure, strong) is none
 }
 
 test "a narrow range is found although most amounts overshoot it" {
   measure = aiming_at(Target { at_least: 12, at_most: 12 }, [:cash], [:cash, :equipment])
-  expect amount_needed(sample(), sell_equipment(100), measure, strong) == 20_000
+  expect amount_for_measure(sample(), sell_equipment(100), measure, strong) == 20_000
 }
 
 test "a negative denominator has to be brought above zero" {
   insolvent = books_of([(:cash, 800), (:savings, -300), (:dividends, -700)])
   gearing = aiming_at(Target { at_most: 300 }, [:savings], [:reserves])
-  expect amount_needed(insolvent, retain_surplus(), gearing, strong) == 300
+  expect amount_for_measure(insolvent, retain_surplus(), gearing, strong) == 300
 }
 
 fn draw_balances(edit rng: random.Rng) -> List<(Line, Int)> {
@@ -130,7 +134,7 @@ test "the search agrees with trying every shilling in turn" {
 
     measure = Measure { name: "A measure", formula, standards }
     wanted = fair + rng.below(2)
-    amount = amount_needed(books, remedy, measure, wanted)
+    amount = amount_for_measure(books, remedy, measure, wanted)
     expect amount == by_trying_each_shilling(books, remedy, measure, wanted)
     found.push(amount)
   }

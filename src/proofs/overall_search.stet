@@ -28,17 +28,17 @@ spec fn lifts_overall(
 
 spec fn Trend.band_after(self, n: Int) -> Int? {
   @measure.exact_band(
-    @start.numerator + n * @step.numerator,
-    @start.denominator + n * @step.denominator,
+    @start.numerator + n * @per_hundred.numerator,
+    @start.denominator + n * @per_hundred.denominator,
   )
 }
 
-spec fn standings_after_steps(n: Int, trends: [Trend]) -> [Standing] {
+spec fn standings_after_hundreds(n: Int, trends: [Trend]) -> [Standing] {
   trends.map(trend => Standing { measure: trend.measure, band: trend.band_after(n) })
 }
 
-spec fn lifts_after_steps(n: Int, trends: [Trend], wanted: Int) -> Bool {
-  earn_overall(standings_after_steps(n, trends), wanted)
+spec fn lifts_after_hundreds(n: Int, trends: [Trend], wanted: Int) -> Bool {
+  earn_overall(standings_after_hundreds(n, trends), wanted)
 }
 
 spec fn are_trends_from(
@@ -53,8 +53,8 @@ spec fn are_trends_from(
     trend.measure == measures[at]
       and trend.start.numerator == total_after(formula.numerator, ending, books, remedy)
       and trend.start.denominator == total_after(formula.denominator, ending, books, remedy)
-      and trend.step.numerator == exact_total(formula.numerator, remedy.per_hundred)
-      and trend.step.denominator == exact_total(formula.denominator, remedy.per_hundred)
+      and trend.per_hundred.numerator == exact_total(formula.numerator, remedy.per_hundred)
+      and trend.per_hundred.denominator == exact_total(formula.denominator, remedy.per_hundred)
   }
 }
 
@@ -69,11 +69,11 @@ proof fn standings_by_hundreds(
   require are_trends_from(amount % 100, trends, measures, books, remedy)
 
   claim standings_after(amount, measures, books, remedy)
-    == standings_after_steps(amount / 100, trends)
+    == standings_after_hundreds(amount / 100, trends)
 
   prove every at, measure in measures {
     standings_after(amount, measures, books, remedy)[at]
-      == standings_after_steps(amount / 100, trends)[at]
+      == standings_after_hundreds(amount / 100, trends)[at]
   } by {
     // The numerator and the denominator are both linear in the hundreds.
     total_by_hundreds(measure.formula.numerator, amount, books, remedy)
@@ -81,25 +81,27 @@ proof fn standings_by_hundreds(
   }
 }
 
-// A step that changes no target's being met doesn't change the best that's met.
-proof fn same_best(n: Int, standards: [Standard], start: Ratio, step: Ratio) {
+// If a further hundred leaves the same targets met, it leaves the same best one.
+proof fn same_best(n: Int, standards: [Standard], start: Ratio, per_hundred: Ratio) {
   claim if every standard in standards {
-    meets_after_steps(n, start, step, standard.target)
-      == meets_after_steps(n - 1, start, step, standard.target)
+    meets_after_hundreds(n, start, per_hundred, standard.target)
+      == meets_after_hundreds(n - 1, start, per_hundred, standard.target)
   } {
     best_met(
       standards,
-      start.numerator + n * step.numerator,
-      start.denominator + n * step.denominator,
+      start.numerator + n * per_hundred.numerator,
+      start.denominator + n * per_hundred.denominator,
     )
       == best_met(
         standards,
-        start.numerator + (n - 1) * step.numerator,
-        start.denominator + (n - 1) * step.denominator,
+        start.numerator + (n - 1) * per_hundred.numerator,
+        start.denominator + (n - 1) * per_hundred.denominator,
       )
   }
 
-  if standards.size > 0 { same_best(n, standards[..standards.size - 1], start, step) }
+  if standards.size > 0 {
+    same_best(n, standards[..standards.size - 1], start, per_hundred)
+  }
 }
 
 spec fn are_all_turns(turns: [i128], trends: [Trend]) -> Bool {
@@ -114,18 +116,18 @@ spec fn are_all_turns(turns: [i128], trends: [Trend]) -> Bool {
 // `end`.
 proof fn first_lift_is_a_turn(n: Int, end: Int, turns: [i128], trends: [Trend], wanted: Int) {
   require are_all_turns(turns, trends), end <= Int.max_value() + 1
-  require end == 0 or not lifts_after_steps(0, trends, wanted)
+  require end == 0 or not lifts_after_hundreds(0, trends, wanted)
   require every turn in turns {
-    not (0 < turn < end and lifts_after_steps(turn, trends, wanted))
+    not (0 < turn < end and lifts_after_hundreds(turn, trends, wanted))
   }
 
-  claim if 0 <= n < end { not lifts_after_steps(n, trends, wanted) }
+  claim if 0 <= n < end { not lifts_after_hundreds(n, trends, wanted) }
 
   if 0 < n < end {
     first_lift_is_a_turn(n - 1, end, turns, trends, wanted)
 
-    // Unless this step is a turn, every measure has the band that it had a step earlier.
+    // Unless n is a turn, every measure has the band that it had a hundred earlier.
     prove (any turn in turns { turn == n })
-      or standings_after_steps(n, trends) == standings_after_steps(n - 1, trends)
+      or standings_after_hundreds(n, trends) == standings_after_hundreds(n - 1, trends)
   }
 }

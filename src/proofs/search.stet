@@ -24,8 +24,12 @@ spec fn meets_after(
   )
 }
 
-spec fn meets_after_steps(n: Int, start: Ratio, step: Ratio, target: Target) -> Bool {
-  is_within(start.numerator + n * step.numerator, start.denominator + n * step.denominator, target)
+spec fn meets_after_hundreds(n: Int, start: Ratio, per_hundred: Ratio, target: Target) -> Bool {
+  is_within(
+    start.numerator + n * per_hundred.numerator,
+    start.denominator + n * per_hundred.denominator,
+    target,
+  )
 }
 
 proof fn total_of_changed(
