@@ -5,21 +5,21 @@ import ../goals { Goal }
 import ../money { Amount }
 import ../plans { Extent, Plan, Step, fault_in_step }
 import ./input { InputError, invalid }
-import ./remedy_file { RemedyEntry, to_remedy }
+import ./remedy_file { RemedyJson, to_remedy }
 
-data PlanEntry is Json { name: Text, steps: List<StepEntry> }
+data PlanJson is Json { name: Text, steps: List<StepJson> }
 
-data StepEntry { remedy: RemedyEntry, amount: Amount?, measure: Text?, band: Text? }
+data StepJson { remedy: RemedyJson, amount: Amount?, measure: Text?, band: Text? }
 
 pub fn read_plan(text: Str, chart: Chart) -> Plan {
-  entry = json.decode_strict<PlanEntry>(text) catch e { fail decoding_fault(e) }
+  decoded = json.decode_strict<PlanJson>(text) catch e { fail decoding_fault(e) }
   var steps = List<Step>()
-  for at, listed in entry.steps {
+  for at, listed in decoded.steps {
     step = to_step(listed, chart) catch e { fail fault_in_step(at, e.message) }
     steps.push(step)
   }
 
-  Plan { name: entry.name, steps }
+  Plan { name: decoded.name, steps }
 }
 
 // The decoder's path for "step 2" is steps[1], which would send the treasurer to the wrong one.
@@ -35,19 +35,19 @@ fn decoding_fault(error: json.Error) -> InputError {
   invalid("{error}")
 }
 
-fn to_step(entry: StepEntry, chart: Chart) -> Step {
-  Step { remedy: to_remedy(entry.remedy, chart), extent: to_extent(entry) }
+fn to_step(decoded: StepJson, chart: Chart) -> Step {
+  Step { remedy: to_remedy(decoded.remedy, chart), extent: to_extent(decoded) }
 }
 
-fn to_extent(entry: StepEntry) -> Extent {
-  if entry.amount is some(amount) {
-    if entry.measure is not none or entry.band is not none {
+fn to_extent(decoded: StepJson) -> Extent {
+  if decoded.amount is some(amount) {
+    if decoded.measure is not none or decoded.band is not none {
       fail invalid("it has an amount, so it can't also have a measure or a band")
     }
 
     return :amount(amount)
   }
 
-  band = entry.band else fail invalid("it needs an amount or a band")
-  :goal(Goal { measure: entry.measure, band })
+  band = decoded.band else fail invalid("it needs an amount or a band")
+  :goal(Goal { measure: decoded.measure, band })
 }

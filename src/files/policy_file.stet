@@ -9,52 +9,55 @@ import ../ratios { Formula, Percent, Target, Term, exact_total, is_within }
 import ../totals { find_total, total_named }
 import ./input { InputError, check_names, decode_json, find_heading, invalid }
 
-data PolicyEntry is Json {
+data PolicyJson is Json {
   headings: Map<Text, List<Text>>,  // By section.
   bands: List<Text>,                // From the best to the worst.
-  measures: List<MeasureEntry>,
+  measures: List<MeasureJson>,
   deductions: List<Text> = [],
   surplus_heading: Text?,
 }
 
-data MeasureEntry {
+data MeasureJson {
   name: Text,
   numerator: List<Text>,
   denominator: List<Text>,
   targets: Map<Text, Target>,  // By band.
   weight: Weight = 1,
-  critical: CriticalEntry?,
+  critical: CriticalJson?,
 }
 
-data CriticalEntry { needs: Text, ceiling: Text }
+data CriticalJson { needs: Text, ceiling: Text }
 
 pub fn read_policy(text: Str) -> Policy {
   claim if succeeds {
-    decode_json<PolicyEntry>(text) returns entry and is_policy_of(entry, result)
+    decode_json<PolicyJson>(text) returns decoded and is_policy_of(decoded, result)
   }
 
-  to_policy(decode_json<PolicyEntry>(text))
+  to_policy(decode_json<PolicyJson>(text))
 }
 
-fn to_policy(entry: PolicyEntry) -> Policy {
-  claim if succeeds { is_policy_of(entry, result) }
+fn to_policy(decoded: PolicyJson) -> Policy {
+  claim if succeeds { is_policy_of(decoded, result) }
 
-  check_names(entry.bands, "band")
-  check_names(entry.measures.map(measure => measure.name), "measure")
-  if entry.bands.size < 2 { fail invalid("there must be at least two bands") }
+  check_names(decoded.bands, "band")
+  check_names(decoded.measures.map(measure => measure.name), "measure")
+  if decoded.bands.size < 2 { fail invalid("there must be at least two bands") }
 
   var policy = Policy {
-    chart: with_surplus_heading(to_chart(entry.headings, entry.deductions), entry.surplus_heading),
-    bands: entry.bands.reversed(),
+    chart: with_surplus_heading(
+      to_chart(decoded.headings, decoded.deductions),
+      decoded.surplus_heading,
+    ),
+    bands: decoded.bands.reversed(),
     measures: [],
   }
 
-  for done, listed in entry.measures {
+  for done, listed in decoded.measures {
     invariant policy.measures.size == done
 
-    // Each measure so far means what its entry says.
+    // Each measure so far means what its JSON says.
     invariant every at, earlier in policy.measures {
-      is_measure_of(entry.measures[at], earlier, policy.chart, policy.bands)
+      is_measure_of(decoded.measures[at], earlier, policy.chart, policy.bands)
     }
 
     measure = to_measure(listed, policy) catch e { fail invalid("measure \"{listed.name}\": {e}") }
@@ -114,17 +117,22 @@ fn with_surplus_heading(chart: Chart, listed: Text?) -> Chart {
   Chart { ..chart, surplus_heading: at }
 }
 
-fn to_measure(entry: MeasureEntry, policy: Policy) -> Measure {
-  claim if succeeds { is_measure_of(entry, result, policy.chart, policy.bands) }
+fn to_measure(decoded: MeasureJson, policy: Policy) -> Measure {
+  claim if succeeds { is_measure_of(decoded, result, policy.chart, policy.bands) }
 
   formula = Formula {
-    numerator: to_terms(entry.numerator, policy.chart),
-    denominator: to_terms(entry.denominator, policy.chart),
+    numerator: to_terms(decoded.numerator, policy.chart),
+    denominator: to_terms(decoded.denominator, policy.chart),
   }
 
-  standards = to_standards(entry.targets, policy)
-  critical = if entry.critical is some(rule) { to_critical(rule, standards, policy) } else { none }
-  Measure { name: entry.name, formula, standards, weight: entry.weight, critical }
+  standards = to_standards(decoded.targets, policy)
+  critical = if decoded.critical is some(rule) {
+    to_critical(rule, standards, policy)
+  } else {
+    none
+  }
+
+  Measure { name: decoded.name, formula, standards, weight: decoded.weight, critical }
 }
 
 fn to_terms(names: [Text], chart: Chart) -> List<Term> {
@@ -231,19 +239,19 @@ fn to_standard(name: Str, target: Target, policy: Policy) -> Standard {
   Standard { band, target }
 }
 
-fn to_critical(entry: CriticalEntry, standards: [Standard], policy: Policy) -> Critical {
-  (needs, ceiling) = (find_band(policy, entry.needs), find_band(policy, entry.ceiling))
+fn to_critical(decoded: CriticalJson, standards: [Standard], policy: Policy) -> Critical {
+  (needs, ceiling) = (find_band(policy, decoded.needs), find_band(policy, decoded.ceiling))
   if needs == lowest_band {
-    fail invalid("it's critical, so it has to need a better band than {entry.needs}, the lowest")
+    fail invalid("it's critical, so it has to need a better band than {decoded.needs}, the lowest")
   }
 
   if ceiling == policy.bands.size - 1 {
-    fail invalid("it's critical, so its ceiling has to be below {entry.ceiling}, the best band")
+    fail invalid("it's critical, so its ceiling has to be below {decoded.ceiling}, the best band")
   }
 
   if not standards.any(standard => standard.band >= needs) {
     fail invalid(
-      "it's critical and needs {entry.needs}, but has no target for that band or a better one"
+      "it's critical and needs {decoded.needs}, but has no target for that band or a better one"
     )
   }
 

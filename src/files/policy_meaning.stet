@@ -1,14 +1,14 @@
 // What the names in a policy file mean, for the claims of its reader.
 part of policy_file
 
-spec fn is_policy_of(entry: PolicyEntry, policy: Policy) -> Bool {
-  is_chart_of(entry.headings, policy.chart)
-    and are_deductions_of(entry.deductions, policy.chart)
-    and is_surplus_heading_of(entry.surplus_heading, policy.chart)
-    and policy.bands == entry.bands.reversed()
-    and policy.measures.size == entry.measures.size
+spec fn is_policy_of(decoded: PolicyJson, policy: Policy) -> Bool {
+  is_chart_of(decoded.headings, policy.chart)
+    and are_deductions_of(decoded.deductions, policy.chart)
+    and is_surplus_heading_of(decoded.surplus_heading, policy.chart)
+    and policy.bands == decoded.bands.reversed()
+    and policy.measures.size == decoded.measures.size
     and every at, measure in policy.measures {
-      is_measure_of(entry.measures[at], measure, policy.chart, policy.bands)
+      is_measure_of(decoded.measures[at], measure, policy.chart, policy.bands)
     }
 }
 
@@ -33,15 +33,15 @@ spec fn is_surplus_heading_of(listed: Text?, chart: Chart) -> Bool {
   heading.name == name and heading.section is :equity and not heading.is_deduction
 }
 
-spec fn is_measure_of(entry: MeasureEntry, measure: Measure, chart: Chart, bands: [Text]) -> Bool {
-  measure.name == entry.name
-    and measure.weight == entry.weight
-    and adds_up(entry.numerator, measure.formula.numerator, chart)
-    and adds_up(entry.denominator, measure.formula.denominator, chart)
+spec fn is_measure_of(decoded: MeasureJson, measure: Measure, chart: Chart, bands: [Text]) -> Bool {
+  measure.name == decoded.name
+    and measure.weight == decoded.weight
+    and adds_up(decoded.numerator, measure.formula.numerator, chart)
+    and adds_up(decoded.denominator, measure.formula.denominator, chart)
     and counts_nothing_twice(measure.formula.numerator, chart)
     and counts_nothing_twice(measure.formula.denominator, chart)
-    and are_standards_of(entry.targets, measure.standards, bands)
-    and is_critical_of(entry.critical, measure.critical, bands)
+    and are_standards_of(decoded.targets, measure.standards, bands)
+    and is_critical_of(decoded.critical, measure.critical, bands)
     and (if measure.critical is some(rule) {
       is_safeguard(rule, bands) and can_be_passed(rule, measure.standards)
     } else {
@@ -61,8 +61,8 @@ spec fn are_standards_of(targets: Map<Text, Target>, standards: [Standard], band
     })
 }
 
-spec fn is_critical_of(entry: CriticalEntry?, critical: Critical?, bands: [Text]) -> Bool {
-  listed = entry else return critical is none
+spec fn is_critical_of(decoded: CriticalJson?, critical: Critical?, bands: [Text]) -> Bool {
+  listed = decoded else return critical is none
   rule = critical else return false
   bands.get(rule.needs) == listed.needs and bands.get(rule.ceiling) == listed.ceiling
 }

@@ -9,7 +9,7 @@ import ./input { check_names, decode_json, invalid, known_heading }
 
 type WholePercent = Int where 1 <= it <= max_percent
 
-pub data RemedyEntry is Json {
+pub data RemedyJson is Json {
   name: Text,
   debit: Map<Text, WholePercent>,
   credit: Map<Text, WholePercent>,
@@ -18,19 +18,20 @@ pub data RemedyEntry is Json {
 }
 
 pub fn read_remedy(text: Str, chart: Chart) -> Remedy {
-  to_remedy(decode_json<RemedyEntry>(text), chart)
+  to_remedy(decode_json<RemedyJson>(text), chart)
 }
 
-pub fn to_remedy(entry: RemedyEntry, chart: Chart) -> Remedy {
-  if entry.debit.is_empty() or entry.credit.is_empty() {
+pub fn to_remedy(decoded: RemedyJson, chart: Chart) -> Remedy {
+  if decoded.debit.is_empty() or decoded.credit.is_empty() {
     fail invalid("a remedy needs a debit and a credit")
   }
 
-  check_names(entry.debit.keys() + entry.credit.keys(), "heading")
+  check_names(decoded.debit.keys() + decoded.credit.keys(), "heading")
 
-  debits = entry.debit.map((name, debit) => Account { heading: known_heading(chart, name), debit })
+  debits =
+    decoded.debit.map((name, debit) => Account { heading: known_heading(chart, name), debit })
   credits =
-    entry.credit.map((name, credit) => Account { heading: known_heading(chart, name), credit })
+    decoded.credit.map((name, credit) => Account { heading: known_heading(chart, name), credit })
   per_hundred = Books(chart, debits + credits) catch e {
     fail invalid("the remedy doesn't balance: it debits {e.debits}% and credits {e.credits}%")
   }
@@ -46,5 +47,10 @@ pub fn to_remedy(entry: RemedyEntry, chart: Chart) -> Remedy {
     fail invalid("a remedy needs a line of 100%, or sides that come to 100% each")
   }
 
-  Remedy { name: entry.name, per_hundred, at_most: entry.at_most, round_to: entry.round_to else 1 }
+  Remedy {
+    name: decoded.name,
+    per_hundred,
+    at_most: decoded.at_most,
+    round_to: decoded.round_to else 1,
+  }
 }
