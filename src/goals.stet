@@ -1,7 +1,6 @@
 // A band that one measure, or the cooperative as a whole, should reach.
 import ./books { Books }
-import ./files/input { invalid }
-import ./files/policy_file { find_band }
+import ./files/input { find_band, invalid }
 import ./grading { Grade, grade, read_measure }
 import ./money { Amount }
 import ./policy { Band, Measure, Policy, lowest_band }

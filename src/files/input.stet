@@ -1,7 +1,8 @@
-// What the readers of the treasurer's files have in common.
+// Checks the names and amounts that the treasurer writes, in her files or in a goal.
 import json { Json }
 import ../chart { Chart }
 import ../money { Amount, parse_amount }
+import ../policy { Band, Policy }
 
 // A mistake in a file, in words for the person who wrote it.
 pub data InputError { message: Text }
@@ -28,6 +29,10 @@ pub fn find_heading(chart: Chart, name: Str) -> Size {
 // Returns the name, if the chart has such a heading.
 pub fn known_heading(chart: Chart, name: Str) -> Text {
   chart.headings[find_heading(chart, name)].name
+}
+
+pub fn find_band(policy: Policy, name: Str) -> Band {
+  policy.bands.find(name) else fail invalid("the policy has no band \"{name}\"")
 }
 
 // `kind` says what the names are of, such as "band".

@@ -7,7 +7,7 @@ import ../chart { Chart, Heading, Section }
 import ../policy { Band, Critical, Measure, Policy, Standard, Weight, lowest_band }
 import ../ratios { Formula, Percent, Target, Term, exact_total, is_within }
 import ../totals { find_total, total_named }
-import ./input { InputError, check_names, decode_json, find_heading, invalid }
+import ./input { InputError, check_names, decode_json, find_band, find_heading, invalid }
 
 data PolicyJson is Json {
   headings: Map<Text, List<Text>>,  // By section.
@@ -256,8 +256,4 @@ fn to_critical(decoded: CriticalJson, standards: [Standard], policy: Policy) -> 
   }
 
   Critical { needs, ceiling }
-}
-
-pub fn find_band(policy: Policy, name: Str) -> Band {
-  policy.bands.find(name) else fail invalid("the policy has no band \"{name}\"")
 }
