@@ -7,9 +7,11 @@ import ./goals { Aim, Goal, look_up }
 import ./grading { Grade, grade }
 import ./money { Amount }
 import ./policy { Policy }
-import ./remedies { Remedy, debits_surplus_heading, names_income_or_expenses }
+import ./remedies {
+  Remedy, debits_surplus_heading, names_income_or_expenses, other_moves_keep_surplus,
+}
 import ./rounding { round_up }
-import ./totals { Total, other_moves_keep_surplus }
+import ./totals { Total }
 import ./trials { Effect, Trial, effects_between, try_remedy }
 
 // How much of its remedy a step takes.

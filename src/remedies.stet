@@ -1,7 +1,10 @@
 // A remedy is a journal entry whose amount is still to be chosen.
+part remedy_totals
+
 import ./books { Books, debits_in }
 import ./money { Amount, RoundingUnit, Shillings, ugx }
-import ./totals { Total, net_surplus }
+import ./ratios { exact_total }
+import ./totals { Total, balance_sheet_balances, net_surplus, same_equity, same_surplus }
 
 pub data Remedy {
   name: Text,

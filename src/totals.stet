@@ -3,9 +3,8 @@ part proofs/totals
 
 import ./books { Books }
 import ./chart { Chart, Section }
-import ./money { Amount, Shillings }
+import ./money { Shillings }
 import ./ratios { Term, exact_total }
-import ./remedies { Remedy }
 
 // As on a balance sheet, total equity includes the year's surplus.
 pub table Total | title: Str {
@@ -117,72 +116,31 @@ pub proof fn balance_sheet_balances(books: Books) {
   sections_cover_books(books.balances.size, books)
 }
 
-// The same terms still balance after any amount of any remedy.
-pub proof fn balance_sheet_balances_after(books: Books, remedy: Remedy, amount: Amount) {
-  require books.chart == remedy.per_hundred.chart
-
-  claim if remedy.apply(books, amount) returns changed {
-    exact_total(Total.assets.terms(books.chart), changed)
-      == exact_total(Total.liabilities.terms(books.chart), changed)
-        + exact_total(Total.equity.terms(books.chart), changed)
-  }
-
-  if remedy.apply(books, amount) returns changed { balance_sheet_balances(changed) }
-}
-
-// A move among equity headings, such as from the surplus heading to reserves, earns nothing.
-pub proof fn equity_moves_keep_totals(books: Books, remedy: Remedy, amount: Amount) {
-  require books.chart == remedy.per_hundred.chart
-  require every at, share in remedy.per_hundred.balances {
-    share == 0 or books.chart.headings[at].section is :equity
-  }
-
-  claim if remedy.apply(books, amount) returns changed {
-    Total.surplus.amount(changed) == Total.surplus.amount(books)
-      and Total.equity.amount(changed) == Total.equity.amount(books)
-  }
-
-  if remedy.apply(books, amount) returns changed {
-    end = books.balances.size
-    section_is_kept(end, :assets, books, changed)
-    section_is_kept(end, :liabilities, books, changed)
-    section_is_kept(end, :income, books, changed)
-    section_is_kept(end, :expenses, books, changed)
-    sections_cover_books(end, books)
-    sections_cover_books(end, changed)
+// Every heading of the section has the same balance in both.
+pub spec fn agree_on(section: Section, books: Books, other: Books) -> Bool {
+  other.chart == books.chart and every at, heading in books.chart.headings {
+    heading.section != section or other.balances[at] == books.balances[at]
   }
 }
 
-// Whatever else it does, a remedy that draws on the surplus doesn't change the year's surplus.
-pub proof fn handing_out_keeps_surplus(books: Books, remedy: Remedy, amount: Amount) {
-  require books.chart == remedy.per_hundred.chart
-  require books.chart.surplus_heading is some(at) and remedy.per_hundred.balances[at] > 0
-
-  claim if remedy.apply(books, amount) returns changed {
-    Total.surplus.amount(changed) == Total.surplus.amount(books)
-  }
-
-  if remedy.apply(books, amount) returns changed {
-    section_is_kept(books.balances.size, :income, books, changed)
-    section_is_kept(books.balances.size, :expenses, books, changed)
+// The year's surplus depends only on income and expenses.
+pub proof fn same_surplus(books: Books, other: Books) {
+  claim if agree_on(:income, books, other) and agree_on(:expenses, books, other) {
+    Total.surplus.amount(other) == Total.surplus.amount(books)
+  } by {
+    section_is_kept(books.balances.size, :income, books, other)
+    section_is_kept(books.balances.size, :expenses, books, other)
   }
 }
 
-// Nor does any remedy that names no income or expenses.
-pub proof fn other_moves_keep_surplus(books: Books, remedy: Remedy, amount: Amount) {
-  require books.chart == remedy.per_hundred.chart
-
-  claim if remedy.apply(books, amount) returns changed
-      and every at, heading in books.chart.headings {
-        heading.section is not :income | :expenses or remedy.per_hundred.balances[at] == 0
-      } {
-    Total.surplus.amount(changed) == Total.surplus.amount(books)
-  }
-
-  if remedy.apply(books, amount) returns changed and every at, heading in books.chart.headings {
-    heading.section is not :income | :expenses or remedy.per_hundred.balances[at] == 0
-  } {
-    section_is_kept(books.balances.size, :income, books, changed)
-    section_is_kept(books.balances.size, :expenses, books, changed)
+// Total equity depends only on assets and liabilities, since the books balance.
+pub proof fn same_equity(books: Books, other: Books) {
+  claim if agree_on(:assets, books, other) and agree_on(:liabilities, books, other) {
+    Total.equity.amount(other) == Total.equity.amount(books)
+  } by {
+    section_is_kept(books.balances.size, :assets, books, other)
+    section_is_kept(books.balances.size, :liabilities, books, other)
+    sections_cover_books(books.balances.size, books)
+    sections_cover_books(books.balances.size, other)
   }
 }

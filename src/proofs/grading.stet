@@ -1,4 +1,5 @@
-// Why the average band lies between the worst measure's and the best's.
+// The lemmas behind a grade's claims: that the average lies between the measures' bands, that marks
+// change no total, and that a sum of margins tells whether the average reaches a band.
 part of grading
 
 proof fn points_at_most(readings: [Reading], best: Int) {

@@ -1,4 +1,5 @@
-// Why a total can be built up a heading at a time, and why the totals balance.
+// Why a total can be built up a heading at a time, why the totals balance, and why each depends
+// only on its own sections.
 part of totals
 
 // What the headings before `end` add to the total.
@@ -30,10 +31,7 @@ proof fn sections_cover_books(end: Int, books: Books) {
 }
 
 proof fn section_is_kept(end: Int, section: Section, books: Books, changed: Books) {
-  require changed.chart == books.chart, 0 <= end <= books.balances.size
-  require every at, heading in books.chart.headings {
-    heading.section != section or changed.balances[at] == books.balances[at]
-  }
+  require agree_on(section, books, changed), 0 <= end <= books.balances.size
 
   claim net_debits_before(end, changed, section) == net_debits_before(end, books, section)
 
