@@ -1,20 +1,15 @@
-// Reports on each step of a plan, on the plan as a whole, and on its goals.
+// Reports on each step of a plan, on the plan as a whole_plan, and on its goals.
 part of report
 
 pub fn plan_report(policy: Policy, books: Books, plan: Plan) -> Text {
-  // It shows every move that the plan makes as a whole.
-  claim if succeeds and try_plan(policy, books, plan) returns whole_plan {
-    result.contains(moves(policy, whole_plan.before, whole_plan.after))
-  }
-
-  // Any warning that's due follows the whole plan's reasons, and then there are only the verdicts.
+  // It ends by comparing the supplied figures with the final ones, and then has only the verdicts.
   claim if succeeds
       and try_plan(policy, books, plan) returns whole_plan
       and verdict_lines(policy, plan, whole_plan) returns goal_lines {
     result.ends_with(
-      reasons(policy, whole_plan.after)
-        + equity_warning(books, whole_plan.books)
-        + if goal_lines == "" { "" } else { "\n" + goal_lines }
+      comparison(
+        policy, whole_plan.entry, books, whole_plan.books, whole_plan.before, whole_plan.after,
+      ) + if goal_lines == "" { "" } else { "\n" + goal_lines }
     )
   }
 
@@ -37,8 +32,8 @@ pub fn plan_report(policy: Policy, books: Books, plan: Plan) -> Text {
 
   tried = try_plan(policy, books, plan)
   var text = line("Plan: {plan.name}") + step_reports(policy, books, plan, tried)
-  text += "\n" + line("The whole plan") + comparison(policy, tried.entry, tried.before, tried.after)
-  text += equity_warning(books, tried.books)
+  text += "\n" + line("The whole plan")
+  text += comparison(policy, tried.entry, books, tried.books, tried.before, tried.after)
   verdicts = verdict_lines(policy, plan, tried)
   if verdicts.is_empty() { text } else { text + "\n" + verdicts }
 }
@@ -70,17 +65,14 @@ fn step_reports(policy: Policy, books: Books, plan: Plan, tried: PlanTrial) -> T
 
 // What a trial or a search would report, under the step's own title.
 fn step_report(policy: Policy, books: Books, step: Step, number: Int) -> Text {
-  // It ends with the journal entry of the very sum that the step takes, and that sum's moves and
-  // warning.
+  // It ends with the outcome of the very sum that the step takes.
   claim if succeeds and take_step(policy, books, step) returns taken and taken.amount > 0 {
-    result.ends_with(
-      comparison(policy, step.remedy.entry(taken.amount), taken.before, taken.after)
-        + equity_warning(books, taken.books)
-    )
+    result.ends_with(outcome(policy, books, step.remedy, taken))
   }
 
   body = match step.extent {
-    :amount(amount) => proposal(policy, books, step.remedy, amount)
+    :amount(amount) =>
+      proposal(policy, books, step.remedy, try_remedy(policy, books, step.remedy, amount))
     :goal(goal) => finding(policy, books, step.remedy, look_up(goal, policy))
   }
 

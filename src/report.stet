@@ -14,7 +14,7 @@ import ./ratios { whole }
 import ./remedies { Remedy }
 import ./rounding { Rounding, round_up }
 import ./totals { Total, balance_sheet_balances, total_equity }
-import ./trials { Effect, effect_on, try_remedy }
+import ./trials { Effect, Trial, effect_on, try_remedy }
 
 pub fn grade_report(policy: Policy, books: Books) -> Text {
   claim result.contains(line("Overall band: {band_name(policy, grade(policy, books).overall)}"))
@@ -40,13 +40,11 @@ pub fn search_report(policy: Policy, books: Books, remedy: Remedy, aim: Aim) -> 
       and exact > 0
       and round_up(policy, books, remedy, aim, exact) returns rounded
       and try_remedy(policy, books, remedy, rounded.sum_to_take(exact)) returns trial {
-    result.contains(moves(policy, trial.before, trial.after))
-      and result
-        == title(remedy)
-          + line(announcement(exact, subject(aim), policy.bands[aim.band]))
-          + rounding_line(rounded, "{subject(aim)} to {policy.bands[aim.band]}")
-          + comparison(policy, remedy.entry(trial.amount), trial.before, trial.after)
-          + equity_warning(books, trial.books)
+    result
+      == title(remedy)
+        + line(announcement(exact, subject(aim), policy.bands[aim.band]))
+        + rounding_line(rounded, "{subject(aim)} to {policy.bands[aim.band]}")
+        + outcome(policy, books, remedy, trial)
   }
 
   // If it found none, it shows every move for all that's available.
@@ -55,8 +53,7 @@ pub fn search_report(policy: Policy, books: Books, remedy: Remedy, aim: Aim) -> 
       and remedy.available(books) is some(amount)
       and amount > 0
       and try_remedy(policy, books, remedy, amount) returns trial {
-    result.contains(moves(policy, trial.before, trial.after))
-      and result.ends_with(reasons(policy, trial.after) + equity_warning(books, trial.books))
+    result.ends_with(outcome(policy, books, remedy, trial))
   }
 
   // It announces the amount that it found, which brings the policy's own measure, or the overall
@@ -84,16 +81,17 @@ fn finding(policy: Policy, books: Books, remedy: Remedy, aim: Aim) -> Text {
     some(0) => line("Nothing is needed: {name} already reaches {wanted}.")
     some(exact) => {
       rounded = round_up(policy, books, remedy, aim, exact)
+      trial = try_remedy(policy, books, remedy, rounded.sum_to_take(exact))
       line("It takes {ugx(exact)} to bring {goal}.")
         + rounding_line(rounded, goal)
-        + outcome(policy, books, remedy, rounded.sum_to_take(exact))
+        + outcome(policy, books, remedy, trial)
     }
     none => match remedy.available(books) {
       none => line("No amount brings {goal}.")
       some(0) => line("Nothing is available for this remedy, so it cannot bring {goal}.")
       some(most) => line("No amount up to the {ugx(most)} available brings {goal}.")
         + line("This is what all of it would do.")
-        + outcome(policy, books, remedy, most)
+        + outcome(policy, books, remedy, try_remedy(policy, books, remedy, most))
     }
   }
 }
@@ -117,40 +115,49 @@ pub fn trial_report(policy: Policy, books: Books, remedy: Remedy, amount: Amount
 
   claim succeeds == remedy.allows(books, amount)
   claim if succeeds and try_remedy(policy, books, remedy, amount) returns trial {
-    result.contains(moves(policy, trial.before, trial.after))
-      and result.ends_with(reasons(policy, trial.after) + equity_warning(books, trial.books))
+    result.ends_with(outcome(policy, books, remedy, trial))
   }
 
-  title(remedy) + proposal(policy, books, remedy, amount)
+  title(remedy) + proposal(policy, books, remedy, try_remedy(policy, books, remedy, amount))
 }
 
-fn proposal(policy: Policy, books: Books, remedy: Remedy, amount: Amount) -> Text {
-  line("This is what {ugx(amount)} would do.") + outcome(policy, books, remedy, amount)
+fn proposal(policy: Policy, books: Books, remedy: Remedy, trial: Trial) -> Text {
+  line("This is what {ugx(trial.amount)} would do.") + outcome(policy, books, remedy, trial)
 }
 
 fn title(remedy: Remedy) -> Text { line("Remedy: {remedy.name}") }
 
 fn subject(aim: Aim) -> Text { aim.measure?.name else "the overall band" }
 
-fn outcome(policy: Policy, books: Books, remedy: Remedy, amount: Amount) -> Text {
-  require books.chart == remedy.per_hundred.chart
+// What a trial of the remedy did to these books.
+fn outcome(policy: Policy, books: Books, remedy: Remedy, trial: Trial) -> Text {
+  // The reports' claims name this function, so this is what ties them to the trial's own figures.
+  claim result
+    == comparison(policy, remedy.entry(trial.amount), books, trial.books, trial.before, trial.after)
 
-  claim succeeds == remedy.allows(books, amount)
-  claim if succeeds and try_remedy(policy, books, remedy, amount) returns tried {
-    result.contains(moves(policy, tried.before, tried.after))
-      and result.ends_with(reasons(policy, tried.after) + equity_warning(books, tried.books))
-      and result
-        == comparison(policy, remedy.entry(amount), tried.before, tried.after)
-          + equity_warning(books, tried.books)
-  }
-
-  trial = try_remedy(policy, books, remedy, amount)
-  comparison(policy, remedy.entry(amount), trial.before, trial.after)
-    + equity_warning(books, trial.books)
+  comparison(policy, remedy.entry(trial.amount), books, trial.books, trial.before, trial.after)
 }
 
-fn comparison(policy: Policy, entry: Books, before: Grade, after: Grade) -> Text {
-  "\n{entry_table(entry)}\n" + moves(policy, before, after) + reasons(policy, after)
+// All that a report says of a change in the figures, whether by one remedy or by a whole plan. The
+// entry turns `from` into `to`, whose grades are `before` and `after`.
+fn comparison(
+  policy: Policy,
+  entry: Books,
+  from: Books,
+  to: Books,
+  before: Grade,
+  after: Grade,
+) -> Text {
+  // It shows every move, and any warning that's due. The reports' claims rest on this one, and only
+  // have to say which figures they compare.
+  claim result.ends_with(
+    moves(policy, before, after) + reasons(policy, after) + equity_warning(from, to)
+  )
+
+  "\n{entry_table(entry)}\n"
+    + moves(policy, before, after)
+    + reasons(policy, after)
+    + equity_warning(from, to)
 }
 
 // The bands alone may not show this, since ratios can improve as the assets shrink.

@@ -1,4 +1,5 @@
-// What a report has to say about the bands that a remedy moves.
+// The terms that the reports' claims use: the words for an amount found, a verdict and a band's
+// move, and when a cooperative is solvent. It also proves that every move has a row.
 part of report
 
 // Whatever the remedy, the table's rows tell how the books were graded before it and after it.
