@@ -121,7 +121,5 @@ pub fn try_plan(policy: Policy, books: Books, plan: Plan) -> PlanTrial fails Inp
 }
 
 pub fn plan_report(policy: Policy, books: Books, plan: Plan) -> Text fails InputError {
-  report.plan_report(policy, books, plan) catch TooMuch(_) {
-    panic("a plan is only reported once each of its steps has been taken")
-  }
+  report.plan_report(policy, books, plan)
 }

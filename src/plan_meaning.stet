@@ -1,9 +1,22 @@
 // What has to hold of a plan's steps, and of the figures that they leave.
 part of plans
 
+pub spec fn trials_of(taken: [TakenStep]) -> [Trial] { taken.map(step => step.trial) }
+
 // The figures that the step at this position starts from.
 pub spec fn books_before(at: Int, taken: [Trial], supplied: Books) -> Books {
   if 0 < at <= taken.size { taken[at - 1].books } else { supplied }
+}
+
+// Each goal is called met just when the final grade shows its band. Other steps have no verdict.
+spec fn judges_goals(tried: PlanTrial, policy: Policy, plan: Plan) -> Bool {
+  tried.goals_met.size == plan.steps.size and every at, step in plan.steps {
+    match step.extent {
+      :amount(_) => tried.goals_met[at] is none
+      :goal(goal) =>
+        look_up(goal, policy) returns aim and tried.goals_met[at] == aim.is_shown_by(tried.after)
+    }
+  }
 }
 
 // No heading but the surplus heading has crossed from the side where it normally stands, and one

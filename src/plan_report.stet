@@ -1,4 +1,4 @@
-// Reports on each step of a plan, on the plan as a whole_plan, and on its goals.
+// Reports on each step of a plan, on the plan as a whole, and on its goals.
 part of report
 
 pub fn plan_report(policy: Policy, books: Books, plan: Plan) -> Text {
@@ -16,8 +16,9 @@ pub fn plan_report(policy: Policy, books: Books, plan: Plan) -> Text {
   // Each step is reported on the figures that the one before it left.
   claim if succeeds and try_plan(policy, books, plan) returns whole_plan {
     every at, step in plan.steps {
-      step_report(policy, books_before(at, whole_plan.steps, books), step, at + 1) returns told
-        and result.contains(told)
+      start = books_before(at, whole_plan.steps, books)
+      take_step(policy, start, step) returns alone
+        and result.contains(step_report(policy, start, step.remedy, alone, at + 1))
     }
   }
 
@@ -30,53 +31,67 @@ pub fn plan_report(policy: Policy, books: Books, plan: Plan) -> Text {
     }
   }
 
-  tried = try_plan(policy, books, plan)
-  var text = line("Plan: {plan.name}") + step_reports(policy, books, plan, tried)
+  // These are the two halves of try_plan, whose PlanTrial doesn't keep the steps' findings.
+  taken = take_steps(policy, books, plan.steps)
+  var text = line("Plan: {plan.name}") + step_reports(policy, books, plan, taken)
+  tried = sum_up(policy, books, plan, taken)
+  prove if try_plan(policy, books, plan) returns whole_plan {
+    identical(whole_plan.after, tried.after)
+  }
+
   text += "\n" + line("The whole plan")
   text += comparison(policy, tried.entry, books, tried.books, tried.before, tried.after)
   verdicts = verdict_lines(policy, plan, tried)
+  prove every at, step in plan.steps {
+    if step.extent is :goal(goal) and look_up(goal, policy) returns aim {
+      verdicts.contains(verdict(at + 1, subject(aim), goal.band, aim.is_shown_by(tried.after)))
+    }
+  }
+
   if verdicts.is_empty() { text } else { text + "\n" + verdicts }
 }
 
-fn step_reports(policy: Policy, books: Books, plan: Plan, tried: PlanTrial) -> Text {
-  claim if succeeds {
-    every at, step in plan.steps {
-      step_report(policy, books_before(at, tried.steps, books), step, at + 1) returns told
-        and result.contains(told)
-    }
+fn step_reports(policy: Policy, books: Books, plan: Plan, taken: [TakenStep]) -> Text {
+  spec trials = trials_of(taken)
+  claim every at, step in plan.steps {
+    result.contains(
+      step_report(policy, books_before(at, trials, books), step.remedy, taken[at], at + 1)
+    )
   }
 
   var text = ""
   for at, step in plan.steps {
     invariant every done in 0..at {
-      step_report(
-        policy,
-        books_before(done, tried.steps, books),
-        plan.steps[done],
-        done + 1,
-      ) returns told and text.contains(told)
+      start = books_before(done, trials, books)
+      text.contains(step_report(policy, start, plan.steps[done].remedy, taken[done], done + 1))
     }
 
-    text += "\n" + step_report(policy, books_after(tried.steps[..at], books), step, at + 1)
+    text += "\n"
+      + step_report(policy, books_after(taken[..at], books), step.remedy, taken[at], at + 1)
   }
 
   text
 }
 
 // What a trial or a search would report, under the step's own title.
-fn step_report(policy: Policy, books: Books, step: Step, number: Int) -> Text {
-  // It ends with the outcome of the very sum that the step takes.
-  claim if succeeds and take_step(policy, books, step) returns taken and taken.amount > 0 {
-    result.ends_with(outcome(policy, books, step.remedy, taken))
+fn step_report(
+  policy: Policy,
+  books: Books,
+  remedy: Remedy,
+  taken: TakenStep,
+  number: Int,
+) -> Text {
+  // It ends with the outcome of the very sum that the step took.
+  claim if taken.trial.amount > 0 {
+    result.ends_with(outcome(policy, books, remedy, taken.trial))
   }
 
-  body = match step.extent {
-    :amount(amount) =>
-      proposal(policy, books, step.remedy, try_remedy(policy, books, step.remedy, amount))
-    :goal(goal) => finding(policy, books, step.remedy, look_up(goal, policy))
-  }
+  step_title = line("Step {number}: {remedy.name}")
+  finding = taken.finding else return step_title + proposal(policy, books, remedy, taken.trial)
+  opening = step_title + finding_lines(policy, finding)
+  if taken.trial.amount == 0 { return opening }
 
-  line("Step {number}: {step.remedy.name}") + body
+  opening + outcome(policy, books, remedy, taken.trial)
 }
 
 fn verdict_lines(policy: Policy, plan: Plan, tried: PlanTrial) -> Text {

@@ -3,7 +3,8 @@ part plan_meaning
 
 import ./books { Books }
 import ./files/input { InputError, invalid }
-import ./goals { Aim, Goal, look_up }
+import ./findings { Finding, find_sum }
+import ./goals { Goal, look_up }
 import ./grading { Grade, grade }
 import ./money { Amount }
 import ./policy { Policy }
@@ -31,6 +32,9 @@ pub data PlanTrial {
   goals_met: List<Bool?>,  // One for each step. It's none if the step has no goal.
 }
 
+// What a step did. If it has a goal, `finding` says how its sum was chosen.
+pub data TakenStep { trial: Trial, finding: Finding? = none }
+
 pub fn try_plan(policy: Policy, books: Books, plan: Plan) -> PlanTrial {
   require books.chart == policy.chart
   require plan.steps.all(step => step.remedy.per_hundred.chart == policy.chart)
@@ -38,8 +42,8 @@ pub fn try_plan(policy: Policy, books: Books, plan: Plan) -> PlanTrial {
   // Each step starts from the figures that the one before it left.
   claim if succeeds {
     result.steps.size == plan.steps.size and every at, step in plan.steps {
-      take_step(policy, books_before(at, result.steps, books), step) returns trial
-        and trial == result.steps[at]
+      take_step(policy, books_before(at, result.steps, books), step) returns alone
+        and alone.trial == result.steps[at]
     }
   }
 
@@ -54,15 +58,7 @@ pub fn try_plan(policy: Policy, books: Books, plan: Plan) -> PlanTrial {
   }
 
   // A goal is met exactly when the final figures reach it.
-  claim if succeeds {
-    result.goals_met.size == plan.steps.size and every at, step in plan.steps {
-      match step.extent {
-        :amount(_) => result.goals_met[at] is none
-        :goal(goal) => look_up(goal, policy) returns aim
-          and result.goals_met[at] == aim.is_shown_by(result.after)
-      }
-    }
-  }
+  claim if succeeds { judges_goals(result, policy, plan) }
 
   // Nothing is used twice, however many steps draw on it.
   claim if succeeds {
@@ -71,16 +67,24 @@ pub fn try_plan(policy: Policy, books: Books, plan: Plan) -> PlanTrial {
 
   claim if succeeds { is_surplus_covered(result.steps, books) }
 
-  if plan.steps.is_empty() { fail invalid("a plan needs at least one step") }
-  check_order(policy, plan.steps)
+  sum_up(policy, books, plan, take_steps(policy, books, plan.steps))
+}
 
-  steps = take_steps(policy, books, plan.steps)
-  final = books_after(steps, books)
-  (before, after) = (grade(policy, books), grade(policy, final))
+// Compares the supplied figures with those that the steps leave.
+pub fn sum_up(
+  policy: Policy,
+  supplied: Books,
+  plan: Plan,
+  take taken: List<TakenStep>,
+) -> PlanTrial {
+  claim if succeeds { judges_goals(result, policy, plan) }
+
+  final = books_after(taken, supplied)
+  (before, after) = (grade(policy, supplied), grade(policy, final))
   PlanTrial {
-    steps,
+    steps: into_trials(taken),
     books: final,
-    entry: final.minus(books),
+    entry: final.minus(supplied),
     before,
     after,
     effects: effects_between(before, after),
@@ -88,11 +92,20 @@ pub fn try_plan(policy: Policy, books: Books, plan: Plan) -> PlanTrial {
   }
 }
 
-// The figures that these steps leave, if they start from `supplied`.
-pub fn books_after(taken: [Trial], supplied: Books) -> Books {
-  claim result == books_before(taken.size, taken, supplied)
+// `map` would copy each trial, with its books and both its grades.
+fn into_trials(take taken: List<TakenStep>) -> List<Trial> {
+  claim result == trials_of(old taken)
 
-  if taken.last() is some(last) { last.books } else { supplied }
+  var trials = List<Trial>()
+  for step in take taken { trials.push(step.trial) }
+  trials
+}
+
+// The figures that these steps leave, if they start from `supplied`.
+pub fn books_after(taken: [TakenStep], supplied: Books) -> Books {
+  claim result == books_before(taken.size, trials_of(taken), supplied)
+
+  if taken.last() is some(last) { last.trial.books } else { supplied }
 }
 
 // `at` counts from zero, and the treasurer counts from one.
@@ -120,90 +133,94 @@ fn check_order(policy: Policy, steps: [Step]) {
   }
 }
 
-fn take_steps(policy: Policy, books: Books, steps: [Step]) -> List<Trial> {
+// Checks the steps' order, and takes each in turn. If one can't be taken, the error names it.
+pub fn take_steps(policy: Policy, books: Books, steps: [Step]) -> List<TakenStep> {
+  require books.chart == policy.chart
+  require steps.all(step => step.remedy.per_hundred.chart == policy.chart)
+
   claim if succeeds {
     result.size == steps.size and every at, step in steps {
-      take_step(policy, books_before(at, result, books), step) returns trial and trial == result[at]
+      take_step(policy, books_before(at, trials_of(result), books), step) returns alone
+        and alone == result[at]
     }
   }
 
   claim if succeeds {
-    every trial in result { overdraws_nothing(books, trial.books) }
+    every step in result { overdraws_nothing(books, step.trial.books) }
   }
 
-  claim if succeeds and is_in_order(steps) { is_surplus_covered(result, books) }
+  claim if succeeds { is_surplus_covered(trials_of(result), books) }
 
-  var taken = List<Trial>()
+  if steps.is_empty() { fail invalid("a plan needs at least one step") }
+  check_order(policy, steps)
+
+  var taken = List<TakenStep>()
   for at, step in steps {
     invariant taken.size == at
     invariant every done in 0..at {
-      take_step(policy, books_before(done, taken, books), steps[done]) returns earlier
+      take_step(policy, books_before(done, trials_of(taken), books), steps[done]) returns earlier
         and earlier == taken[done]
     }
 
     invariant every done in 0..at {
-      if draws_on_surplus(books_before(done, taken, books), taken[done].books) {
+      if draws_on_surplus(books_before(done, trials_of(taken), books), taken[done].trial.books) {
         steps[done].hands_out_surplus()
       }
     }
 
-    trial = take_step(policy, books_after(taken, books), step) catch e {
+    next = take_step(policy, books_after(taken, books), step) catch e {
       fail fault_in_step(at, "{e}")
     }
 
-    taken.push(trial)
+    taken.push(next)
   }
 
   taken
 }
 
-pub fn take_step(policy: Policy, books: Books, step: Step) -> Trial {
+pub fn take_step(policy: Policy, books: Books, step: Step) -> TakenStep {
   require books.chart == policy.chart, books.chart == step.remedy.per_hundred.chart
 
   claim if succeeds {
-    try_remedy(policy, books, step.remedy, result.amount) returns trial and trial == result
+    try_remedy(policy, books, step.remedy, result.trial.amount) returns trial
+      and trial == result.trial
   }
 
   // A given amount is refused just when it's more than there is.
   claim if step.extent is :amount(given) {
-    succeeds == step.remedy.allows(books, given) and (fails or result.amount == given)
+    succeeds == step.remedy.allows(books, given) and (fails or result.trial.amount == given)
   }
 
   // A goal that the policy knows is never refused.
   claim if step.extent is :goal(goal) and look_up(goal, policy) returns aim {
     succeeds
-      and result.amount == match aim.amount_needed(policy, books, step.remedy) {
+      and result.trial.amount == match aim.amount_needed(policy, books, step.remedy) {
         some(exact) => round_up(policy, books, step.remedy, aim, exact).sum_to_take(exact)
         none => step.remedy.available(books) else 0
       }
   }
 
-  claim if succeeds { overdraws_nothing(books, result.books) }
-  claim if succeeds and draws_on_surplus(books, result.books) {
-    step.hands_out_surplus() and surplus_left(result.books) >= 0
+  claim if succeeds { overdraws_nothing(books, result.trial.books) }
+  claim if succeeds and draws_on_surplus(books, result.trial.books) {
+    step.hands_out_surplus() and surplus_left(result.trial.books) >= 0
   } by {
-    other_moves_keep_surplus(books, step.remedy, result.amount)
+    other_moves_keep_surplus(books, step.remedy, result.trial.amount)
   }
 
   claim if succeeds and not step.changes_surplus() and surplus_left(books) >= 0 {
-    surplus_left(result.books) >= 0
+    surplus_left(result.trial.books) >= 0
   } by {
-    other_moves_keep_surplus(books, step.remedy, result.amount)
+    other_moves_keep_surplus(books, step.remedy, result.trial.amount)
   }
 
   remedy = step.remedy
-  amount = match step.extent {
-    :amount(given) => given
-    :goal(goal) => sum_for_goal(policy, books, remedy, look_up(goal, policy))
+  match step.extent {
+    :amount(given) => TakenStep { trial: try_remedy(policy, books, remedy, given) }
+    :goal(goal) => {
+      finding = find_sum(policy, books, remedy, look_up(goal, policy))
+      TakenStep { trial: try_remedy(policy, books, remedy, finding.sum()), finding }
+    }
   }
-
-  try_remedy(policy, books, remedy, amount)
-}
-
-// If no amount is enough, it's all that's available, or nothing if there's no limit.
-fn sum_for_goal(policy: Policy, books: Books, remedy: Remedy, aim: Aim) -> Amount {
-  exact = aim.amount_needed(policy, books, remedy) else return remedy.available(books) else 0
-  round_up(policy, books, remedy, aim, exact).sum_to_take(exact)
 }
 
 fn step_meets_goal(policy: Policy, books: Books, step: Step) -> Bool? {

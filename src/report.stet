@@ -5,10 +5,14 @@ import printf
 import unicode
 import ./books { Books }
 import ./chart { Section }
+import ./findings { Finding, find_sum }
 import ./goals { Aim, found_amount_reaches, look_up }
 import ./grading { Grade, Reading, grade }
 import ./money { Amount, ugx, with_commas }
-import ./plans { Plan, PlanTrial, Step, books_after, books_before, take_step, try_plan }
+import ./plans {
+  Plan, PlanTrial, TakenStep, books_after, books_before, sum_up, take_step, take_steps, trials_of,
+  try_plan,
+}
 import ./policy { Band, Policy }
 import ./ratios { whole }
 import ./remedies { Remedy }
@@ -71,28 +75,25 @@ pub fn search_report(policy: Policy, books: Books, remedy: Remedy, aim: Aim) -> 
   // It never tries more than is available.
   claim succeeds
 
-  title(remedy) + finding(policy, books, remedy, aim)
+  finding = find_sum(policy, books, remedy, aim)
+  opening = title(remedy) + finding_lines(policy, finding)
+  if finding.sum() == 0 { return opening }
+
+  opening + outcome(policy, books, remedy, try_remedy(policy, books, remedy, finding.sum()))
 }
 
-fn finding(policy: Policy, books: Books, remedy: Remedy, aim: Aim) -> Text {
-  (name, wanted) = (subject(aim), policy.bands[aim.band])
+fn finding_lines(policy: Policy, finding: Finding) -> Text {
+  (name, wanted) = (subject(finding.aim), policy.bands[finding.aim.band])
   goal = "{name} to {wanted}"
-  match aim.amount_needed(policy, books, remedy) {
-    some(0) => line("Nothing is needed: {name} already reaches {wanted}.")
-    some(exact) => {
-      rounded = round_up(policy, books, remedy, aim, exact)
-      trial = try_remedy(policy, books, remedy, rounded.sum_to_take(exact))
-      line("It takes {ugx(exact)} to bring {goal}.")
-        + rounding_line(rounded, goal)
-        + outcome(policy, books, remedy, trial)
-    }
-    none => match remedy.available(books) {
-      none => line("No amount brings {goal}.")
-      some(0) => line("Nothing is available for this remedy, so it cannot bring {goal}.")
-      some(most) => line("No amount up to the {ugx(most)} available brings {goal}.")
-        + line("This is what all of it would do.")
-        + outcome(policy, books, remedy, try_remedy(policy, books, remedy, most))
-    }
+  match finding.reach {
+    :within_reach(0, _) => line("Nothing is needed: {name} already reaches {wanted}.")
+    :within_reach(exact, rounded) =>
+      line("It takes {ugx(exact)} to bring {goal}.") + rounding_line(rounded, goal)
+    :out_of_reach(none) => line("No amount brings {goal}.")
+    :out_of_reach(some(0)) =>
+      line("Nothing is available for this remedy, so it cannot bring {goal}.")
+    :out_of_reach(some(most)) => line("No amount up to the {ugx(most)} available brings {goal}.")
+      + line("This is what all of it would do.")
   }
 }
 

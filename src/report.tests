@@ -4,6 +4,7 @@ import ./fixtures {
   books_of, fair, policy_of, retain_surplus, share_of_assets, strong, take_deposits, terms, weak,
 }
 import ./goals { Goal }
+import ./plans { Step }
 import ./policy { Critical, Measure, Standard }
 import ./ratios { Formula, Ratio, Target }
 
