@@ -66,6 +66,8 @@ pub fn sell_equipment(percent: Int) -> Remedy {
 
 pub fn take_deposits() -> Remedy { remedy_of([(:cash, 100), (:savings, -100)]) }
 
+pub fn repay_savers() -> Remedy { remedy_of([(:savings, 100), (:cash, -100)]) }
+
 // The same figures, if the year's surplus will be closed into reserves.
 pub fn closing_to_reserves(books: Books) -> Books {
   chart = Chart { ..books.chart, surplus_heading: Line.reserves.position() }

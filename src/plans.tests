@@ -1,6 +1,6 @@
 import ./fixtures {
-  Line, books_of, closing_to_reserves, fair, policy_of, surplus_remedy, remedy_of, retain_surplus,
-  sell_equipment, share_of_assets, take_deposits, weak,
+  Line, books_of, closing_to_reserves, fair, policy_of, surplus_remedy, remedy_of, repay_savers,
+  retain_surplus, sell_equipment, share_of_assets, take_deposits, weak,
 }
 import ./money { RoundingUnit }
 
@@ -52,8 +52,7 @@ test "a step can't take what an earlier one used, but can take what it added" {
     message: "step 2: the remedy can go up to UGX 10, but not UGX 11",
   }
 
-  repay_savers = remedy_of([(:savings, 100), (:cash, -100)])
-  expect amounts([taking(sell_equipment(100), 50), taking(repay_savers, 150)]) == [50, 150]
+  expect amounts([taking(sell_equipment(100), 50), taking(repay_savers(), 150)]) == [50, 150]
 }
 
 test "at_most limits its own step alone" {
@@ -109,15 +108,16 @@ fn tried_on_surplus(steps: [Step]) -> PlanTrial {
 
 fn declare_dividend(amount: Amount) -> Step { taking(surplus_remedy([(:dividends, -100)]), amount) }
 
-fn against_cash(line: Line, debit: Int, amount: Amount) -> Step {
-  taking(surplus_remedy([(line, debit), (:cash, -debit)]), amount)
+// Debits the line with this percentage of the amount, or credits it if that's negative.
+fn step_against_cash(line: Line, percent: Int, amount: Amount) -> Step {
+  taking(surplus_remedy([(line, percent), (:cash, -percent)]), amount)
 }
 
 test "the surplus is worked out afresh for each step" {
   (first, left) = each(
     (declare_dividend(30), 20),
-    (against_cash(:costs, 100, 15), 35),
-    (against_cash(:interest, -100, 15), 65),
+    (step_against_cash(:costs, 100, 15), 35),
+    (step_against_cash(:interest, -100, 15), 65),
   )
   expect tried_on_surplus([first, declare_dividend(left)]).steps[1].amount == left
   expect tried_on_surplus([first, declare_dividend(left + 1)]) fails InputError {
@@ -126,8 +126,8 @@ test "the surplus is worked out afresh for each step" {
 }
 
 test "income and expenses can't follow a debit of the surplus heading, whatever the amounts" {
-  later = against_cash(each(Line.interest, Line.costs), each(100, -100), each(0, 1))
-  steps = [declare_dividend(each(0, 1)), against_cash(:savings, -100, 5), later]
+  later = step_against_cash(each(Line.interest, Line.costs), each(100, -100), each(0, 1))
+  steps = [declare_dividend(each(0, 1)), step_against_cash(:savings, -100, 5), later]
   cause = `an earlier step debits the surplus heading "reserves"`
   expect tried_on_surplus(steps) fails InputError {
     message: "step 3: {cause}, so this one can't name income or expenses",
@@ -136,5 +136,5 @@ test "income and expenses can't follow a debit of the surplus heading, whatever 
 
 test "income and expenses can follow a credit of the surplus heading" {
   correct_grant = taking(surplus_remedy([(:interest, 100)]), 120)
-  expect tried_on_surplus([correct_grant, against_cash(:costs, 100, 5)]).steps.size == 2
+  expect tried_on_surplus([correct_grant, step_against_cash(:costs, 100, 5)]).steps.size == 2
 }

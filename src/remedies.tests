@@ -34,8 +34,9 @@ test "an overdrawn heading can be paid into, but not drawn on" {
   expect remedy_of([(:cash, -100), (:equipment, 100)]).available(overdrawn) == 0
 }
 
-// Debits a deduction with this much, or credits it if that's negative, against ample cash.
-fn against_cash(section: Section, debit: Int, cash: Amount = 0) -> Books {
+// A deduction has this debit, or a credit if that's negative, which is posted against cash. Members
+// have also paid `cash` for shares.
+fn books_with_deduction(section: Section, debit: Int, cash: Amount = 0) -> Books {
   chart = Chart {
     headings: [
       Heading { name: "Deduction", section, is_deduction: true },
@@ -55,9 +56,14 @@ test "a deduction of any section holds what stands on the other side, and can al
   section = each(Section.all)
   other_side = if section is :assets | :expenses { -1 } else { 1 }
   (balance, holds) = each((70, 70), (0, 0), (-70, 0))
-  books = against_cash(section, other_side * balance, cash: 1000)
-  use_up = Remedy { name: "Use", per_hundred: against_cash(section, -other_side * 100) }
-  add = Remedy { name: "Add", per_hundred: against_cash(section, other_side * 100), at_most: 500 }
+  books = books_with_deduction(section, other_side * balance, cash: 1000)
+  use_up = Remedy { name: "Use", per_hundred: books_with_deduction(section, -other_side * 100) }
+  add = Remedy {
+    name: "Add",
+    per_hundred: books_with_deduction(section, other_side * 100),
+    at_most: 500,
+  }
+
   expect use_up.available(books) == holds
   expect add.available(books) == 500
 }

@@ -1,7 +1,8 @@
 import sim
 import tasks
 import ./fixtures {
-  books_of, fair, policy_of, retain_surplus, share_of_assets, strong, take_deposits, terms, weak,
+  books_of, fair, policy_of, remedy_of, repay_savers, retain_surplus, share_of_assets, strong,
+  take_deposits, terms, weak,
 }
 import ./goals { Goal }
 import ./plans { Step }
@@ -117,8 +118,7 @@ fn planned(name: Str, steps: [Step]) -> Text {
 }
 
 test "a plan that has no goals and changes nothing ends with an empty entry's comparison" {
-  repay_savers = fixtures.remedy_of([(:savings, 100), (:cash, -100)])
-  steps = [take_deposits(), repay_savers].map(remedy => Step { remedy, extent: :amount(7) })
+  steps = [take_deposits(), repay_savers()].map(remedy => Step { remedy, extent: :amount(7) })
   expect planned("There and back", steps).cut_text("\n\nThe whole plan\n\n").1?.lines() == [
     "Journal entry  Debit  Credit",
     "",
@@ -140,7 +140,7 @@ test "a plan's name or a step's can't forge a verdict" {
 test "of all small changes in equity, just a fall to zero or less is warned of" {
   (had, has) = (each(-2..3), each(-2..3))
   books = books_of([(:cash, 10 + had), (:savings, -10)])
-  remedy = fixtures.remedy_of(
+  remedy = remedy_of(
     if has < had { [(:costs, 100), (:cash, -100)] } else { [(:cash, 100), (:interest, -100)] }
   )
   plan = Plan { name: "A plan", steps: [Step { remedy, extent: :amount((has - had).abs()) }] }

@@ -1,5 +1,5 @@
 import ./fixtures {
-  books_of, fair, policy_of, remedy_of, sell_equipment, share_of_assets, strong, take_deposits,
+  books_of, fair, policy_of, repay_savers, sell_equipment, share_of_assets, strong, take_deposits,
   weak,
 }
 import ./policy { Critical, Measure }
@@ -24,7 +24,5 @@ test "a ratio that gains or loses its denominator has moved" {
   policy = policy_of([share_of_assets(:cash, 15, 20)])
   opened = try_remedy(policy, books_of([]), take_deposits(), 10)
   expect opened.effects == [:becomes_defined]
-
-  repay_deposits = remedy_of([(:savings, 100), (:cash, -100)])
-  expect try_remedy(policy, opened.books, repay_deposits, 10).effects == [:becomes_undefined]
+  expect try_remedy(policy, opened.books, repay_savers(), 10).effects == [:becomes_undefined]
 }
