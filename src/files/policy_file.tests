@@ -45,40 +45,47 @@ test "a ratio can add and subtract headings and totals" {
   expect policy.measures[0].formula.ratio(books).numerator == expected
 }
 
-// Returns the complaint about the small policy after one edit.
-fn complaint(right: Str, wrong: Str) -> Text {
-  _ = read_policy(small.replace(right, wrong)) catch e {
-    return e.message.trim_prefix(`measure "Capital": `)
-  }
-
+// The small policy has only one measure, so its name is left off.
+fn complaint(text: Str) -> Text {
+  _ = read_policy(text) catch e { return e.message.trim_prefix(`measure "Capital": `) }
   "accepted"
 }
 
+fn complaint_after_edit(right: Str, wrong: Str) -> Text { complaint(small.replace(right, wrong)) }
+
 test "names that are unknown or ambiguous are refused" {
-  expect complaint("Total assets", "Land") == `the policy has no heading "Land"`
-  expect complaint(`"B": `, `"D": `) == `the policy has no band "D"`
-  expect complaint("Rent", "Cash") == `the heading "Cash" is listed twice`
-  expect complaint(`"Total assets"`, `"Cash", "Cash"`) == `the heading "Cash" is listed twice`
-  expect complaint(`"C"`, `"A"`) == `the band "A" is listed twice`
-  expect complaint("Rent", " ") == "a heading has no name"
-  expect complaint("Rent", "Net surplus") == `"Net surplus" is a total, so it can't be a heading`
-  expect complaint("Rent", "-Rent") == `the heading "-Rent" can't begin with a minus`
-  expect complaint("income", "revenue").starts_with(`"revenue" isn't one of the sections: assets, `)
+  expect complaint_after_edit("Total assets", "Land") == `the policy has no heading "Land"`
+  expect complaint_after_edit(`"B": `, `"D": `) == `the policy has no band "D"`
+  expect complaint_after_edit("Rent", "Cash") == `the heading "Cash" is listed twice`
+  expect complaint_after_edit(`"Total assets"`, `"Cash", "Cash"`)
+    == `the heading "Cash" is listed twice`
+  expect complaint_after_edit(`"C"`, `"A"`) == `the band "A" is listed twice`
+  expect complaint_after_edit("Rent", " ") == "a heading has no name"
+  expect complaint_after_edit("Rent", "Net surplus")
+    == `"Net surplus" is a total, so it can't be a heading`
+  expect complaint_after_edit("Rent", "-Rent") == `the heading "-Rent" can't begin with a minus`
+  expect complaint_after_edit("income", "revenue")
+    .starts_with(`"revenue" isn't one of the sections: assets, `)
 }
 
 test "a stray space can't count a heading twice, or put one in place of another" {
-  expect complaint(`"Total assets"`, `"Cash", "Cash "`) == `the heading "Cash" is listed twice`
-  expect complaint(`"Total assets"`, `"-Rent", "- Rent"`) == `the heading "-Rent" is listed twice`
-  expect complaint("Rent", "Cash ") == `the heading "Cash " can't begin or end with a space`
-  expect complaint("Rent", " Net surplus")
+  expect complaint_after_edit(`"Total assets"`, `"Cash", "Cash "`)
+    == `the heading "Cash" is listed twice`
+  expect complaint_after_edit(`"Total assets"`, `"-Rent", "- Rent"`)
+    == `the heading "-Rent" is listed twice`
+  expect complaint_after_edit("Rent", "Cash ")
+    == `the heading "Cash " can't begin or end with a space`
+  expect complaint_after_edit("Rent", " Net surplus")
     == `the heading " Net surplus" can't begin or end with a space`
 }
 
 test "a total can't count a heading that the ratio has already counted" {
-  expect complaint(`"Total assets"`, `"Total assets", "Cash"`)
+  expect complaint_after_edit(`"Total assets"`, `"Total assets", "Cash"`)
     == `the heading "Cash" is counted more than once, since a total includes it`
-  expect complaint(`"numerator": ["Reserves"]`, `"numerator": ["Total equity", "Net surplus"]`)
-    == `the heading "Fees" is counted more than once, since a total includes it`
+  expect complaint_after_edit(
+    `"numerator": ["Reserves"]`,
+    `"numerator": ["Total equity", "Net surplus"]`,
+  ) == `the heading "Fees" is counted more than once, since a total includes it`
 }
 
 test "of all ratios of three names, just those that count a shilling twice are refused" {
@@ -101,50 +108,54 @@ test "of all ratios of three names, just those that count a shilling twice are r
 
 test "targets that make no sense are refused" {
   not_nested = "the target for A must lie within the one for B"
-  expect complaint(`: 10}`, `: 4.99}`) == not_nested
-  expect complaint(`"at_least": 10`, `"at_most": 10`) == not_nested
-  expect complaint("at_least", "at_most") == not_nested
-  expect complaint(`: 10}`, `: 10, "at_most": 9}`) == "the target for A has at_least above at_most"
-  expect complaint(`"at_least": 5`, "") == "the target for B needs at_least or at_most"
-  expect complaint(`"B": `, `"C": `) == "C is the lowest band, so it takes no target"
+  expect complaint_after_edit(`: 10}`, `: 4.99}`) == not_nested
+  expect complaint_after_edit(`"at_least": 10`, `"at_most": 10`) == not_nested
+  expect complaint_after_edit("at_least", "at_most") == not_nested
+  expect complaint_after_edit(`: 10}`, `: 10, "at_most": 9}`)
+    == "the target for A has at_least above at_most"
+  expect complaint_after_edit(`"at_least": 5`, "") == "the target for B needs at_least or at_most"
+  expect complaint_after_edit(`"B": `, `"C": `) == "C is the lowest band, so it takes no target"
 }
 
 test "of all critical rules, just those that are no safeguard are refused" {
   (needs, ceiling) = (each("A", "B", "C"), each("A", "B", "C"))
   critical = "\{\"needs\": \"{needs}\", \"ceiling\": \"{ceiling}\"}"
-  expect complaint(`"targets"`, "\"critical\": {critical}, \"targets\"") == match (needs, ceiling) {
-    ("C", _) => "it's critical, so it has to need a better band than C, the lowest"
-    (_, "A") => "it's critical, so its ceiling has to be below A, the best band"
-    else => "accepted"
-  }
+  expect complaint_after_edit(`"targets"`, "\"critical\": {critical}, \"targets\"")
+    == match (needs, ceiling) {
+      ("C", _) => "it's critical, so it has to need a better band than C, the lowest"
+      (_, "A") => "it's critical, so its ceiling has to be below A, the best band"
+      else => "accepted"
+    }
 }
 
 test "a critical measure needs a target for its own band or for any better one" {
   (needs, only) = (each("A", "B"), each("A", "B"))
   rest =
     "\"{only}\": \{\"at_least\": 5}}, \"critical\": \{\"needs\": \"{needs}\", \"ceiling\": \"C\"}"
-  expect complaint(`"A": {"at_least": 10}, "B": {"at_least": 5}}`, rest) == match (needs, only) {
-    ("A", "B") => "it's critical and needs A, but has no target for that band or a better one"
-    else => "accepted"
-  }
+  expect complaint_after_edit(`"A": {"at_least": 10}, "B": {"at_least": 5}}`, rest)
+    == match (needs, only) {
+      ("A", "B") => "it's critical and needs A, but has no target for that band or a better one"
+      else => "accepted"
+    }
 }
 
 test "a policy with a part missing or misspelled is refused" {
-  expect complaint(`, "B", "C"`, "") == "there must be at least two bands"
-  expect complaint(`"A": {"at_least": 10}, "B": {"at_least": 5}`, "") == "it has no targets"
-  expect complaint(`"Total assets"`, "") == "the numerator and the denominator each need a heading"
-  expect complaint(`"targets"`, `"critcal": {}, "targets"`)
+  expect complaint_after_edit(`, "B", "C"`, "") == "there must be at least two bands"
+  expect complaint_after_edit(`"A": {"at_least": 10}, "B": {"at_least": 5}`, "")
+    == "it has no targets"
+  expect complaint_after_edit(`"Total assets"`, "")
+    == "the numerator and the denominator each need a heading"
+  expect complaint_after_edit(`"targets"`, `"critcal": {}, "targets"`)
     == `"measures[0]": line 5: critcal isn't allowed here. Did you mean critical?`
-  expect complaint(`"B", `, `"B" `).contains("line 3")
+  expect complaint_after_edit(`"B", `, `"B" `).contains("line 3")
 }
 
 test "a target isn't rounded to fit" {
-  expect complaint(`: 10}`, `: 10.005}`).ends_with("must have at most 2 digits after the point")
+  expect complaint_after_edit(`: 10}`, `: 10.005}`)
+    .ends_with("must have at most 2 digits after the point")
 }
 
 fn with_fields(fields: Str) -> Text { small.replace(`"bands"`, "{fields}, \"bands\"") }
-
-fn complaint_about(fields: Str) -> Text { complaint(small, with_fields(fields)) }
 
 test "a heading of any section can be a deduction" {
   name = each("Cash", "Savings", "Reserves", "Fees", "Rent")
@@ -155,11 +166,11 @@ test "a heading of any section can be a deduction" {
 
 test "a deduction has to be a heading, and is listed once" {
   name = each("Land", "Total assets", "-Cash", "Cash ", "cash")
-  expect complaint_about("\"deductions\": [\"Rent\", \"{name}\"]")
+  expect complaint(with_fields("\"deductions\": [\"Rent\", \"{name}\"]"))
     == "the deduction \"{name}\" isn't one of the headings"
-  expect complaint_about(`"deductions": ["Cash", "Rent", "Cash"]`)
+  expect complaint(with_fields(`"deductions": ["Cash", "Rent", "Cash"]`))
     == `the deduction "Cash" is listed twice`
-  expect complaint_about(`"deductions": [""]`) == "a deduction has no name"
+  expect complaint(with_fields(`"deductions": [""]`)) == "a deduction has no name"
 }
 
 test "the surplus heading is an equity heading that isn't a deduction" {
@@ -167,8 +178,8 @@ test "the surplus heading is an equity heading that isn't a deduction" {
   expect read_policy(with_fields(`"surplus_heading": "Reserves"`)).chart.surplus_heading == 2
 
   name = each("Cash", "Savings", "Fees", "Rent", "Land", "Net surplus", "Total equity", "")
-  expect complaint_about("\"surplus_heading\": \"{name}\"")
+  expect complaint(with_fields("\"surplus_heading\": \"{name}\""))
     == "the surplus heading \"{name}\" isn't one of the equity headings"
-  expect complaint_about(`"surplus_heading": "Reserves", "deductions": ["Reserves"]`)
+  expect complaint(with_fields(`"surplus_heading": "Reserves", "deductions": ["Reserves"]`))
     == `the surplus heading "Reserves" can't also be a deduction`
 }

@@ -14,15 +14,17 @@ test "a limit of zero is a limit" {
   expect read_remedy(sale.replace("500", "0"), small_chart()).at_most == 0
 }
 
-// Returns the complaint about the sale after one edit.
-fn complaint(right: Str, wrong: Str) -> Text {
-  _ = read_remedy(sale.replace(right, wrong), small_chart()) catch e { return e.message }
+fn complaint(text: Str) -> Text {
+  _ = read_remedy(text, small_chart()) catch e { return e.message }
   "accepted"
 }
 
+fn complaint_after_edit(right: Str, wrong: Str) -> Text { complaint(sale.replace(right, wrong)) }
+
 test "a remedy that would unbalance the books is refused" {
-  expect complaint("20", "19") == "the remedy doesn't balance: it debits 99% and credits 100%"
-  expect complaint(`"equipment": 100`, "") == "a remedy needs a debit and a credit"
+  expect complaint_after_edit("20", "19")
+    == "the remedy doesn't balance: it debits 99% and credits 100%"
+  expect complaint_after_edit(`"equipment": 100`, "") == "a remedy needs a debit and a credit"
 }
 
 test "of remedies with two lines a side, just those with a line or sides of 100% are accepted" {
@@ -35,7 +37,7 @@ test "of remedies with two lines a side, just those with a line or sides of 100%
         \{"name": "Split", "debit": \{"cash": {cash}, "costs": {costs}},
          "credit": \{"savings": {savings}, "interest": {interest}}}
         """
-      expect complaint(sale, text)
+      expect complaint(text)
         == if [side, cash, costs, savings, interest].has(100) {
           "accepted"
         } else {
@@ -46,10 +48,10 @@ test "of remedies with two lines a side, just those with a line or sides of 100%
 }
 
 test "wrong headings and numbers are refused" {
-  expect complaint("costs", "losses") == `the policy has no heading "losses"`
-  expect complaint("costs", "equipment") == `the heading "equipment" is listed twice`
-  expect complaint("80", each("0", "-80", "1000001")).ends_with("must be 1 to 1000000")
-  expect complaint("500", "-1").contains("at_most")
+  expect complaint_after_edit("costs", "losses") == `the policy has no heading "losses"`
+  expect complaint_after_edit("costs", "equipment") == `the heading "equipment" is listed twice`
+  expect complaint_after_edit("80", each("0", "-80", "1000001")).ends_with("must be 1 to 1000000")
+  expect complaint_after_edit("500", "-1").contains("at_most")
 }
 
 fn sale_rounded_to(value: Str) -> Remedy {
@@ -79,5 +81,5 @@ test "any other round_to is refused by name" {
     "true",
     "[100]",
   )
-  expect complaint("500", "500, \"round_to\": {value}").contains("round_to")
+  expect complaint_after_edit("500", "500, \"round_to\": {value}").contains("round_to")
 }
