@@ -28,11 +28,6 @@
     whatever their amounts.
 
 ## Other rules
-- A critical measure whose ratio is undefined has failed, so its ceiling applies.
-- A ratio with a negative denominator gets the lowest band.
-- The bands' average is weighted, and goes to the nearest band. A tie goes down. Undefined ratios are
-  left out, even where that raises it, and the report says so. If all are undefined, there's no
-  overall band.
 - An amount is written as 1250000, 1,250,000 or 1,250,000.00. In the totals, a blank or a dash is
   zero, and a negative amount is refused, since it belongs in the other column.
 - No single amount, given or found, is above 9,223,372,036,854,775,807 shillings, though sums may be.
@@ -47,19 +42,27 @@
   skip a band, and the lowest band takes no target.
 - A ratio that misses a target but rounds onto it is shown as <10.00% or >10.00%.
 - If no available amount is enough, `find` says so. If the remedy has a limit above zero, it also
-  shows what all of it would do.
-- A line of an entry that comes to no shillings isn't printed, but its share still counts in placing
-  the odd shillings.
+  shows what all of it would do, and that isn't rounded.
+- Odd shillings are placed by taking an entry's debits before its credits, each in the policy's order of
+  headings. After each line, the debits less the credits so far are their exact share of the amount,
+  rounded down. A line that comes to no shillings isn't printed, but its share still counts.
+- A trial, a search, a step and a whole plan each warn by the figures that their own table compares,
+  even if `Total equity` began at zero or less. The warning changes no amount, band or exit code.
 - A remedy changes only the headings that it names. Later effects, such as interest that would be
   saved, aren't estimated.
 - A remedy may debit income and credit equity, since that corrects a misposted grant. It's limited by
   what the income heading holds, and not by the year's surplus.
 - The lowest band is refused as a goal, for a measure or for the overall band. Figures that have no
   band meet no goal.
-- A step's `amount` is a JSON number, as `at_most` is, and may be zero.
-- `round_to` is written as `at_most` is, with no point or exponent, and `null` is the same as leaving it
-  out. With commas, as in 100,000, the file isn't JSON, so the message gives a position and no field.
+- A step's `amount` is a JSON number, as `at_most` is, and may be zero. It can't go with a `measure`
+  or a `band`.
+- `round_to` is written as `at_most` is, with no point or exponent. It's at least 1, and 1 or `null` is
+  the same as leaving it out. With commas, as in 100,000, the file isn't JSON, so the message gives a
+  position and no field.
+- If the amount found is already a multiple of `round_to`, the report says nothing of rounding. If the
+  next multiple won't do, no later one is tried.
 - If several of a plan's steps are at fault, only one is named. A step that can't be read comes first,
   then one that's out of order with the surplus heading, and then the first that can't be taken.
-- If a plan changes nothing in the end, the whole plan's journal entry has only its header.
-- An unknown field in a JSON file is refused.
+- The whole plan's journal entry is each heading's net change. If there's none, it has only its header.
+- An unknown field in a JSON file is refused. So is an option that's given twice, even with the same
+  value.

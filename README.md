@@ -1,126 +1,125 @@
 # Cooperative Financial Health Bands
 
-A Stet library, with a small command, for the treasurer of a savings cooperative. It checks that the
-year's closing totals balance, grades them against a board's or a federation's ratio targets, finds
-how much of a remedy would bring one measure, or the overall band, to a better band, and shows every
-other band that would move. A plan does the same for several remedies in turn.
+This program helps the treasurer of a savings cooperative to explain its health at the annual meeting.
+It checks that the year's closing totals balance, and grades them against the ratio targets of a board
+or a federation. It then finds how much of a remedy, such as selling equipment, would earn a better
+band, and shows every other band that would move. It is a Stet library with a small command.
 
 ## Running it
 
+Build the command, and go to the example, whose figures and targets are made up:
+
     stet release -o out/bands
     cd example
-    ../out/bands grade policy.json totals.csv
-    ../out/bands trial policy.json totals.csv retain-surplus.json --amount 5,000,000
-    ../out/bands find policy.json totals.csv sell-equipment.json --measure "Cash to savings" --band Fair
+
+`grade` prints the total under each heading, which is cut off here, and then the ratios and bands:
+
+```console
+$ ../out/bands grade policy.json totals.csv | tail -n 12
+Measure                     UGX       Out of   Ratio  Band
+Reserves to assets   43,750,000  500,000,000   8.75%  Weak
+Cash to savings      42,000,000  320,000,000  13.13%  Weak
+Loans overdue        17,400,000  390,000,000   4.46%  Strong
+Loans to assets     390,000,000  500,000,000  78.00%  Strong
+Return on assets     10,750,000  500,000,000   2.15%  Fair
+Dividend rate        12,500,000   93,000,000  13.44%  Strong
+
+Overall band: Weak
+The measures average Fair.
+Reserves to assets is critical and does not reach Fair, so the overall band is at most Weak.
+Cash to savings is critical and does not reach Fair, so the overall band is at most Fair.
+```
+
+`find` works out the least amount of a remedy that brings a measure to a band, or to a better one:
+
+```console
+$ ../out/bands find policy.json totals.csv sell-equipment.json --measure "Cash to savings" --band Fair
+Remedy: Sell spare equipment at 80% of its book value
+It takes UGX 7,500,000 to bring Cash to savings to Fair.
+
+Journal entry      Debit     Credit
+Cash           6,000,000
+Losses         1,500,000
+Equipment                 7,500,000
+
+Measure             Before   After  Band
+Reserves to assets   8.75%   8.78%  still Weak
+Cash to savings     13.13%  15.00%  Weak -> Fair (helped)
+Loans overdue        4.46%   4.46%  still Strong
+Loans to assets     78.00%  78.23%  still Strong
+Return on assets     2.15%   1.86%  Fair -> Weak (harmed)
+Dividend rate       13.44%  13.44%  still Strong
+
+Overall band: still Weak
+The measures average Fair.
+Reserves to assets is critical and does not reach Fair, so the overall band is at most Weak.
+```
+
+Without `--measure`, `find` aims at the overall band. `trial` shows what an amount of your own would
+do, and `plan` takes several remedies in turn, as [this report](test/expected/plan.txt) shows:
+
     ../out/bands find policy.json totals.csv retain-surplus.json --band Fair
+    ../out/bands trial policy.json totals.csv retain-surplus.json --amount 5,000,000
     ../out/bands plan policy.json totals.csv plan.json
 
-`grade` prints the headings, ratios and bands. `trial` shows what a given amount would do. `find`
-works out the least amount that reaches the band, or a better one:
+A band can rise and then fall again, so a larger amount than the one found isn't always enough. Bands
+can also improve as the assets shrink, so a report warns where `Total equity` falls and ends at zero
+or less.
 
-    Remedy: Sell spare equipment at 80% of its book value
-    It takes UGX 7,500,000 to bring Cash to savings to Fair.
+The exit code is 0 for a report, even one that says that no amount is enough. It is 1 if the totals
+don't balance, 2 for any other mistake in the input, and 3 if the report couldn't be written.
 
-    Journal entry      Debit     Credit
-    Cash           6,000,000
-    Losses         1,500,000
-    Equipment                 7,500,000
+## How the overall band is reached
 
-    Measure             Before   After  Band
-    Reserves to assets   8.75%   8.78%  still Weak
-    Cash to savings     13.13%  15.00%  Weak -> Fair (helped)
-    Loans overdue        4.46%   4.46%  still Strong
-    Loans to assets     78.00%  78.23%  still Strong
-    Return on assets     2.15%   1.86%  Fair -> Weak (harmed)
-    Dividend rate       13.44%  13.44%  still Strong
+1. **Each measure gets the best band whose target its ratio meets,** without any rounding. It gets the
+   lowest band if it meets none, or if its denominator is negative. A ratio whose denominator is zero
+   is undefined, and has no band.
+2. **Those bands are averaged by the measures' weights.** The average goes to the nearest band, and a
+   tie goes to the lower. Undefined ratios are left out, even where that raises the average. If all
+   are undefined, there is no overall band.
+3. **A critical measure that fails holds the overall band down to its ceiling.** It fails if it doesn't
+   reach the band that it needs, or is undefined. If several fail, the lowest ceiling counts.
 
-    Overall band: still Weak
-    The measures average Fair.
-    Reserves to assets is critical and does not reach Fair, so the overall band is at most Weak.
-
-Without `--measure`, `find` aims at the overall band, with its usual weights and ceilings. That band
-may rise and then fall again, so a larger amount than the one that's found isn't always enough. The
-search takes no longer for large amounts, but its time grows with the square of the number of measures.
-
-`plan` takes [a plan's](#plans) steps in order. For each it prints what `trial` or `find` would, on the
-figures so far. Then it compares the supplied figures with the final ones, with a journal entry of
-each heading's net change, and ends with a line for each goal
-([the whole report](test/expected/plan.txt)):
-
-    Step 1's goal, Cash to savings at Fair, is met.
-    Step 2's goal, the overall band at Fair, is met.
-
-A later step may undo a goal or finish it, so the final figures decide those lines.
-
-Bands can improve as the assets shrink. So where `Total equity` falls and ends at zero or less, even if
-it began there, a line follows the overall band's reasons:
-
-    Warning: Total equity falls from UGX 30,000,000 to UGX 0, so the members would own nothing.
-
-`trial`, `find`, a plan's step and the whole plan each go by the figures that their own table compares.
-The warning changes no amount, band or exit code.
-
-The exit code is 0 for a report, even one that says that no amount is enough, 1 if the totals don't
-balance, 2 for any other mistake in the input, and 3 if the report couldn't be written. An option
-that's given twice is such a mistake, even with the same value. To aim at two measures, write a plan.
+In the example, count Distressed as 0, Weak as 1, Fair as 2 and Strong as 3. Reserves to assets has a
+weight of 2, so the measures have 14 points over a weight of 7, and average Fair. But that measure is
+critical and misses Fair, so its ceiling makes the overall band Weak.
 
 ## The files
 
-The figures and targets in example/ are made up, and are no regulator's.
+### Closing totals
 
-**Closing totals** ([totals.csv](example/totals.csv)) are a trial balance, saved from a spreadsheet
-as "CSV UTF-8". The columns are Account, Heading, Debit and Credit, and amounts are whole shillings.
-Leave out any row of totals.
+The totals ([totals.csv](example/totals.csv)) are a trial balance, saved from a spreadsheet as
+"CSV UTF-8". The columns are Account, Heading, Debit and Credit, and amounts are whole shillings. Leave
+out any row of totals.
 
-**The policy** ([policy.json](example/policy.json)) lists the report `headings` by section, the
+### The policy
+
+The policy ([policy.json](example/policy.json)) lists the report `headings` by section, the
 `bands` from best to worst, and the `measures`. A measure has a `name` and these fields:
 
 | Field | Meaning |
 |-|-|
-| `numerator`, `denominator` | Headings to add up. A leading minus subtracts one. These may be used too: `Total assets`, `Total liabilities`, `Total income`, `Total expenses`, `Net surplus`, and `Total equity`, which includes the net surplus. No heading may be counted twice. |
-| `targets` | For each band, `at_least`, `at_most` or both, in percent with up to two places. A ratio gets the best band whose target it meets, or else the lowest. |
-| `weight` | How much it counts in the average that gives the overall band. The default is 1. |
-| `critical` | Optional. Unless the measure reaches the band that it `needs`, the overall band is at most `ceiling`. A rule that needs the lowest band, or whose ceiling is the best, is refused. So is one whose measure has no target for the band that it needs, nor for any better one. |
+| `numerator`, `denominator` | These list the headings to add up. A leading minus subtracts one. These may be used too: `Total assets`, `Total liabilities`, `Total income`, `Total expenses`, `Net surplus`, and `Total equity`, which includes the net surplus. No heading may be counted twice. |
+| `targets` | Each band has `at_least`, `at_most` or both, in percent with up to two places. |
+| `weight` | This is how much the measure counts in the average. The default is 1. |
+| `critical` | This is optional. Unless the measure reaches the band that it `needs`, the overall band is at most `ceiling`. A rule that needs the lowest band, or whose ceiling is the best, is refused. So is one whose measure has no target for the band that it needs, nor for any better one. |
 
-A policy may also mark some of its headings, as [this one](test/marked/policy.json) does:
+A policy may also mark headings, as [this one](test/marked/policy.json) does. The marks change only how
+far a remedy may go.
 
-```json
-"deductions": ["Allowance"],
-"surplus_heading": "Undistributed"
-```
+- `"deductions": ["Allowance"]` lists headings that normally stand on the other side from their section,
+  such as a loan loss allowance. A deduction holds only what stands on that other side, and sets no
+  limit on a remedy that adds to it. It keeps its section's sign, so an allowance is printed as a
+  negative asset, and a ratio writes `"-Allowance"` to get a positive figure.
+- `"surplus_heading": "Undistributed"` names the equity heading that the year's surplus will be closed
+  into, which can't be a deduction. It holds its own balance plus `Net surplus`, or nothing if that sum
+  is below zero. To retain surplus, [debit it and credit reserves](test/marked/retain.json). A remedy
+  that debits it can't also name an income or an expense heading.
 
-- `deductions` are headings, of any section, that normally stand on the other side from their section,
-  such as a loan loss allowance. A deduction holds its balance on that other side, so an asset
-  deduction holds its credit balance. On its section's usual side it holds nothing. A remedy may use it
-  up only as far as it holds, and it sets no limit on a remedy that adds to it.
-- `surplus_heading` is the equity heading that the year's surplus will be closed into. It can't also
-  be a deduction. It holds its own balance plus `Net surplus`, or nothing if that sum is below zero. So
-  to retain surplus, [debit it and credit reserves](test/marked/retain.json), which may leave the
-  heading itself below zero. A remedy that debits it can't also name an income or an expense heading.
+### A remedy
 
-Both fields change only how far a remedy may go. Every heading is printed, and counts in ratios and
-totals, with its section's sign, marked or not. So an allowance is printed as a negative asset, and a
-ratio writes `"-Allowance"` to get it as a positive figure.
-
-**A remedy** ([sell-equipment.json](example/sell-equipment.json)) is a journal entry whose amount is
-left open. It gives the headings to `debit` and to `credit`, each with a whole percentage of that
-amount, and may limit the amount with `at_most`, or have it [rounded up](#round-sums) with `round_to`.
-It can't take more from a heading than that holds, so post a loss to an expense heading, and a gain to
-an income heading.
-
-The amount has to show in the entry, so a remedy is refused unless its sides come to 100% each, or one
-of its lines is 100%. A sale at a gain might debit Cash 120 against Equipment 100 and Other income 20.
-
-Odd shillings are placed by taking the lines as they're printed, with debits before credits, and each
-in the policy's order of headings. After each line, the debits less the credits so far are their exact
-share of the amount, rounded down. So a line or a side of 100% is the amount exactly.
-
-[NOTES.md](NOTES.md) has the choices that were made where the spec is silent.
-
-## Round sums
-
-A remedy's optional `round_to` is a JSON number of whole shillings, from 1 up to the largest amount.
-This is [example/sell-in-millions.json](example/sell-in-millions.json):
+A remedy is a journal entry whose amount is left open. This is
+[sell-in-millions.json](example/sell-in-millions.json):
 
 ```json
 {
@@ -132,71 +131,33 @@ This is [example/sell-in-millions.json](example/sell-in-millions.json):
 }
 ```
 
-`find` still gives the exact amount, for a measure or for the overall band, and then rounds it up to
-the next multiple:
+Each heading has a whole percentage of the amount. The sides have to be equal, and either they come to
+100% each or one line is 100%. A remedy can't take more from a heading than that holds, so post a loss
+to an expense heading and a gain to an income heading. A sale at a gain might debit Cash 120 against
+Equipment 100 and Other income 20.
 
-    It takes UGX 7,500,000 to bring Cash to savings to Fair.
-    Rounded up, that is UGX 8,000,000.
+The last two fields are optional, and are in whole shillings. `at_most` limits the amount. With
+`round_to`, `find` gives the exact amount, rounds it up to a multiple, and shows what that sum would
+do. If the next multiple isn't available, or would miss the goal, the report keeps the exact amount and
+says why. An amount that you give yourself is never rounded.
 
-The journal entry and all that follows are those of the rounded sum, and a plan's step takes that sum.
-Nothing is rounded if the amount is already a multiple, if nothing is needed, or if no amount is
-enough. Nor is an amount that you give yourself, to `trial` or in a step.
+### A plan
 
-The next multiple may be more than is available, or may go so far that it misses the goal. Then the
-report and the step keep the exact amount, and one of these lines says why. No later multiple is tried,
-but a smaller `round_to` may still fit.
+A plan ([plan.json](example/plan.json)) has a `name` and a list of one or more `steps`. Each step has a
+`remedy`, written as above, and either an amount or a goal:
 
-    That is not rounded, since UGX 8,000,000 is more than the UGX 7,900,000 available.
-    That is not rounded, since UGX 8,000,000 would not bring Loans to assets to Strong.
+- An `amount` is a whole number of shillings, as in `"amount": 5000000`.
+- A goal is a `band` with a `measure`, as in `"measure": "Cash to savings", "band": "Fair"`, or a `band`
+  alone for the overall band. The step takes the sum that `find` gives, which may be nothing. If no
+  amount is enough, it takes all that's available, or nothing if there is no limit, and the plan goes on.
 
-## Plans
+Each step starts from the figures that the earlier ones left, and an `at_most` limits its own step
+alone. The report shows each step and then the whole plan. It ends by saying which goals the final
+figures meet, since a later step may undo a goal or finish it.
 
-A plan has a `name` and one or more `steps`. This is [example/plan.json](example/plan.json):
-
-```json
-{
-  "name": "Back to Fair",
-  "steps": [
-    {
-      "remedy": {
-        "name": "Sell spare equipment at 80% of its book value",
-        "debit": {"Cash": 80, "Losses": 20},
-        "credit": {"Equipment": 100},
-        "at_most": 20000000
-      },
-      "measure": "Cash to savings",
-      "band": "Fair"
-    },
-    {
-      "remedy": {
-        "name": "Retain surplus instead of paying it out as dividends",
-        "debit": {"Proposed dividends": 100},
-        "credit": {"Reserves": 100}
-      },
-      "band": "Fair"
-    }
-  ]
-}
-```
-
-A step has a `remedy`, and one of these:
-
-- An `amount`, which is a whole number of shillings, as in `"amount": 5000000`.
-- A goal, which is a `band` with a `measure`, or without one for the overall band. The step takes the
-  least amount that reaches it, which may be nothing, [rounded up](#round-sums) as `find` would. If no
-  amount is enough, it takes all that's available, or nothing if the remedy has no limit, and the plan
-  goes on.
-
-Each step starts from the figures that the earlier ones left, so what a heading or the year's surplus
-holds is worked out afresh. An `at_most` limits its own step alone.
-
-A plan is refused, with a message that names the step, if:
-
-- a step's `amount` is more than is available at that step;
-- a step has both an amount and any part of a goal, or has neither an amount nor a band;
-- `trial` or `find` would refuse a step's remedy, measure or band;
-- a step names an income or an expense heading after an earlier step's remedy debits the surplus
-  heading, whatever their amounts. So put provisions and sales before you hand out the surplus.
+A plan is refused, with the step's number, if `trial` or `find` would refuse that step. It is also
+refused if a step names income or expenses after an earlier one debits the surplus heading. So put
+provisions and sales before you hand out the surplus.
 
 ## Limits
 
@@ -206,6 +167,9 @@ A plan is refused, with a message that names the step, if:
 - A goal whose measure has no target for that band, nor for any better one, isn't refused. It's out of
   reach like any other, so `find` says that no amount is enough, and a plan's step takes all that's
   available.
+- A search for the overall band takes no longer for large amounts, but its time grows with the square
+  of the number of measures.
+- An overflow stops the program, and never gives a wrong figure.
 
 ## The library
 
@@ -234,142 +198,58 @@ pub fn follow_plan(policy_json: Str, totals_csv: Str, plan_json: Str) -> PlanTri
 }
 ```
 
-`Goal { band: "Fair" }`, with no measure, is a goal for the overall band. `read_plan` checks each
-step's form and remedy. `try_plan` and `plan_report` check the rest, even of a Plan that's built by
-hand, and fail with an InputError.
+`Goal { band: "Fair" }` is a goal for the overall band. `amount_needed` always returns the exact amount,
+while `search_report`, `try_plan` and `plan_report` round by the Remedy's `round_to`. `read_plan` checks
+each step's form, and `try_plan` and `plan_report` check the rest, and fail with an InputError.
 
-`search_report`, `try_plan` and `plan_report` round by a Remedy's `round_to`, which is 1 by default.
-`amount_needed` always returns the exact amount.
-
-A caller can also build a Policy, Accounts, a Remedy and a Plan directly. Accounts name their headings,
-so they suit any policy that has those. Books, a Remedy and a Formula each belong to one chart of
-headings. The marks are part of the chart, as a Heading's `is_deduction` and the Chart's
-`surplus_heading`.
+A caller can also build its values by hand. Accounts name their headings, so they suit any policy that
+has those, but Books, a Remedy and a Formula each belong to one Chart. The program stops if a call is
+given a Policy, Books and a Remedy whose charts differ, or an account whose heading isn't in the chart.
+It also stops if a Chart or a Remedy breaks the rules above on the surplus heading or on 100%. Nothing
+checks that a Policy built by hand makes sense, or that `Formula.ratio` gets its own chart's books.
 
 ## What's proved
 
-These rules are proved of the code in src/, whenever it gives an answer. What can stop it instead is
-listed at the end.
+`stet prove` shows that these rules hold of the code in src/, whenever it gives an answer.
 
-**The figures**
-
-- Accounts are accepted exactly when their debits equal their credits, and each heading is the sum of
-  the accounts that name it. Only figures that balance can be graded.
-- `Total assets`, `Total liabilities`, `Total income` and `Total expenses` each add up every heading
-  of their section once, and no other. `Net surplus` is income less expenses, and `Total equity` is
-  the equity headings plus that surplus.
-- `Total assets` equals `Total liabilities` plus `Total equity`, before and after any remedy.
-
-**A policy file that's accepted**
-
-- It means what its decoded JSON says. Each heading has the section and the marks that it was given,
-  and each measure has its weight, targets and ceiling.
-- Each ratio adds and subtracts just the headings and totals that it names. No numerator or
-  denominator counts a heading twice, whether by its name or through a total.
-- The surplus heading is in equity, and isn't a deduction.
-- No critical measure needs the lowest band, or has the best as its ceiling.
-- Every critical measure has a target for the band that it needs or a better one, and some percentage
-  meets that target. Whether real figures could give that percentage isn't checked.
-
-**Bands**
-
-- A ratio has no band exactly when its denominator is zero. It has the lowest if its denominator is
-  negative, or if it meets no target. Otherwise it has the best band whose target it meets, unrounded.
-- The average band is the one nearest to the weighted average of the defined ratios' bands, and a
-  tie goes to the lower. It's never above the best of those bands, or below the worst.
-- The overall band is the average band, or the lowest ceiling of a failed critical measure if that's
-  lower. There's none exactly when no ratio is defined.
-- Marking a heading as a deduction, or as the surplus heading, changes no grade.
-
-**Remedies**
-
-- The figures balance after any amount of any remedy. It moves each heading by just its line of the
-  journal entry, which is less than a shilling from its exact percentage.
-- The amount is in the entry to the shilling, as one line or as each side's total. If the sides come to
-  100%, each adds up to the amount.
-- An amount is refused exactly when it's above `at_most`, or its exact percentage would take more from
-  a heading than that holds.
-- A remedy never overdraws a heading, or deepens an overdraft. For a deduction, that means using more
-  of it than there is. The surplus heading may go below zero, but only as far as `Net surplus` covers.
-- A remedy that debits the surplus heading leaves `Net surplus` as it was. One that names only equity
-  headings leaves both `Net surplus` and `Total equity` as they were.
-- A trial marks a measure as unchanged exactly when its band stays the same, as helped exactly when
-  it rises, and as harmed exactly when it falls.
-
-**The amount needed**
-
-- The amount found, for a measure or for the overall band, is available. It reaches the wanted band or
-  a better one, and no smaller amount does. If none is found, no available amount would do.
-- If it isn't a multiple of `round_to`, it's rounded up to the first multiple above it, unless that sum
-  isn't available or would miss the goal. Otherwise it stays exact, so a `round_to` of 1 rounds nothing.
-
-**A plan that's accepted**
-
-- Each step is a trial of its remedy on the figures that the step before left, so they balance after
-  every step. The whole plan's entry is the final figures less the supplied ones.
-- A step takes its given amount, or the amount found for its goal, after any rounding. If none is
-  found, it takes all that's available, or nothing if there's no limit.
-- The steps together overdraw no heading, and deepen no overdraft. If any step takes something from the
-  surplus heading, that heading and `Net surplus` still come to zero or more at the end.
-- A goal is called met exactly when the final figures reach that band or a better one.
-
-**Reports**
-
-- A grade's report has a line with its overall band.
-- A trial's report shows every move. Its table has a row for each measure, with its name, its band
-  before and after, and "helped" if that rose or "harmed" if it fell. A line gives the overall band
-  before and after.
-- `find` gives the exact amount under its title, and then the rounded sum if there is one. It shows
-  every move for the last of those, unless nothing is needed. If no amount is enough and the remedy has
-  a limit above zero, it shows every move for all that's available.
-- A plan's report shows every move of each step that takes something, and of the whole plan. It has a
-  line that says whether each goal is met.
-- `find`, and a plan's step, print the journal entry of the very sum that they take. What's proved is
-  that they start from that sum's entry. Writing it out as lines is only tested.
-- Wherever those moves are shown, a warning follows the reasons exactly when `Total equity` falls and
-  ends at zero or less. So a cooperative whose assets were more than its liabilities never loses that
-  without a warning.
+- **The figures balance.** Accounts are accepted exactly when their debits equal their credits, and no
+  others can be graded. Each heading is the sum of its accounts, and each total is the sum of its
+  headings. Assets equal liabilities plus equity, before and after any remedy.
+- **An accepted policy means what its decoded JSON says.** No numerator or denominator counts a heading
+  twice, and the surplus heading and the critical measures keep the rules above. Some percentage passes
+  each critical measure, though whether real figures could give it isn't checked.
+- **The bands follow the three steps above,** and marking a heading changes no grade.
+- **A remedy posts its amount to the shilling,** as one line or as each side's total, and every line is
+  less than a shilling from its percentage. One that debits the surplus heading leaves `Net surplus` as
+  it was, and one that names only equity headings leaves both that and `Total equity`.
+- **No remedy or plan overdraws a heading,** or deepens an overdraft, except that the surplus heading
+  may go as far below zero as `Net surplus` covers. An amount is refused exactly when it is above
+  `at_most`, or its exact percentage would take more from a heading than that holds.
+- **The amount found is available, is enough, and is the least.** If none is found, no available amount
+  would do. It goes up to the next multiple of `round_to`, unless it is one already, or that sum isn't
+  available or would miss the goal.
+- **Each step of an accepted plan takes the sum described above,** from the figures that the one before
+  it left. The report calls a goal met exactly when the final figures reach it.
+- **Every move is printed.** A trial, a search or a step that takes something, and a whole plan each
+  show every measure's band before and after, with "helped" or "harmed", and the overall band. A warning
+  follows exactly when `Total equity` falls and ends at zero or less. A grade's report gives its overall
+  band, and a search's gives the exact amount and any rounded sum.
 
 ## What's only tested
 
-- Decoding JSON, and reading the totals, a remedy and a plan. That includes reading a remedy without
-  `round_to` as having 1, and refusing one that has no line or sides of 100%.
-- That a sound policy is accepted, and that the other faults in one are refused.
-- Which plans are refused, and which step the message names. Only the checks of a step's amount and of
-  the order around the surplus heading are proved.
-- Every printed journal entry: its headings, sides and amounts, and that the one under "The whole plan"
-  is the net change.
-- Which lines of an entry get the odd shillings.
-- That the lines about a goal, such as "It takes ..." and "Step 1's goal ...", name the right measure.
-- The warning's words and sums, and that a grade, or a step that takes nothing, has none.
-- The rest of a report: its other amounts, percentages and explanations, the line that says why an
-  amount isn't rounded, a grade's tables, and that it says nothing more.
-- That a plan's report has its steps in order, and prints each as `trial` or `find` would.
-- That a policy file with marks prints the same grade report as it does without them.
-- How a table is laid out, how an amount's digits are written, and how a line is shown if a name in it
-  has control codes.
-- The `effects` of a whole plan, which `try_plan` gives to a calling program.
-- bands.stet, which passes each call on to src/.
-- The command, which reads its options, passes the files to the library, prints the report and sets the
-  exit code.
-- That the largest amounts don't overflow.
+- Reading the files is only tested. So is refusing a faulty policy, remedy or plan, beyond the rules
+  above, and accepting a sound one.
+- A report is proved to start from the right journal entry, but writing that out as lines is only
+  tested, and so is which lines get the odd shillings.
+- The rest of a report is only tested. That includes a grade's tables, the percentages, digits and
+  explanations, the warning's words, the measure that a goal's lines name, the order of a plan's steps,
+  the layout, and that nothing more is printed.
+- The command's options and exit codes are only tested, as are bands.stet, which passes each call on to
+  src/, and the `effects` of a whole plan.
+- That the largest amounts don't overflow is only tested.
 
-Besides fixed examples, the tests run all four commands on generated cooperatives, and read back the
-printed tables, overall band and reasons. They compare those with a plain model, src/model.tests,
-that shares no code with the program. For a remedy, they expect the model's own journal entry, post it,
-and expect just the moves and the warning that were printed. For a plan, they do that a step at a time,
-retyping the totals after each, and expect the plan's report to agree.
+`stet test --scripts` runs the tests. Those in src/command_tests/ run all four commands on fixed
+examples and on generated cooperatives. They compare the generated ones' reports with a plain model,
+src/model.tests, that shares no code with the program.
 
-## What stops the program
-
-Overflow stops it. So do these mistakes by a calling program, which are checked at run time:
-
-- giving one of bands.stet's functions a Policy, Books and a Remedy whose charts differ;
-- giving Books an account whose heading isn't in its chart;
-- building a Chart whose surplus heading isn't in equity, or is a deduction;
-- building a Remedy that has neither a line nor sides of 100%;
-- building a Remedy that debits the surplus heading and names income or expenses.
-
-A Formula refers to headings by their positions, and a Band is a position too. Nothing checks that
-`Formula.ratio` is given the right chart's books, or that a Policy built by hand makes sense, until a
-position is out of range.
+[NOTES.md](NOTES.md) has the rules that must always hold, and the finer ones that this page leaves out.
