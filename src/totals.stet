@@ -127,9 +127,6 @@ pub spec fn agree_on(section: Section, books: Books, other: Books) -> Bool {
 pub proof fn same_surplus(books: Books, other: Books) {
   claim if agree_on(:income, books, other) and agree_on(:expenses, books, other) {
     Total.surplus.amount(other) == Total.surplus.amount(books)
-  } by {
-    section_is_kept(books.balances.size, :income, books, other)
-    section_is_kept(books.balances.size, :expenses, books, other)
   }
 }
 
