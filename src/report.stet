@@ -39,6 +39,7 @@ pub fn search_report(policy: Policy, books: Books, remedy: Remedy, aim: Aim) -> 
   require aim.belongs_to(policy)
 
   // It shows every move for the amount that it found, or for the sum that it says is rounded up.
+  // This gives the whole text, so that no other sum can come between those lines and the entry.
   claim if succeeds
       and aim.amount_needed(policy, books, remedy) is some(exact)
       and exact > 0
